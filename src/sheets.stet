@@ -1,0 +1,115 @@
+// Reads the CSV files that people keep, and says where their mistakes are.
+import csv
+import unicode
+
+pub data Mistake { file: Text, line: Int, message: Text }
+
+Mistake is Shown {
+  fn text(self) -> Text { "{@file}:{@line}: {@message}" }
+}
+
+// The failure of a whole file. It has a mistake for each bad row, so that one run shows them all.
+pub data Invalid { mistakes: List<Mistake> }
+
+// The failure of one row, which `Sheet.each_row` turns into a Mistake.
+pub data BadRow { message: Text }
+
+pub type Row { pub readonly line: Int, columns: [Text], cells: List<Text> }
+
+pub type Sheet { file: Str, text: Str, pub readonly columns: List<Text> }
+
+const list_separators = ascii_set(" ,;")
+
+pub fn Sheet.new(file: Str, text: Str, required_columns: [Text]) -> Sheet {
+  var reader = csv.reader(text, ',')
+  _ = reader.next() catch e { fail Invalid { mistakes: [csv_mistake(file, e)] } }
+  columns = read_header(reader.row, required_columns) catch e {
+    fail Invalid { mistakes: [Mistake { file, line: reader.line, message: e.message }] }
+  }
+
+  Sheet { file, text, columns }
+}
+
+fn read_header(cells: [Text], required_columns: [Text]) -> List<Text> {
+  columns = cells.map(cell => clean(cell))
+  var seen = Set<Text>()
+  for column in columns {
+    if column.is_empty() { fail BadRow { message: "a column has no name" } }
+    if not seen.add(unicode.name_key(column)) {
+      fail BadRow { message: "there are two columns named {column}" }
+    }
+  }
+
+  for column in required_columns {
+    if not columns.has(column) { fail BadRow { message: "there's no column named {column}" } }
+  }
+
+  columns
+}
+
+// Visits each row that isn't blank. It carries on past a bad row, and fails at the end.
+pub fn Sheet.each_row(self, visit: fn(Row) fails BadRow) {
+  var reader = csv.reader(@text, ','), mistakes = List<Mistake>(), is_header = true
+  loop {
+    has_row = reader.next() catch e {
+      mistakes.push(csv_mistake(@file, e))
+      break
+    }
+
+    if not has_row { break }
+    if replace(edit is_header, false) or reader.row.all(cell => cell.is_blank()) { continue }
+    visit(@row(reader.line, reader.row)) catch e {
+      mistakes.push(Mistake { file: @file, line: reader.line, message: e.message })
+    }
+  }
+
+  if not mistakes.is_empty() { fail Invalid { mistakes } }
+}
+
+fn Sheet.row(self, line: Int, cells: [Text]) -> Row {
+  if cells.size != @columns.size {
+    fail BadRow { message: "expected {@columns.size} cells, but found {cells.size}" }
+  }
+
+  Row { line, columns: @columns, cells: cells.map(cell => clean(cell)) }
+}
+
+fn csv_mistake(file: Str, error: csv.ParseError) -> Mistake {
+  Mistake { file, line: error.line, message: "{error.kind.message()}" }
+}
+
+// Cells end up in reports, so none may hold a character that could disguise what's printed.
+fn clean(cell: Str) -> Text {
+  var cleaned = ""
+  for char in unicode.trim(cell).chars {
+    if char.is_space() {
+      cleaned.push(' ')
+    } else if char.is_unsafe_to_print() {
+      fail BadRow { message: "a cell has a control character" }
+    } else {
+      cleaned.push_char(char)
+    }
+  }
+
+  cleaned
+}
+
+fn Row.cell(self, column: Str) -> Str {
+  @cells[@columns.find_where(name => name == column) else panic("Sheet.new requires the column")]
+}
+
+pub fn Row.required(self, column: Str) -> Text {
+  cell = @cell(column)
+  if cell.is_empty() { fail BadRow { message: "{column} is blank" } }
+  cell
+}
+
+// Reads a cell that lists any number of names.
+pub fn Row.names(self, column: Str) -> List<Text> {
+  var names = List<Text>()
+  for name in @cell(column).split_in(list_separators) {
+    if not name.is_empty() { names.push(name) }
+  }
+
+  names
+}
