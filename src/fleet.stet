@@ -1,0 +1,109 @@
+// The configurations that the carmaker builds: their options, and the slots that each one needs.
+import unicode
+import ./sheets { BadRow, Row, Sheet }
+
+pub const configurations_file = "configurations.csv"
+pub const unbuilt_file = "unbuilt.csv"
+
+// Every other column of the configurations is an option.
+const fixed_columns: List<Text> = ["configuration", "slots"]
+
+// A slot becomes a folder, so its name has to be safe on any disk.
+const slot_bytes = ascii_set_where(c => c is 'a'..='z' | 'A'..='Z' | '0'..='9' | '_' | '-' | '.')
+
+pub type Option {
+  pub readonly name: Text,
+  pub readonly values: List<Text> = [],
+  positions: Map<Text, Size> = Map(),  // by each value's `unicode.name_key`
+}
+
+// One value of one option, as positions in `Fleet.options` and `Option.values`.
+pub data Choice { option: Size, value: Size }
+
+pub data Configuration {
+  name: Text,
+  values: List<Size>,  // for each option, a position in its values
+  slots: List<Text>,   // sorted, so that equal file sets are equal lists
+}
+
+pub data Fleet { options: List<Option>, configurations: List<Configuration> }
+
+pub fn Configuration.has(self, choice: Choice) -> Bool {
+  @values.get(choice.option) == choice.value
+}
+
+// Case is ignored, or a car whose market was typed as jp would escape `except market = JP`.
+pub fn Option.find(self, value: Str) -> Size? { @positions.get(unicode.name_key(value)) }
+
+// Whether the option is only ever yes or no.
+pub fn Option.is_switch(self) -> Bool { @positions.all((key, _) => key is "yes" | "no") }
+
+fn Option.find_or_add(edit self, value: Str) -> Size {
+  if @find(value) is some(position) { return position }
+  @positions[unicode.name_key(value)] = @values.size
+  @values.push(value)
+  @values.size - 1
+}
+
+pub fn Fleet.find_option(self, name: Str) -> Size? {
+  key = unicode.name_key(name)
+  @options.find_where(option => unicode.name_key(option.name) == key)
+}
+
+// `unbuilt` lists values that no configuration has, but that a condition may name.
+pub fn Fleet.parse(configurations: Str, unbuilt: Str? = none) -> Fleet {
+  var fleet = parse_configurations(configurations)
+  if unbuilt is some(text) { fleet.add_unbuilt_values(text) }
+  for edit option in fleet.options {
+    if option.is_switch() {
+      for value in ["yes", "no"] { _ = option.find_or_add(value) }
+    }
+  }
+
+  fleet
+}
+
+fn parse_configurations(text: Str) -> Fleet {
+  sheet = Sheet(configurations_file, text, fixed_columns)
+  var options =
+    sheet.columns.filter(name => not fixed_columns.has(name)).map(name => Option { name })
+  var configurations = List<Configuration>(), names = Set<Text>()
+  sheet.each_row(row => {
+    name = row.required("configuration")
+    if not names.add(unicode.name_key(name)) { fail BadRow { message: "{name} is listed twice" } }
+    var values = List<Size>()
+    for edit option in options { values.push(option.find_or_add(row.required(option.name))) }
+    configurations.push(Configuration { name, values, slots: read_slots(row) })
+  })
+
+  Fleet { options, configurations }
+}
+
+fn read_slots(row: Row) -> List<Text> {
+  slots = row.names("slots")
+  if slots.is_empty() { fail BadRow { message: "slots is blank" } }
+  var seen = Set<Text>()
+  for slot in slots {
+    check_slot_name(slot)
+    if not seen.add(slot.lower_ascii()) { fail BadRow { message: "slot {slot} is listed twice" } }
+  }
+
+  slots.sorted()
+}
+
+pub fn check_slot_name(slot: Str) {
+  if slot.starts_with(".")
+      or slot.ends_with(".")
+      or not slot.bytes.all(byte => slot_bytes.has(byte)) {
+    fail BadRow { message: "slot {slot} may only have letters, digits, _, - and inner dots" }
+  }
+}
+
+fn Fleet.add_unbuilt_values(edit self, text: Str) {
+  sheet = Sheet(unbuilt_file, text, ["option", "value"])
+  sheet.each_row(row => {
+    name = row.required("option")
+    option = @find_option(name) else fail BadRow { message: "there's no option named {name}" }
+    _ = @options[option].find_or_add(row.required("value"))
+  })
+}
