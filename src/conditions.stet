@@ -1,0 +1,155 @@
+// The suppliers' conditions, such as `drive = left and heated_seats except market in (JP, KR)`.
+//
+//   condition = any ["except" any]
+//   any       = all {"or" all}
+//   all       = term {"and" term}
+//   term      = "always" | "not" term | "(" condition ")" | OPTION | OPTION ("=" | "!=") VALUE
+//             | OPTION ["not"] "in" "(" VALUE {"," VALUE} ")"
+import scan { Scanner }
+import ./fleet { Choice, Configuration, Fleet }
+
+pub type Condition =
+  | one_of(List<Choice>)
+  | unless(Condition)
+  | all_of(List<Condition>)
+  | any_of(List<Condition>)
+
+pub fn Condition.holds(self, configuration: Configuration) -> Bool {
+  match self {
+    :one_of(choices) => choices.any(choice => configuration.has(choice))
+    :unless(inner) => not inner.holds(configuration)
+    :all_of(parts) => parts.all(part => part.holds(configuration))
+    :any_of(parts) => parts.any(part => part.holds(configuration))
+  }
+}
+
+const word_ends = ascii_set(" (),=!'")
+
+pub fn parse(text: Str, cars: Fleet) -> Condition {
+  var input = scan.new(text)
+  condition = parse_condition(edit input, cars) catch TooDeep {} {
+    fail input.error("this is nested too deeply")
+  }
+
+  if input.skip_to_token() is not none { fail input.error("expected `and`, `or` or the end") }
+  condition
+}
+
+// There's only one `except`, since people disagree on what `a except b except c` means.
+fn parse_condition(edit input: Scanner, cars: Fleet) -> Condition {
+  included = parse_any(edit input, cars)
+  if not eat_keyword(edit input, "except") { return included }
+  :all_of([included, :unless(parse_any(edit input, cars))])
+}
+
+fn parse_any(edit input: Scanner, cars: Fleet) -> Condition {
+  var parts: List<Condition> = [parse_all(edit input, cars)]
+  while eat_keyword(edit input, "or") { parts.push(parse_all(edit input, cars)) }
+  if parts.size == 1 { parts.remove(0) } else { :any_of(parts) }
+}
+
+fn parse_all(edit input: Scanner, cars: Fleet) -> Condition {
+  var parts: List<Condition> = [parse_term(edit input, cars)]
+  while eat_keyword(edit input, "and") {
+    start = token_start(edit input)
+    part = parse_term(edit input, cars)
+
+    // `except market = JP and market = KR` reads well in English, but would except nobody.
+    if parts.any(earlier => contradict(earlier, part)) {
+      fail input.error_at(start, "an option can't have two values at once, so use `or` or `in`")
+    }
+
+    parts.push(part)
+  }
+
+  if parts.size == 1 { parts.remove(0) } else { :all_of(parts) }
+}
+
+fn contradict(first: Condition, second: Condition) -> Bool {
+  :one_of(these) = first else return false
+  :one_of(those) = second else return false
+  these.all(this => those.all(that => this.option == that.option and this.value != that.value))
+}
+
+fn parse_term(edit input: Scanner, cars: Fleet) -> Condition {
+  max_depth 500  // This only protects the stack.
+
+  if eat_keyword(edit input, "always") { return :all_of([]) }
+  if eat_keyword(edit input, "not") { return :unless(parse_term(edit input, cars)) }
+  if not input.eat_token("(") { return parse_comparison(edit input, cars) }
+  inner = parse_condition(edit input, cars)
+  input.expect_token(")")
+  inner
+}
+
+fn parse_comparison(edit input: Scanner, cars: Fleet) -> Condition {
+  start = token_start(edit input)
+  name = parse_name(edit input, "an option")
+  option = cars.find_option(name) else fail input.error_at(start, "there's no option named {name}")
+  if input.eat_token("=") { return :one_of([parse_value(edit input, cars, option)]) }
+  if input.eat_token("!=") {
+    return :unless(:one_of([parse_value(edit input, cars, option)]))
+  }
+
+  if eat_keyword(edit input, "in") { return :one_of(parse_values(edit input, cars, option)) }
+  if eat_keyword(edit input, "not") {
+    if not eat_keyword(edit input, "in") { fail input.error("expected `in`") }
+    return :unless(:one_of(parse_values(edit input, cars, option)))
+  }
+
+  if not cars.options[option].is_switch() {
+    fail input.error_at(start, "{name} isn't just yes or no, so it needs `=`, `!=` or `in`")
+  }
+
+  yes = cars.options[option].find("yes") else panic("Fleet.parse gives a switch both values")
+  :one_of([Choice { option, value: yes }])
+}
+
+fn parse_values(edit input: Scanner, cars: Fleet, option: Size) -> List<Choice> {
+  input.expect_token("(")
+  var choices: List<Choice> = [parse_value(edit input, cars, option)]
+  while input.eat_token(",") { choices.push(parse_value(edit input, cars, option)) }
+  input.expect_token(")")
+  choices
+}
+
+fn parse_value(edit input: Scanner, cars: Fleet, option: Size) -> Choice {
+  start = token_start(edit input)
+  name = parse_name(edit input, "a value")
+  value = cars.options[option].find(name) else {
+    problem = "no configuration has {cars.options[option].name} = {name}"
+    fail input.error_at(start, "{problem} (if that's no typo, list it in {fleet.unbuilt_file})")
+  }
+
+  Choice { option, value }
+}
+
+// Reads a word, or any text in single quotes, where two quotes stand for one.
+fn parse_name(edit input: Scanner, expected: Str) -> Text {
+  if not input.eat_token("'") {
+    word = input.eat_until_one_of(word_ends)
+    if word.is_empty() { fail input.error("expected {expected}") }
+    return word
+  }
+
+  var name = ""
+  loop {
+    name.add(input.eat_until('\''))
+    if not input.eat("'") { fail input.error("expected a closing quote") }
+    if not input.eat("'") { return name }
+    name.push('\'')
+  }
+}
+
+fn eat_keyword(edit input: Scanner, keyword: Str) -> Bool {
+  _ = input.skip_to_token()
+  var ahead = input
+  if not ahead.eat_until_one_of(word_ends).equals_no_case_ascii(keyword) { return false }
+  input = ahead
+  true
+}
+
+fn token_start(edit input: Scanner) -> Size {
+  _ = input.skip_to_token()
+  input.offset()
+}
