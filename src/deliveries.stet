@@ -1,0 +1,87 @@
+// The files that suppliers deliver, each with its slot, its condition and what it replaces.
+import ./conditions { Condition }
+import ./fleet { Fleet }
+import ./sheets { BadRow, Row, Sheet }
+
+pub const deliveries_file = "deliveries.csv"
+
+const columns: List<Text> = ["delivery", "supplier", "slot", "file", "condition", "replaces"]
+
+pub type Digest = Text where it.size == 64, "must be a SHA-256 in hex"
+
+// A file as a vehicle receives it. Who delivered it, and from where, is no part of its identity.
+pub data File { slot: Text, name: Text, sha256: Digest }
+
+pub data Delivery {
+  name: Text,
+  supplier: Text,
+  path: Text,  // inside the source folder
+  file: File,
+  condition: Condition,
+  replaces: List<Text>,
+}
+
+// `digest_of` is given the path of each delivered file.
+pub fn parse(text: Str, cars: Fleet, digest_of: fn(Str) -> Digest fails BadRow) -> List<Delivery> {
+  sheet = Sheet(deliveries_file, text, columns)
+
+  // A column such as "except in" would look as if it narrowed the conditions.
+  if sheet.columns.first_where(column => not columns.has(column)) is some(unknown) {
+    message = "unknown column {unknown}"
+    fail sheets.Invalid { mistakes: [sheets.Mistake { file: deliveries_file, line: 1, message }] }
+  }
+
+  slots = slots_by_delivery(sheet)
+  var deliveries = List<Delivery>()
+  sheet.each_row(row => {
+    condition = read_condition(row, cars)
+    replaces = read_replaces(row, slots)
+    path = row.required("file")
+    (_, file_name) = path.cut_last('/')
+    file = File { slot: row.required("slot"), name: file_name else path, sha256: digest_of(path) }
+    name = row.required("delivery")
+    supplier = row.required("supplier")
+    deliveries.push(Delivery { name, supplier, path, file, condition, replaces })
+  })
+
+  deliveries
+}
+
+// This is a pass of its own, since a delivery may replace one in a later row.
+fn slots_by_delivery(sheet: Sheet) -> Map<Text, Text> {
+  var slots = Map<Text, Text>()
+  sheet.each_row(row => {
+    name = row.required("delivery")
+    if not row.names("delivery").has(name) {
+      fail BadRow { message: "a delivery's name can't have a space, a comma or a semicolon" }
+    }
+
+    if slots.has(name) { fail BadRow { message: "{name} is listed twice" } }
+    slot = row.required("slot")
+    fleet.check_slot_name(slot)
+    slots[name] = slot
+  })
+
+  slots
+}
+
+// A blank is refused, since a forgotten condition would send the file to every vehicle.
+fn read_condition(row: Row, cars: Fleet) -> Condition {
+  text = row.required("condition")
+  conditions.parse(text, cars) catch e {
+    fail BadRow { message: "condition, at character {e.column}: {e.message}" }
+  }
+}
+
+fn read_replaces(row: Row, slots: Map<Text, Text>) -> List<Text> {
+  names = row.names("replaces")
+  for name in names {
+    slot = slots.get(name) else fail BadRow { message: "it replaces {name}, which isn't listed" }
+    if name == row.required("delivery") { fail BadRow { message: "it replaces itself" } }
+    if slot != row.required("slot") {
+      fail BadRow { message: "it replaces {name}, which is for another slot ({slot})" }
+    }
+  }
+
+  names
+}

@@ -1,0 +1,56 @@
+import ./helpers { deliveries_header, digest, mistakes_of }
+
+fn parse_text(text: Str) -> List<Delivery> {
+  parse(text, Fleet.parse("configuration,heated,slots\na,yes,seats\n"), path => digest(path))
+}
+
+fn mistakes(rows: Str) -> List<Text> {
+  mistakes_of(() => { _ = parse_text(deliveries_header + rows) })
+}
+
+test "a delivery may replace several, in any row" {
+  rows = """
+    v1,Acme,seats,one.bin,always,
+    v3,Acme,seats,acme/3/seat.bin,always,v1 v2
+    v2,Acme,seats,two.bin,heated,
+    """
+
+  parsed = parse_text(deliveries_header + rows)
+  expect parsed.map(delivery => delivery.file.name) == ["one.bin", "seat.bin", "two.bin"]
+  expect parsed[1] == Delivery {
+    name: "v3",
+    supplier: "Acme",
+    path: "acme/3/seat.bin",
+    file: File { slot: "seats", name: "seat.bin", sha256: digest("acme/3/seat.bin") },
+    condition: :all_of([]),
+    replaces: ["v1", "v2"],
+  }
+}
+
+test "a name has to pick out one delivery, and a slot has to be a safe name" {
+  expect mistakes("a,S,x,f,always,\na,S,x,f,always,\nb c,S,x,f,always,\nd,S,../x,f,always,") == [
+    "deliveries.csv:3: a is listed twice",
+    "deliveries.csv:4: a delivery's name can't have a space, a comma or a semicolon",
+    "deliveries.csv:5: slot ../x may only have letters, digits, _, - and inner dots",
+  ]
+}
+
+test "a replacement has to name another delivery for the same slot" {
+  expect mistakes("a,S,x,f,always,a\nb,S,x,f,always,z\nc,S,y,f,always,a") == [
+    "deliveries.csv:2: it replaces itself",
+    "deliveries.csv:3: it replaces z, which isn't listed",
+    "deliveries.csv:4: it replaces a, which is for another slot (x)",
+  ]
+}
+
+test "a condition has to be given and valid" {
+  expect mistakes("a,S,x,f,,\nb,S,x,f,not cooled,") == [
+    "deliveries.csv:2: condition is blank",
+    "deliveries.csv:3: condition, at character 5: there's no option named cooled",
+  ]
+}
+
+test "an unknown column isn't ignored" {
+  expect mistakes_of(() => { _ = parse_text("except," + deliveries_header) })
+    == ["deliveries.csv:1: unknown column except"]
+}
