@@ -1,0 +1,91 @@
+// Decides which delivery fills one slot of one configuration.
+import ./deliveries { Delivery }
+import ./fleet { Configuration }
+
+pub type Catalog { pub readonly deliveries: List<Delivery>, by_slot: Map<Text, List<Size>> }
+  claim indexes(@by_slot, @deliveries, @deliveries.size)
+
+// Each number is a position in `Catalog.deliveries`.
+pub type Selection = chosen(Size) | gap | overlap(List<Size>)
+
+// Whether `by_slot` lists the first `count` deliveries, each under its own slot.
+spec fn indexes(by_slot: Map<Text, List<Size>>, listed: [Delivery], count: Int) -> Bool {
+  0 <= count <= listed.size
+    and every slot, ids in by_slot {
+      every id in ids { id < count and listed[id].file.slot == slot }
+    }
+    and every id in 0..count {
+      by_slot.get(listed[id].file.slot) is some(ids) and ids.has(id)
+    }
+}
+
+// The delivery is for this slot, and the configuration meets its condition.
+pub spec fn Catalog.applies(self, id: Int, car: Configuration, slot: Str) -> Bool {
+  0 <= id < @deliveries.size
+    and @deliveries[id].file.slot == slot
+    and @deliveries[id].condition.holds(car)
+}
+
+// The delivery applies, it names every other one that does as replaced, and none of those names it.
+pub spec fn Catalog.prevails(self, id: Int, car: Configuration, slot: Str) -> Bool {
+  @applies(id, car, slot) and every rival in 0..@deliveries.size {
+    if rival != id and @applies(rival, car, slot) {
+      @deliveries[id].replaces.has(@deliveries[rival].name)
+        and not @deliveries[rival].replaces.has(@deliveries[id].name)
+    }
+  }
+}
+
+pub fn Catalog.new(take listed: List<Delivery>) -> Catalog {
+  claim result.deliveries == old listed
+
+  var by_slot = Map<Text, List<Size>>()
+  for id, delivery in listed {
+    invariant indexes(by_slot, listed, id)
+
+    by_slot.get_or_insert(delivery.file.slot, []).push(id)
+  }
+
+  Catalog { deliveries: listed, by_slot }
+}
+
+pub fn Catalog.select(self, car: Configuration, slot: Str) -> Selection {
+  claim if result is :chosen(id) { @prevails(id, car, slot) }
+  claim if result is not :chosen(_) {
+    every id in 0..@deliveries.size { not @prevails(id, car, slot) }
+  }
+
+  claim if result is :gap {
+    every id in 0..@deliveries.size { not @applies(id, car, slot) }
+  }
+
+  claim if result is :overlap(ids) {
+    not ids.is_empty()
+      and every id in 0..@deliveries.size { ids.has(id) == @applies(id, car, slot) }
+  }
+
+  candidates = @candidates(car, slot)
+  if candidates.is_empty() { return :gap }
+  for id in candidates {
+    if candidates.all(rival => rival == id or supersedes(@deliveries[id], @deliveries[rival])) {
+      return :chosen(id)
+    }
+  }
+
+  :overlap(candidates)
+}
+
+fn Catalog.candidates(self, car: Configuration, slot: Str) -> List<Size> {
+  claim every id in result { @applies(id, car, slot) }
+  claim every id in 0..@deliveries.size {
+    if @applies(id, car, slot) { result.has(id) }
+  }
+
+  offered = @by_slot.get(slot) else return []
+  offered.filter(id => @deliveries[id].condition.holds(car))
+}
+
+// If two deliveries each claim to replace the other, neither does.
+fn supersedes(newer: Delivery, older: Delivery) -> Bool {
+  newer.replaces.has(older.name) and not older.replaces.has(newer.name)
+}
