@@ -1,0 +1,94 @@
+// Sorts the configurations into groups that get the same files, and those that are blocked.
+import ./catalog { Catalog }
+import ./deliveries { File }
+import ./fleet { Configuration }
+
+// Why a slot can't be filled.
+pub type Fault = gap(slot: Text) | overlap(slot: Text, deliveries: List<Size>)
+
+type Outcome = ready(List<File>) | blocked(List<Fault>)
+
+// Each number is a position in the list of configurations.
+pub data Plan { groups: Map<List<File>, List<Size>>, blocked: Map<Size, List<Fault>> }
+
+// There's one file for each slot, and it's from the delivery that prevails there.
+pub spec fn is_file_set(files: [File], car: Configuration, offers: Catalog) -> Bool {
+  files.size == car.slots.size
+    and every at in 0..files.size { fills(files[at], car, car.slots[at], offers) }
+}
+
+pub spec fn fills(file: File, car: Configuration, slot: Str, offers: Catalog) -> Bool {
+  any id in 0..offers.deliveries.size {
+    offers.prevails(id, car, slot) and offers.deliveries[id].file == file
+  }
+}
+
+// In one of its slots, no delivery prevails.
+pub spec fn has_fault(car: Configuration, offers: Catalog) -> Bool {
+  any slot in car.slots {
+    every id in 0..offers.deliveries.size { not offers.prevails(id, car, slot) }
+  }
+}
+
+pub fn Plan.new(cars: [Configuration], offers: Catalog) -> Plan {
+  // A group's files are the complete set of each of its members. They're also its key, so no two
+  // groups have the same.
+  claim every files, members in result.groups {
+    every member in members {
+      member < cars.size and is_file_set(files, cars[member], offers)
+    }
+  }
+
+  // Just the configurations with a gap or an overlap are blocked, and each other one has a group.
+  claim every at in 0..cars.size { result.blocked.has(at) == has_fault(cars[at], offers) }
+  claim every at in 0..cars.size {
+    result.blocked.has(at) or any _, members in result.groups { members.has(at) }
+  }
+
+  var groups = Map<List<File>, List<Size>>(), blocked = Map<Size, List<Fault>>()
+  for at, car in cars {
+    match outcome_for(car, offers) {
+      :ready(files) => groups.get_or_insert(files, []).push(at)
+      :blocked(faults) => blocked[at] = faults
+    }
+  }
+
+  Plan { groups, blocked }
+}
+
+fn outcome_for(car: Configuration, offers: Catalog) -> Outcome {
+  claim if result is :ready(files) { is_file_set(files, car, offers) }
+  claim (result is :blocked(_)) == has_fault(car, offers)
+
+  var files = List<File>(), faults = List<Fault>()
+  for slot in car.slots {
+    match offers.select(car, slot) {
+      :chosen(id) => files.push(offers.deliveries[id].file)
+      :gap => faults.push(:gap(slot))
+      :overlap(ids) => faults.push(:overlap(slot, ids))
+    }
+  }
+
+  if faults.is_empty() { :ready(files) } else { :blocked(faults) }
+}
+
+// No vehicle gets a file that wasn't delivered for it, or gets one in the wrong slot.
+pub proof fn files_suit_the_vehicle(files: [File], car: Configuration, offers: Catalog) {
+  require is_file_set(files, car, offers)
+  claim every at in 0..files.size { files[at].slot == car.slots[at] }
+  claim every file in files {
+    any delivery in offers.deliveries { delivery.file == file and delivery.condition.holds(car) }
+  }
+}
+
+// No configuration could be in two groups, or in a group and also blocked.
+pub proof fn outcome_is_unambiguous(
+  files: [File],
+  others: [File],
+  car: Configuration,
+  offers: Catalog,
+) {
+  require is_file_set(files, car, offers)
+  claim if is_file_set(others, car, offers) { others == files }
+  claim not has_fault(car, offers)
+}
