@@ -153,3 +153,9 @@ fn token_start(edit input: Scanner) -> Size {
   _ = input.skip_to_token()
   input.offset()
 }
+
+// Spells an option or a value so that `parse` reads it back.
+pub fn spell(name: Str) -> Text {
+  is_plain = name.find_in(word_ends) is none and name.lower_ascii() is not "always" | "not"
+  if is_plain { name } else { "'" + name.replace("'", "''") + "'" }
+}

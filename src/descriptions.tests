@@ -1,0 +1,74 @@
+// Every combination of these options, some of whose names need quotes.
+fn all_combinations() -> Fleet {
+  var rows = List<Text>()
+  for market in ["DE", "JP", "Côte d'Ivoire"] {
+    for drive in ["left", "right"] {
+      for heated in ["yes", "no"] {
+        for odd in ["always", "in"] { rows.push("c{rows.size},{market},{drive},{heated},{odd},x") }
+      }
+    }
+  }
+
+  Fleet.parse("configuration,market,drive,heated,not,slots\n" + rows.join("\n"))
+}
+
+fn meeting(cars: Fleet, text: Str) -> List<Size> {
+  condition = conditions.parse(text, cars)
+  var members = List<Size>()
+  for at, car in cars.configurations {
+    if condition.holds(car) { members.push(at) }
+  }
+
+  members
+}
+
+fn described(text: Str, among: Str = "always") -> Text? {
+  cars = all_combinations()
+  Describer(cars).exact_condition(meeting(cars, text), BitSet.of(meeting(cars, among)))
+}
+
+test "a short condition is found again from its configurations" {
+  text = each(
+    "always",
+    "heated = no",
+    "market = JP and drive = right",
+    "market in (DE, 'Côte d''Ivoire') and heated = yes",
+    "(market = DE and drive = left) or (market = JP and heated = no)",
+    "'not' = 'always'",
+  )
+
+  expect described(text) == text
+}
+
+test "a condition only has to tell the members from those they're among" {
+  expect described("market = JP and heated", among: "heated") == "market = JP"
+}
+
+test "no condition tells two configurations with the same options apart" {
+  cars = Fleet.parse("configuration,market,slots\na,DE,x\nb,DE,x\n")
+  expect Describer(cars).exact_condition([0], BitSet.of([0, 1])) is none
+}
+
+test "the shared options are those that every member has" {
+  cars = all_combinations()
+  describer = Describer(cars)
+  expect describer.shared_options(meeting(cars, "market != DE and heated and drive = left"))
+    == "drive = left, heated = yes"
+  expect describer.shared_options(meeting(cars, "heated or drive = left")) == "none"
+}
+
+type Position = Size where it < 24
+
+test "a condition that's found picks exactly the members" (
+  members: List<Position>,
+  others: List<Position>,
+) {
+  if members.is_empty() { return }
+  cars = all_combinations()
+  among = BitSet.of(members + others)
+  if Describer(cars).exact_condition(members, among) is some(text) {
+    expect meeting(cars, text).filter(at => among.has(at)) == BitSet.of(members).list()
+  } else {
+    expect BitSet.of(members).count() > 4
+  }
+}
