@@ -1,4 +1,5 @@
 // The files that suppliers deliver, each with its slot, its condition and what it replaces.
+import json { Json }
 import ./conditions { Condition }
 import ./fleet { Fleet }
 import ./sheets { BadRow, Row, Sheet }
@@ -11,6 +12,8 @@ pub type Digest = Text where it.size == 64, "must be a SHA-256 in hex"
 
 // A file as a vehicle receives it. Who delivered it, and from where, is no part of its identity.
 pub data File { slot: Text, name: Text, sha256: Digest }
+
+pub File is Json
 
 pub data Delivery {
   name: Text,

@@ -1,0 +1,94 @@
+// The record of a release: its folders, what each holds, and which configurations each is for.
+import codec
+import json { Json }
+import sha256
+import ./deliveries { File }
+import ./fleet { Configuration }
+import ./plans { Plan }
+
+pub const record_file = "release.json"
+
+pub data Group { folder: Text, configurations: List<Text>, files: List<File> }
+
+pub data Release { groups: List<Group>, blocked: List<Text> }
+
+pub Release is Json { is_saved = true }
+
+// A saved record that can't be a true one.
+pub data Damaged { message: Text }
+
+pub fn Release.new(plan: Plan, cars: [Configuration]) -> Release {
+  // The release has the plan's groups, and no two of them share a folder.
+  claim result.groups.size == plan.groups.size
+  claim every at, planned in plan.groups.entry_list() {
+    result.groups[at].files == planned.key
+      and are_names_of(result.groups[at].configurations, planned.value, cars)
+  }
+
+  claim every at, group in result.groups {
+    every earlier in 0..at { result.groups[earlier].folder != group.folder }
+  }
+
+  groups = plan.groups.map((files, members) => Group {
+    folder: folder_for(files),
+    configurations: names_of(members, cars),
+    files,
+  })
+
+  if repeated(groups.map(group => group.folder)) is not none {
+    panic("two file sets have the same 64-bit hash")
+  }
+
+  Release { groups, blocked: names_of(plan.blocked.keys(), cars) }
+}
+
+pub spec fn are_names_of(names: [Text], members: [Size], cars: [Configuration]) -> Bool {
+  names.size == members.size
+    and every at, member in members { member < cars.size and names[at] == cars[member].name }
+}
+
+fn names_of(members: [Size], cars: [Configuration]) -> List<Text> {
+  claim are_names_of(result, members, cars)
+
+  members.map(member => cars[member].name)
+}
+
+// The name comes from the contents, so a set keeps it from one release to the next.
+fn folder_for(files: [File]) -> Text {
+  var hash = sha256.Sha256()
+  for file in files { hash.add("{file.sha256}  {file.slot}/{file.name}\n") }
+  "set-{codec.hex(hash.digest()[..8])}"
+}
+
+pub fn Release.encode(self) -> Text { json.pretty(json.encode(self)) + "\n" }
+
+pub fn Release.decode(saved: [u8]) -> Release {
+  release = json.decode_strict<Release>(saved) catch e { fail Damaged { message: "{e}" } }
+  if repeated(release.groups.flat_map(group => group.configurations) + release.blocked)
+      is some(name) {
+    fail Damaged { message: "{name} is listed twice" }
+  }
+
+  for group in release.groups {
+    if repeated(group.files.map(file => file.slot)) is some(slot) {
+      fail Damaged { message: "{group.folder} has two files for {slot}" }
+    }
+  }
+
+  release
+}
+
+fn repeated(names: [Text]) -> Text? {
+  claim if result is none {
+    every at, name in names {
+      every earlier in 0..at { names[earlier] != name }
+    }
+  }
+
+  var seen = Set<Text>()
+  for name in names {
+    if not seen.add(name) { return name }
+  }
+
+  none
+}
