@@ -55,7 +55,7 @@ pub fn Describer.exact_condition(self, members: [Size], among: BitSet) -> Text? 
   if others.is_empty() { return "always" }
   while uncovered.first_from(0) is some(seed) {
     if alternatives.size == max_alternatives { return none }
-    var tests = try @separate(@cars.configurations[seed], uncovered, others)
+    var tests = try @separate(@cars.configurations[seed], copy uncovered, copy others)
     @drop_needless(edit tests, others)
     @widen(edit tests, uncovered, others)
     uncovered.remove_all(@passing(tests, uncovered))
@@ -123,14 +123,15 @@ fn Describer.widen(self, edit tests: List<Test>, wanted: BitSet, others: BitSet)
   }
 }
 
-fn Describer.passing(self, tests: [Test], take candidates: BitSet) -> BitSet {
+fn Describer.passing(self, tests: [Test], candidates: BitSet) -> BitSet {
+  var passed = copy candidates
   for test in tests {
     var accepted = BitSet()
     for value in test.values { accepted.add_all(@holders[test.option][value]) }
-    candidates.retain_all(accepted)
+    passed.retain_all(accepted)
   }
 
-  candidates
+  passed
 }
 
 fn Describer.written(self, test: Test) -> Text {

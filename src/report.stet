@@ -1,0 +1,119 @@
+// Writes the preview of a release.
+import bitset { BitSet }
+import printf
+import ./catalog { Catalog }
+import ./deliveries { Delivery }
+import ./descriptions { Describer }
+import ./fleet { Fleet }
+import ./plans { Fault, Plan }
+import ./releases { Release }
+
+const short_list_size = 8
+
+type Report {
+  cars: read Fleet,
+  offers: read Catalog,
+  describer: Describer,
+  needing: Map<Text, BitSet>,  // the configurations that need each slot
+  lists_all: Bool,
+}
+
+// What needs attention comes last, where it stays on the screen.
+pub fn preview(
+  cars: Fleet,
+  offers: Catalog,
+  plan: Plan,
+  release: Release,
+  lists_all: Bool,
+) -> Text {
+  report = Report { cars, offers, describer: Describer(cars), needing: needing(cars), lists_all }
+  paragraphs =
+    report.groups(plan, release) + report.unused() + report.faults(plan) + [summary(cars, release)]
+  paragraphs.join("\n")
+}
+
+fn needing(cars: Fleet) -> Map<Text, BitSet> {
+  var by_slot = Map<Text, BitSet>()
+  for at, car in cars.configurations {
+    for slot in car.slots { by_slot.get_or_insert(slot, BitSet()).add(at) }
+  }
+
+  by_slot
+}
+
+fn Report.groups(self, plan: Plan, release: Release) -> List<Text> {
+  release.groups.map(group => {
+    members = plan.groups[group.files]
+    paragraph("Folder {group.folder}: {configurations(members.size)}", [
+      "files: {@list(group.files.map(file => "{file.slot}/{file.name}"))}",
+      "shared options: {@describer.shared_options(members)}",
+      "configurations: {@list(group.configurations)}",
+    ])
+  })
+}
+
+// A misspelled slot would otherwise go unnoticed if an older delivery fills the real one.
+fn Report.unused(self) -> List<Text> {
+  @offers.deliveries.filter_map(delivery => {
+    paragraph("Unused delivery {label(delivery)}: {try @why_unused(delivery)}", [])
+  })
+}
+
+fn Report.why_unused(self, delivery: Delivery) -> Text? {
+  slot = delivery.file.slot
+  members = @needing.get(slot) else return "no configuration needs {slot}"
+  if members.iter().any(at => delivery.condition.holds(@cars.configurations[at])) { return none }
+  "no configuration that needs {slot} meets its condition"
+}
+
+fn Report.faults(self, plan: Plan) -> List<Text> {
+  var by_fault = Map<Fault, List<Size>>()
+  for at, faults in plan.blocked {
+    for fault in faults { by_fault.get_or_insert(fault, []).push(at) }
+  }
+
+  by_fault.map((fault, members) => match fault {
+    :gap(slot) => paragraph(
+      "Gap in {slot}: {configurations(members.size)} blocked",
+      @describe(members, @needing[slot]),
+    )
+    :overlap(slot, ids) => paragraph(
+      "Overlap in {slot}: {configurations(members.size)} blocked",
+      ["deliveries: {@list(ids.map(id => label(@offers.deliveries[id])))}"]
+        + @describe(members, @needing[slot]),
+    )
+  })
+}
+
+fn summary(cars: Fleet, release: Release) -> Text {
+  total = cars.configurations.size
+  blocked = release.blocked.size
+  folders = release.groups.size.with_noun("folder", "folders")
+  "{configurations(total)}: {total - blocked} ready in {folders}, {blocked} blocked.\n"
+}
+
+fn Report.describe(self, members: [Size], among: BitSet) -> List<Text> {
+  var lines = List<Text>()
+  if @describer.exact_condition(members, among) is some(condition) {
+    lines.push("when: {condition}")
+  }
+
+  lines.push("shared options: {@describer.shared_options(members)}")
+  lines.push("configurations: {@list(members.map(at => @cars.configurations[at].name))}")
+  lines
+}
+
+fn Report.list(self, items: [Text]) -> Text {
+  if @lists_all or items.size <= short_list_size { return items.join(", ") }
+  "{items[..short_list_size].join(", ")} and {items.size - short_list_size} more (see --all)"
+}
+
+fn paragraph(heading: Str, lines: [Text]) -> Text {
+  var text = "{printf.replace_control_chars(heading)}\n"
+  for line in lines { text.add("  {printf.replace_control_chars(line)}\n") }
+  text
+}
+
+fn label(delivery: Delivery) -> Text { "{delivery.name} ({delivery.supplier})" }
+
+fn configurations(count: Int) -> Text { count.with_noun("configuration", "configurations") }
