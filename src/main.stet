@@ -1,5 +1,7 @@
 // The command line: its commands, its messages and its exit codes.
 import cli
+import error
+import file_trees
 import io
 import system
 import ./plans { Plan }
@@ -7,6 +9,16 @@ import ./releases { Release }
 import ./report
 import ./sheets
 import ./sources { Source }
+import ./staging
+
+// The only thing that's ever written is a new release.
+claim never uses files except [
+  files.read,
+  file_trees.save_tree_with,
+  file_trees.TreeWriter.add_file,
+]
+
+claim before file_trees.save_tree_with(_, options, _) { not options.replace_target }
 
 const some_blocked: u8 = 1
 const failed: u8 = 2
@@ -20,9 +32,17 @@ data Options {
 }
 
 type Command =
-  | preview(source: cli.File)  // show the folders, gaps and overlaps, and write nothing
+  | preview(source: cli.File)       // show the folders, gaps and overlaps, and write nothing
+  | stage(source: cli.File, Stage)  // show that preview, and then write the release
+
+data Stage {
+  out: cli.File,  // the folder to create for the release
+}
 
 Options is cli.Cli { command as "COMMAND" }
+Stage is cli.Cli { out as "--out FOLDER" }
+
+data Refused { message: Text }
 
 fn show_preview(source: Source, options: Options) -> Release {
   cars = source.cars.configurations
@@ -32,20 +52,41 @@ fn show_preview(source: Source, options: Options) -> Release {
   release
 }
 
+fn stage(folder: Path, out: Path, options: Options) -> Release {
+  if io.stat_no_follow(out) is not none {
+    fail Refused { message: "{out.display()} already exists, and a release is never overwritten" }
+  }
+
+  source = Source.open(folder)
+  release = show_preview(source, options)
+  if release.groups.is_empty() {
+    fail Refused { message: "every configuration is blocked, so nothing was staged" }
+  }
+
+  staging.stage(release, source, out)
+  say("staged {release.groups.size.with_noun("folder", "folders")} in {out.display()}")
+  release
+}
+
 fn run(options: Options) -> Release {
+  claim if options.command is :preview(_) { file_trees.save_tree_with never called }
+
   match options.command {
     :preview(folder) => show_preview(Source.open(folder.path()), options)
+    :stage(folder, to) => stage(folder.path(), to.out.path(), options)
   }
 }
 
-fn complain(message: Str) { Log.line("stager: {system.unquoted_line(message)}") }
+fn say(message: Str) { Log.line("stager: {system.unquoted_line(message)}") }
 
 fn main() -> u8 {
   options = cli.read<Options>("stager") catch e { return cli.report(e) }
   release = run(options) catch failure {
     match failure {
-      sheets.Invalid(invalid) => for mistake in invalid.mistakes { complain("{mistake}") }
-      io.Error(e) => complain(e.unquoted())
+      sheets.Invalid(invalid) => for mistake in invalid.mistakes { say("{mistake}") }
+      Refused(e) => say(e.message)
+      error.Error(e) => say("staging failed: {e.detail()}")
+      io.Error(e) => say(e.unquoted())
     }
 
     return failed

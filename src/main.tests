@@ -1,13 +1,24 @@
 // These tests run the real main on a simulated machine.
+import sim
 import server/scenarios { CommandResult, read_file, remove_file, run_command, write_file }
+import ./helpers
 
 const example = embed "../example/"
 const january_preview: Str = embed "../test/january.out"
 
-fn with_example(scene: fn()) { scenarios.run(main, autostart: false, files: example, scene) }
+// The machine starts with the example's folders, and with small/, which has just one delivery.
+fn with_example(scene: fn()) {
+  scenarios.run(main, autostart: false, files: example, () => {
+    write_file("small/configurations.csv", "configuration,slots\ncar,x\n")
+    write_file("small/deliveries.csv", helpers.deliveries_header + "a,S,x,f.bin,always,\n")
+    write_file("small/f.bin", "old")
+    scene()
+  })
+}
 
 fn append(path: Str, row: Str) {
-  write_file(path, ((read_file(path) else panic("the example has this file")).bytes) + "{row}\n")
+  text = read_file(path) else panic("the example has this file")
+  write_file(path, "{text}{row}\n")
 }
 
 fn refusal(message: Str) -> CommandResult {
@@ -63,5 +74,90 @@ test "a delivery has to be a file inside the source folder" with scenarios {
     append("january/deliveries.csv", "odd,Lumen,lights,{path},always,")
     outcome = run_command("preview january")
     expect outcome.exit_code == 2 and outcome.stderr.starts_with("stager: deliveries.csv:8: ")
+  })
+}
+
+// Returns the files below a folder, sorted by their paths inside it.
+fn files_in(folder: Str) -> List<(Text, Text)> {
+  var found = List<(Text, Text)>()
+  for path, contents in scenarios.main_host().edit_disk(disk => copy disk.files) {
+    if path.strip_prefix("{folder}/") is some(inside) {
+      found.push((inside, contents.utf8_lossy()))
+    }
+  }
+
+  found.sorted()
+}
+
+test "staging previews, and then writes a folder for each group and none for the blocked"
+    with scenarios {
+  with_example(() => {
+    expect run_command("stage january --out r1") == CommandResult {
+      exit_code: 1,
+      stdout: january_preview,
+      stderr: "stager: staged 3 folders in r1\n",
+    }
+
+    expect read_file("r1/index.csv") == """
+      configuration,folder
+      de-base,set-2a9b747bbb45878c
+      us-base,set-2a9b747bbb45878c
+      de-comfort,set-8a9701656897278c
+      fr-comfort,set-8a9701656897278c
+      uk-comfort,set-cba12835c9486143
+
+      """
+    expect files_in("r1/set-2a9b747bbb45878c")
+      == [("engine/engine-1.hex", ":0100000001FE\n"), ("lights/left.cfg", "dip = right\n")]
+    expect files_in("r1").size == 10
+  })
+}
+
+test "nothing is overwritten, and an empty release isn't staged" with scenarios {
+  with_example(() => {
+    write_file("r1/notes", "mine")
+    expect run_command("stage january --out r1")
+      == refusal("r1 already exists, and a release is never overwritten")
+    expect files_in("r1") == [("notes", "mine")]
+
+    write_file("january/deliveries.csv", helpers.deliveries_header)
+    outcome = run_command("stage january --out r2")
+    expect outcome.exit_code == 2 and outcome.stderr.contains("every configuration is blocked")
+    expect files_in("r2").is_empty()
+  })
+}
+
+test "whatever fails, a release is whole or missing" with scenarios {
+  set_time_limit(120s)
+  with_example(() => scenarios.check_all_or_nothing("stage small --out r1"))
+}
+
+test "two people who stage into one folder don't mix their releases" with scenarios {
+  with_example(
+    () => scenarios.check_concurrent("stage small --out r1", "stage january --out r1", busy: [
+      "busy",
+    ])
+  )
+}
+
+test "a file that changes during a run is never staged under its old digest" with scenarios {
+  with_example(() => {
+    operation = each(1..=200)
+    (outcome, change) = sim.pause_at_file_operation(
+      operation,
+      1m,
+      () => run_command("stage small --out r1"),
+      _ => write_file("small/f.bin", "new"),
+    )
+
+    if operation == 200 { expect change is none }  // So no operation was left out.
+    if outcome.exit_code == 0 {
+      group = Release.decode(read_file("r1/release.json") else panic("it was staged")).groups[0]
+      expect read_file("r1/{group.folder}/x/f.bin").map(text => helpers.digest(text))
+        == group.files[0].sha256
+    } else {
+      expect outcome.exit_code == 2 and outcome.stderr.contains("changed")
+      expect files_in("r1").is_empty()
+    }
   })
 }

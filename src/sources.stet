@@ -3,12 +3,17 @@ import codec
 import io
 import sha256
 import ./catalog { Catalog }
-import ./deliveries { Digest }
+import ./deliveries { Digest, File }
 import ./fleet { Fleet }
 import ./sheets { BadRow, Invalid, Mistake }
 
 // Suppliers choose the paths, so they're read through a Folder, which no path or link can leave.
-pub type Source { folder: io.Folder, pub readonly cars: Fleet, pub readonly offers: Catalog }
+pub type Source {
+  pub readonly cars: Fleet,
+  pub readonly offers: Catalog,
+  folder: io.Folder,
+  paths: Map<Digest, Text>,
+}
 
 pub fn Source.open(path: Path) -> Source {
   folder = io.Folder.open_to_read(path)
@@ -19,19 +24,30 @@ pub fn Source.open(path: Path) -> Source {
   }
 
   listed = deliveries.parse(folder.read_text(deliveries.deliveries_file), cars, delivered => {
-    digest_file(folder, delivered) catch e { fail BadRow { message: e.unquoted() } }
+    digest_file(folder, delivered, _ => {}) catch e { fail BadRow { message: e.unquoted() } }
   })
 
-  Source { folder, cars, offers: Catalog(listed) }
+  paths = Map.of(listed, delivery => (delivery.file.sha256, delivery.path))
+  Source { cars, offers: Catalog(listed), folder, paths }
+}
+
+// Passes on a delivered file's bytes, and then fails if they aren't the ones that were previewed.
+pub fn Source.read_file<E>(self, file: File, add: fn([u8]) fails E) {
+  path = @paths[file.sha256]
+  if digest_file(@folder, path, add) != file.sha256 { fail @folder.error(path, :changed) }
 }
 
 fn read_unbuilt(folder: io.Folder) -> Text? {
   folder.read_text(fleet.unbuilt_file) catch io.Error { reason: :missing, .. } { return none }
 }
 
-fn digest_file(folder: io.Folder, path: Str) -> Digest {
+fn digest_file<E>(folder: io.Folder, path: Str, add: fn([u8]) fails E) -> Digest {
   file = folder.open(path)
   var hash = sha256.Sha256()
-  file.fail_if_changed(() => file.read_with(chunk => hash.add(chunk)))
+  file.fail_if_changed(() => file.read_with(chunk => {
+    hash.add(chunk)
+    add(chunk)
+  }))
+
   codec.hex(hash.digest())
 }

@@ -36,7 +36,10 @@ expect_text err 'deliveries.csv:3: source/v2.bin'
 
 rm source/v2.bin
 head -c 1000000 /dev/urandom > source/v2.bin
-expect_exit 0 "$PROGRAM" preview source
+expect_exit 0 "$PROGRAM" stage source --out first/
+cmp source/v2.bin first/set-*/engine/v2.bin
+expect_exit 2 "$PROGRAM" stage source --out first
+expect_text err 'already exists'
 
 expect_exit 0 "$PROGRAM" --help
 expect_text out usage
