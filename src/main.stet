@@ -4,6 +4,7 @@ import error
 import file_trees
 import io
 import system
+import ./changes
 import ./plans { Plan }
 import ./releases { Release }
 import ./report
@@ -27,34 +28,49 @@ const failed: u8 = 2
 // configurations.csv, deliveries.csv and the delivered files. Exits with 1 if a gap or an overlap
 // blocks any configuration, and with 2 if the command fails.
 data Options {
-  all: Bool,  // don't shorten long lists
+  last: cli.File?,  // the folder of the last release, to compare with
+  all: Bool,        // don't shorten long lists
   command: Command,
 }
 
 type Command =
-  | preview(source: cli.File)       // show the folders, gaps and overlaps, and write nothing
+  | preview(source: cli.File)  // show the folders, changes, gaps and overlaps, and write nothing
   | stage(source: cli.File, Stage)  // show that preview, and then write the release
 
 data Stage {
   out: cli.File,  // the folder to create for the release
 }
 
-Options is cli.Cli { command as "COMMAND" }
+Options is cli.Cli { last as "--last FOLDER", command as "COMMAND" }
 Stage is cli.Cli { out as "--out FOLDER" }
 
 data Refused { message: Text }
+
+fn read_release(folder: Path) -> Release {
+  record: Path = "{folder}/{releases.record_file}"
+  Release.decode(io.read(record)) catch releases.Damaged(e) {
+    fail Refused { message: "{record.display()} is damaged: {e.message}" }
+  }
+}
 
 fn show_preview(source: Source, options: Options) -> Release {
   cars = source.cars.configurations
   plan = Plan(cars, source.offers)
   release = Release(plan, cars)
-  io.write_stdout(report.preview(source.cars, source.offers, plan, release, options.all))
+  comparison = options.last.map(last => changes.compare(read_release(last.path()), release))
+  io.write_stdout(
+    report.preview(source.cars, source.offers, plan, release, comparison, options.all)
+  )
   release
 }
 
 fn stage(folder: Path, out: Path, options: Options) -> Release {
   if io.stat_no_follow(out) is not none {
     fail Refused { message: "{out.display()} already exists, and a release is never overwritten" }
+  }
+
+  if options.last is some(last) and io.is_within(out, last.path()) {
+    fail Refused { message: "{out.display()} is inside the last release" }
   }
 
   source = Source.open(folder)

@@ -5,6 +5,7 @@ import ./helpers
 
 const example = embed "../example/"
 const january_preview: Str = embed "../test/january.out"
+const february_preview: Str = embed "../test/february.out"
 
 // The machine starts with the example's folders, and with small/, which has just one delivery.
 fn with_example(scene: fn()) {
@@ -159,5 +160,46 @@ test "a file that changes during a run is never staged under its old digest" wit
       expect outcome.exit_code == 2 and outcome.stderr.contains("changed")
       expect files_in("r1").is_empty()
     }
+  })
+}
+
+test "both commands show the differences from the last release" with scenarios {
+  with_example(() => {
+    expect run_command("stage january --out r1").exit_code == 1
+    first = files_in("r1")
+    expect run_command("preview february --last r1") == CommandResult { stdout: february_preview }
+    expect run_command("stage february --last r1 --out r2").stdout == february_preview
+    expect run_command("preview february --last r2").stdout.ends_with("0 changed, 9 unchanged.\n")
+    expect files_in("r1") == first
+  })
+}
+
+test "a slot that a configuration gains or loses is shown" with scenarios {
+  with_example(() => {
+    expect run_command("stage small --out r1").exit_code == 0
+    write_file("small/configurations.csv", "configuration,slots\ncar,y\n")
+    append("small/deliveries.csv", "b,S,y,f.bin,always,")
+    lines = run_command("preview small --last r1").stdout
+    expect lines.contains("Added y, f.bin (cba06b57): 1 configuration\n")
+    expect lines.contains("Removed x, f.bin (cba06b57): 1 configuration\n")
+  })
+}
+
+test "a last release that's missing or damaged isn't taken for an empty one" with scenarios {
+  with_example(() => {
+    expect run_command("stage small --last r1 --out r2")
+      == refusal("r1/release.json: no such file or folder")
+    write_file("r1/release.json", `{"groups": [], "blocked": ["a", "a"]}`)
+    expect run_command("stage small --last r1 --out r2")
+      == refusal("r1/release.json is damaged: a is listed twice")
+    expect files_in("r2").is_empty()
+  })
+}
+
+test "a release isn't staged inside the last one" with scenarios {
+  with_example(() => {
+    expect run_command("stage small --out r1").exit_code == 0
+    expect run_command("stage small --last r1 --out r1/r2")
+      == refusal("r1/r2 is inside the last release")
   })
 }

@@ -2,7 +2,8 @@
 import bitset { BitSet }
 import printf
 import ./catalog { Catalog }
-import ./deliveries { Delivery }
+import ./changes { Change, Comparison, Standing }
+import ./deliveries { Delivery, File }
 import ./descriptions { Describer }
 import ./fleet { Fleet }
 import ./plans { Fault, Plan }
@@ -24,11 +25,15 @@ pub fn preview(
   offers: Catalog,
   plan: Plan,
   release: Release,
+  comparison: Comparison?,
   lists_all: Bool,
 ) -> Text {
   report = Report { cars, offers, describer: Describer(cars), needing: needing(cars), lists_all }
-  paragraphs =
-    report.groups(plan, release) + report.unused() + report.faults(plan) + [summary(cars, release)]
+  paragraphs = report.groups(plan, release)
+    + (comparison.map(found => report.changes(found)) else [])
+    + report.unused()
+    + report.faults(plan)
+    + [summary(cars, release) + summary_of_changes(comparison)]
   paragraphs.join("\n")
 }
 
@@ -51,6 +56,43 @@ fn Report.groups(self, plan: Plan, release: Release) -> List<Text> {
     ])
   })
 }
+
+fn Report.changes(self, comparison: Comparison) -> List<Text> {
+  var positions = Map<Text, Size>()
+  for at, car in @cars.configurations { positions[car.name] = at }
+  everyone = BitSet.of(positions.values())
+  ready_in_both = BitSet.of(comparison.ready_in_both.map(name => positions[name]))
+  comparison.affected.map((change, names) => {
+    heading = "{title(change)}: {configurations(names.size)}"
+    if change is :standing(_, :unlisted) {
+      return paragraph(heading, ["configurations: {@list(names)}"])
+    }
+
+    members = names.map(name => positions[name]).sorted()
+    paragraph(
+      heading,
+      @describe(members, if change is :standing(_, _) { everyone } else { ready_in_both }),
+    )
+  })
+}
+
+fn title(change: Change) -> Text {
+  match change {
+    :standing(before, after) => "Was {standing_name(before)}, now {standing_name(after)}"
+    :added(file) => "Added {file.slot}, {version(file)}"
+    :removed(file) => "Removed {file.slot}, {version(file)}"
+    :replaced(before, after) => "Changed {after.slot}, {version(before)} -> {version(after)}"
+  }
+}
+
+table standing_name(standing: Standing) -> Str {
+  :unlisted => "not listed"
+  :blocked  => "blocked"
+  :ready    => "ready"
+}
+
+// The digest shows a change in a file that kept its name.
+fn version(file: File) -> Text { "{file.name} ({file.sha256.first_bytes(8)})" }
 
 // A misspelled slot would otherwise go unnoticed if an older delivery fills the real one.
 fn Report.unused(self) -> List<Text> {
@@ -90,6 +132,11 @@ fn summary(cars: Fleet, release: Release) -> Text {
   blocked = release.blocked.size
   folders = release.groups.size.with_noun("folder", "folders")
   "{configurations(total)}: {total - blocked} ready in {folders}, {blocked} blocked.\n"
+}
+
+fn summary_of_changes(comparison: Comparison?) -> Text {
+  found = comparison else return "No --last release was given, so nothing was compared.\n"
+  "Since the last release: {found.changed_count} changed, {found.unchanged_count} unchanged.\n"
 }
 
 fn Report.describe(self, members: [Size], among: BitSet) -> List<Text> {

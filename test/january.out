@@ -25,3 +25,4 @@ Overlap in lights: 2 configurations blocked
   configurations: jp-base, jp-comfort
 
 9 configurations: 5 ready in 3 folders, 4 blocked.
+No --last release was given, so nothing was compared.

@@ -41,5 +41,10 @@ cmp source/v2.bin first/set-*/engine/v2.bin
 expect_exit 2 "$PROGRAM" stage source --out first
 expect_text err 'already exists'
 
+echo patch >> source/v2.bin
+expect_exit 0 "$PROGRAM" stage source --out second --last first
+expect_text out 'Since the last release: 2 changed, 0 unchanged.'
+cmp source/v2.bin second/set-*/engine/v2.bin
+
 expect_exit 0 "$PROGRAM" --help
 expect_text out usage

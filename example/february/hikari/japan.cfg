@@ -1,0 +1,2 @@
+dip = left
+daytime = off

@@ -1,0 +1,2 @@
+driver = left
+unit = fahrenheit

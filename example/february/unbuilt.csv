@@ -1,0 +1,2 @@
+option,value
+market,MX
