@@ -32,6 +32,14 @@ test "a preview shows the folders, the gaps and the overlaps" with scenarios {
   })
 }
 
+test "gaps and overlaps are listed by slot" with scenarios {
+  with_example(() => {
+    append("small/configurations.csv", "van,z\nbus,y z")
+    expect run_command("preview small").stdout.lines().filter(line => line.starts_with("Gap"))
+      == ["Gap in y: 1 configuration blocked", "Gap in z: 2 configurations blocked"]
+  })
+}
+
 test "a delivery that fits nobody is pointed out" with scenarios {
   with_example(() => {
     write_file("january/unbuilt.csv", "option,value\nmarket,KR\n")

@@ -6,6 +6,12 @@ import ./fleet { Configuration }
 // Why a slot can't be filled.
 pub type Fault = gap(slot: Text) | overlap(slot: Text, deliveries: List<Size>)
 
+pub fn Fault.slot(self) -> Str {
+  match self {
+    :gap(slot) | :overlap(slot, _) => slot
+  }
+}
+
 type Outcome = ready(List<File>) | blocked(List<Fault>)
 
 // Each number is a position in the list of configurations.

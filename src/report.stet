@@ -114,29 +114,33 @@ fn Report.faults(self, plan: Plan) -> List<Text> {
     for fault in faults { by_fault.get_or_insert(fault, []).push(at) }
   }
 
-  by_fault.map((fault, members) => match fault {
-    :gap(slot) => paragraph(
-      "Gap in {slot}: {configurations(members.size)} blocked",
-      @describe(members, @needing[slot]),
-    )
-    :overlap(slot, ids) => paragraph(
-      "Overlap in {slot}: {configurations(members.size)} blocked",
-      ["deliveries: {@list(ids.map(id => label(@offers.deliveries[id])))}"]
-        + @describe(members, @needing[slot]),
-    )
-  })
+  by_fault.keys().sorted_by(fault => fault.slot()).map(fault => @fault(fault, by_fault[fault]))
+}
+
+fn Report.fault(self, fault: Fault, members: [Size]) -> Text {
+  extent = "in {fault.slot()}: {configurations(members.size)} blocked"
+  description = @describe(members, @needing[fault.slot()])
+  match fault {
+    :gap(_) => paragraph("Gap {extent}", description)
+    :overlap(_, ids) => {
+      rivals = ids.map(id => label(@offers.deliveries[id]))
+      paragraph("Overlap {extent}", ["deliveries: {@list(rivals)}"] + description)
+    }
+  }
 }
 
 fn summary(cars: Fleet, release: Release) -> Text {
   total = cars.configurations.size
   blocked = release.blocked.size
   folders = release.groups.size.with_noun("folder", "folders")
-  "{configurations(total)}: {total - blocked} ready in {folders}, {blocked} blocked.\n"
+  ready = (total - blocked).with_commas()
+  "{configurations(total)}: {ready} ready in {folders}, {blocked.with_commas()} blocked.\n"
 }
 
 fn summary_of_changes(comparison: Comparison?) -> Text {
   found = comparison else return "No --last release was given, so nothing was compared.\n"
-  "Since the last release: {found.changed_count} changed, {found.unchanged_count} unchanged.\n"
+  changed = found.changed_count.with_commas()
+  "Since the last release: {changed} changed, {found.unchanged_count.with_commas()} unchanged.\n"
 }
 
 fn Report.describe(self, members: [Size], among: BitSet) -> List<Text> {
@@ -152,7 +156,8 @@ fn Report.describe(self, members: [Size], among: BitSet) -> List<Text> {
 
 fn Report.list(self, items: [Text]) -> Text {
   if @lists_all or items.size <= short_list_size { return items.join(", ") }
-  "{items[..short_list_size].join(", ")} and {items.size - short_list_size} more (see --all)"
+  left_out = items.size - short_list_size
+  "{items[..short_list_size].join(", ")} and {left_out.with_commas()} more (see --all)"
 }
 
 fn paragraph(heading: Str, lines: [Text]) -> Text {

@@ -13,16 +13,16 @@ Folder set-cba12835c9486143: 1 configuration
   shared options: market = UK, drive = right, heated_seats = yes
   configurations: uk-comfort
 
-Gap in seats: 2 configurations blocked
-  when: market in (US, CA)
-  shared options: drive = left, heated_seats = yes
-  configurations: us-comfort, ca-comfort
-
 Overlap in lights: 2 configurations blocked
   deliveries: lights-right (Lumen), lights-japan (Hikari)
   when: market = JP
   shared options: market = JP, drive = right
   configurations: jp-base, jp-comfort
+
+Gap in seats: 2 configurations blocked
+  when: market in (US, CA)
+  shared options: drive = left, heated_seats = yes
+  configurations: us-comfort, ca-comfort
 
 9 configurations: 5 ready in 3 folders, 4 blocked.
 No --last release was given, so nothing was compared.

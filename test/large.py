@@ -62,4 +62,4 @@ for at, (market, values) in enumerate(cars):
 changed = sum((market, values[0]) == (2, "no") for market, values in cars)
 report = run("preview", "source", "--last", "release")
 assert "when: market = m2 and o0 = no\n" in report
-assert report.endswith(f"{changed} changed, {count - changed} unchanged.\n")
+assert report.endswith(f"{changed:,} changed, {count - changed:,} unchanged.\n")
