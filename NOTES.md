@@ -15,3 +15,18 @@
 5. No configuration goes missing: each is either staged or reported as blocked, and only a gap or an overlap blocks it.
 6. What's staged is what that run previewed, byte for byte, and the preview leaves out no difference from the last release.
 7. A release appears whole or not at all, and never overwrites anything. A preview writes nothing.
+
+## Other rules
+- Two files are identical if they have the same slot, file name and bytes, whoever delivered them. Two deliveries of an identical file still overlap.
+- Two deliveries that replace each other still overlap. A delivery can only replace another listed delivery for the same slot.
+- Options, values and keywords ignore case. Slots and deliveries are matched exactly, and so are configurations between releases. Two configurations, or two slots of one, can't differ only by case.
+- Only `replaces` may be blank. Names in `slots` and `replaces` are separated by spaces, commas or semicolons. A slot's name has only ASCII letters, digits, `_`, `-` and inner dots.
+- Sheets are UTF-8, with commas. A mistake in one, an unknown column in deliveries.csv or a delivered file that can't be read stops the whole run.
+- A delivered file's path can't leave the source folder or go through a symbolic link. Only its bytes are copied, and not its permissions or times.
+- `market = JP and market = US` is refused, and so is a second `except` without parentheses. Inside single quotes, `''` is one quote.
+- A delivery that fits no configuration is pointed out, and blocks nothing.
+- The `when` line is left out if no condition with up to four alternatives is found. It uses no option that has over 256 values.
+- The last release is the one that `--last` names, and only its release.json is read. A configuration that was blocked there is shown as "now ready", with no files to compare.
+- A file set's folder has the same name in every release.
+- `--out` can't exist yet or be inside the last release, and its parent folder has to exist. If every configuration is blocked, `stage` writes nothing and exits with 2.
+- A run that's killed can leave a `.partial-tree-of-NAME` folder beside `--out`, which the next run to that name removes.
