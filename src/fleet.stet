@@ -20,13 +20,24 @@ pub type Option {
 // One value of one option, as positions in `Fleet.options` and `Option.values`.
 pub data Choice { option: Size, value: Size }
 
-pub data Configuration {
-  name: Text,
-  values: List<Size>,  // for each option, a position in its values
-  slots: List<Text>,   // sorted, so that equal file sets are equal lists
+pub type Configuration {
+  pub readonly name: Text,
+  pub readonly values: List<Size>,  // for each option, a position in its values
+  pub readonly slots: List<Text>,
 }
+  // The slots are sorted and listed once, so that equal file sets are equal lists.
+  claim is_ascending(@slots)
+  // With no slot, index.csv would send it to a folder that was never made.
+  claim not @slots.is_empty()
 
-pub data Fleet { options: List<Option>, configurations: List<Configuration> }
+pub type Fleet {
+  pub readonly options: List<Option>,
+  pub readonly configurations: List<Configuration>,
+}
+  // A release knows a configuration only by its name.
+  claim @configurations.all_distinct(car => car.name)
+
+pub spec fn is_ascending(slots: [Text]) -> Bool { slots.strictly_sorted((a, b) => a < b) }
 
 pub fn Configuration.has(self, choice: Choice) -> Bool {
   @values.get(choice.option) == choice.value
@@ -69,6 +80,9 @@ fn parse_configurations(text: Str) -> Fleet {
     sheet.columns.filter(name => not fixed_columns.has(name)).map(name => Option { name })
   var configurations = List<Configuration>(), names = Set<Text>()
   sheet.each_row(row => {
+    invariant configurations.all_distinct(car => car.name)
+    invariant every car in configurations { names.has(unicode.name_key(car.name)) }
+
     name = row.required("configuration")
     if not names.add(unicode.name_key(name)) { fail BadRow { message: "{name} is listed twice" } }
     var values = List<Size>()
@@ -80,10 +94,15 @@ fn parse_configurations(text: Str) -> Fleet {
 }
 
 fn read_slots(row: Row) -> List<Text> {
+  claim if succeeds { is_ascending(result) and not result.is_empty() }
+
   slots = row.names("slots")
   if slots.is_empty() { fail BadRow { message: "slots is blank" } }
   var seen = Set<Text>()
-  for slot in slots {
+  for at, slot in slots {
+    invariant slots[..at].all_distinct(name => name)
+    invariant every earlier in slots[..at] { seen.has(earlier.lower_ascii()) }
+
     check_slot_name(slot)
     if not seen.add(slot.lower_ascii()) { fail BadRow { message: "slot {slot} is listed twice" } }
   }

@@ -98,3 +98,27 @@ pub proof fn outcome_is_unambiguous(
   claim if is_file_set(others, car, offers) { others == files }
   claim not has_fault(car, offers)
 }
+
+// Each slot that's needed has exactly one file, and no file is in another slot.
+pub proof fn each_slot_has_one_file(files: [File], car: Configuration, offers: Catalog) {
+  require is_file_set(files, car, offers)
+  claim every slot in car.slots { files.count(file => file.slot == slot) == 1 }
+  claim every file in files { car.slots.has(file.slot) }
+}
+
+// The same files can't come in another order, and so get a second folder.
+pub proof fn same_files_are_one_list(
+  files: [File],
+  car: Configuration,
+  others: [File],
+  other_car: Configuration,
+  offers: Catalog,
+) {
+  require is_file_set(files, car, offers), is_file_set(others, other_car, offers)
+  require every file in files { others.has(file) }, every file in others { files.has(file) }
+  claim files == others
+
+  files_suit_the_vehicle(files, car, offers)
+  files_suit_the_vehicle(others, other_car, offers)
+  same_members_sorted(files, others, (a, b) => a.slot < b.slot)
+}
