@@ -60,7 +60,8 @@ pub fn Catalog.select(self, car: Configuration, slot: Str) -> Selection {
   }
 
   claim if result is :overlap(ids) {
-    not ids.is_empty()
+    ids.size >= 2
+      and every id in ids { id < @deliveries.size }
       and every id in 0..@deliveries.size { ids.has(id) == @applies(id, car, slot) }
   }
 

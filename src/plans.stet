@@ -29,11 +29,37 @@ pub spec fn fills(file: File, car: Configuration, slot: Str, offers: Catalog) ->
   }
 }
 
-// In one of its slots, no delivery prevails.
+pub spec fn is_unfilled(slot: Str, car: Configuration, offers: Catalog) -> Bool {
+  every id in 0..offers.deliveries.size { not offers.prevails(id, car, slot) }
+}
+
 pub spec fn has_fault(car: Configuration, offers: Catalog) -> Bool {
-  any slot in car.slots {
-    every id in 0..offers.deliveries.size { not offers.prevails(id, car, slot) }
+  any slot in car.slots { is_unfilled(slot, car, offers) }
+}
+
+// Nothing applies in a gap. An overlap lists just the deliveries that apply, and none prevails.
+pub spec fn Fault.is_true(self, car: Configuration, offers: Catalog) -> Bool {
+  match self {
+    :gap(slot) => every id in 0..offers.deliveries.size { not offers.applies(id, car, slot) }
+    :overlap(slot, ids) => ids.size >= 2
+      and every id in ids {
+        offers.applies(id, car, slot) and not offers.prevails(id, car, slot)
+      }
+      and every id in 0..offers.deliveries.size {
+        if offers.applies(id, car, slot) { ids.has(id) }
+      }
   }
+}
+
+// Each fault is a true one, and each needed slot that can't be filled has just one.
+pub spec fn are_faults_of(faults: [Fault], car: Configuration, offers: Catalog) -> Bool {
+  faults.all_distinct(fault => fault.slot())
+    and every fault in faults { car.slots.has(fault.slot()) and fault.is_true(car, offers) }
+    and every slot in car.slots {
+      if is_unfilled(slot, car, offers) {
+        any fault in faults { fault.slot() == slot }
+      }
+    }
 }
 
 pub fn Plan.new(cars: [Configuration], offers: Catalog) -> Plan {
@@ -51,6 +77,11 @@ pub fn Plan.new(cars: [Configuration], offers: Catalog) -> Plan {
     result.blocked.has(at) or any _, members in result.groups { members.has(at) }
   }
 
+  // A blocked configuration is listed with all of its faults, and no others.
+  claim every at, faults in result.blocked {
+    at < cars.size and are_faults_of(faults, cars[at], offers)
+  }
+
   var groups = Map<List<File>, List<Size>>(), blocked = Map<Size, List<Fault>>()
   for at, car in cars {
     match outcome_for(car, offers) {
@@ -64,6 +95,7 @@ pub fn Plan.new(cars: [Configuration], offers: Catalog) -> Plan {
 
 fn outcome_for(car: Configuration, offers: Catalog) -> Outcome {
   claim if result is :ready(files) { is_file_set(files, car, offers) }
+  claim if result is :blocked(faults) { are_faults_of(faults, car, offers) }
   claim (result is :blocked(_)) == has_fault(car, offers)
 
   var files = List<File>(), faults = List<Fault>()
