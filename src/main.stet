@@ -8,6 +8,7 @@ import ./changes
 import ./plans { Plan }
 import ./releases { Release }
 import ./report
+import ./rules
 import ./sheets
 import ./sources { Source }
 import ./staging
@@ -54,9 +55,12 @@ fn read_release(folder: Path) -> Release {
 }
 
 fn show_preview(source: Source, options: Options) -> Release {
+  claim if succeeds { rules.are_kept(result, source.cars, source.offers) }
+
   cars = source.cars.configurations
   plan = Plan(cars, source.offers)
   release = Release(plan, cars)
+  proof rules.planning_keeps_them(source.cars, source.offers, plan, release)
   comparison = options.last.map(last => changes.compare(read_release(last.path()), release))
   io.write_stdout(
     report.preview(source.cars, source.offers, plan, release, comparison, options.all)

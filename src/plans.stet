@@ -71,6 +71,10 @@ pub fn Plan.new(cars: [Configuration], offers: Catalog) -> Plan {
     }
   }
 
+  claim every _, members in result.groups {
+    not members.is_empty() and members.all_distinct(member => member)
+  }
+
   // Just the configurations with a gap or an overlap are blocked, and each other one has a group.
   claim every at in 0..cars.size { result.blocked.has(at) == has_fault(cars[at], offers) }
   claim every at in 0..cars.size {
@@ -84,6 +88,13 @@ pub fn Plan.new(cars: [Configuration], offers: Catalog) -> Plan {
 
   var groups = Map<List<File>, List<Size>>(), blocked = Map<Size, List<Fault>>()
   for at, car in cars {
+    invariant every _, members in groups { not members.is_empty() }
+    invariant every _, members in groups {
+      every member in members { member < at }
+    }
+
+    invariant every _, members in groups { members.all_distinct(member => member) }
+
     match outcome_for(car, offers) {
       :ready(files) => groups.get_or_insert(files, []).push(at)
       :blocked(faults) => blocked[at] = faults

@@ -17,6 +17,16 @@ pub Release is Json { is_saved = true }
 // A saved record that can't be a true one.
 pub data Damaged { message: Text }
 
+// No configuration is in two groups, or in one and also blocked, and no slot has two files.
+pub spec fn Release.is_unambiguous(self) -> Bool {
+  every at, group in @groups {
+    group.files.all_distinct(file => file.slot) and every name in group.configurations {
+      not @blocked.has(name)
+        and every earlier in 0..at { not @groups[earlier].configurations.has(name) }
+    }
+  }
+}
+
 pub fn Release.new(plan: Plan, cars: [Configuration]) -> Release {
   // The release has the plan's groups, and no two of them share a folder.
   claim result.groups.size == plan.groups.size
@@ -28,6 +38,8 @@ pub fn Release.new(plan: Plan, cars: [Configuration]) -> Release {
   claim every at, group in result.groups {
     every earlier in 0..at { result.groups[earlier].folder != group.folder }
   }
+
+  claim are_names_of(result.blocked, plan.blocked.keys(), cars)
 
   groups = plan.groups.map((files, members) => Group {
     folder: folder_for(files),
@@ -63,12 +75,15 @@ fn folder_for(files: [File]) -> Text {
 pub fn Release.encode(self) -> Text { json.pretty(json.encode(self)) + "\n" }
 
 pub fn Release.decode(saved: [u8]) -> Release {
+  claim if succeeds { result.is_unambiguous() }
+
   release = json.decode_strict<Release>(saved) catch e { fail Damaged { message: "{e}" } }
   if repeated(release.groups.flat_map(group => group.configurations) + release.blocked)
       is some(name) {
     fail Damaged { message: "{name} is listed twice" }
   }
 
+  proof groups_are_disjoint(release.groups)
   for group in release.groups {
     if repeated(group.files.map(file => file.slot)) is some(slot) {
       fail Damaged { message: "{group.folder} has two files for {slot}" }
@@ -76,6 +91,23 @@ pub fn Release.decode(saved: [u8]) -> Release {
   }
 
   release
+}
+
+proof fn groups_are_disjoint(groups: [Group]) {
+  require groups.flat_map(group => group.configurations).all_distinct(name => name)
+  claim every at, group in groups {
+    every name in group.configurations {
+      every earlier in 0..at { not groups[earlier].configurations.has(name) }
+    }
+  }
+
+  if groups.last() is some(last) {
+    spec others = groups[..groups.size - 1]
+    spec names = others.flat_map(group => group.configurations)
+    prove groups.flat_map(group => group.configurations) == names + last.configurations
+    groups_are_disjoint(others)
+    prove every name in last.configurations { not names.has(name) }
+  }
 }
 
 fn repeated(names: [Text]) -> Text? {

@@ -3,6 +3,7 @@ import csv
 import file_trees
 import system
 import ./releases { Release }
+import ./rules
 import ./sources { Source }
 
 const index_file = "index.csv"
@@ -13,6 +14,8 @@ fn tree_options() -> system.TreeOptions {
 }
 
 pub fn stage(release: Release, source: Source, out: Path) {
+  proved require rules.are_kept(release, source.cars, source.offers)
+
   file_trees.save_tree_with(out, tree_options(), tree => {
     for group in release.groups {
       for file in group.files {

@@ -1,0 +1,67 @@
+// The spec's rules, said of a finished release, which knows each configuration only by its name.
+import ./catalog { Catalog }
+import ./fleet { Fleet }
+import ./plans { Plan, has_fault, is_file_set }
+import ./releases { Release }
+
+pub spec fn are_kept(release: Release, cars: Fleet, offers: Catalog) -> Bool {
+  lists_the_fleet(release, cars)
+    and blocks_just_the_faulty(release, cars, offers)
+    and groups_by_file_set(release, cars, offers)
+}
+
+// No configuration goes missing, and none is made up.
+spec fn lists_the_fleet(release: Release, cars: Fleet) -> Bool {
+  every car in cars.configurations {
+    release.blocked.has(car.name)
+      or any group in release.groups { group.configurations.has(car.name) }
+  }
+    and are_built(release.blocked, cars)
+    and every group in release.groups {
+      not group.configurations.is_empty() and are_built(group.configurations, cars)
+    }
+}
+
+spec fn are_built(names: [Text], cars: Fleet) -> Bool {
+  names.all_distinct(name => name) and every name in names {
+    any car in cars.configurations { car.name == name }
+  }
+}
+
+spec fn blocks_just_the_faulty(release: Release, cars: Fleet, offers: Catalog) -> Bool {
+  every car in cars.configurations { release.blocked.has(car.name) == has_fault(car, offers) }
+}
+
+// Each file set has a folder of its own, for exactly the configurations that should get that set.
+spec fn groups_by_file_set(release: Release, cars: Fleet, offers: Catalog) -> Bool {
+  release.groups.all_distinct(group => group.folder)
+    and release.groups.all_distinct(group => group.files)
+    and every group in release.groups {
+      every car in cars.configurations {
+        group.configurations.has(car.name) == is_file_set(group.files, car, offers)
+      }
+    }
+}
+
+pub proof fn planning_keeps_them(cars: Fleet, offers: Catalog, plan: Plan, release: Release) {
+  require Plan(cars.configurations, offers) returns _,
+    identical(plan, Plan(cars.configurations, offers))
+  require Release(plan, cars.configurations) returns _,
+    release == Release(plan, cars.configurations)
+  claim are_kept(release, cars, offers)
+
+  prove lists_the_fleet(release, cars)
+  prove blocks_just_the_faulty(release, cars, offers)
+  prove groups_by_file_set(release, cars, offers)
+}
+
+pub proof fn keeping_them_is_unambiguous(release: Release, cars: Fleet, offers: Catalog) {
+  require are_kept(release, cars, offers)
+  claim release.is_unambiguous()
+
+  prove every group in release.groups { group.files.all_distinct(file => file.slot) } by {
+    if cars.configurations.first_where(car => car.name == group.configurations[0]) is some(car) {
+      plans.files_suit_the_vehicle(group.files, car, offers)
+    }
+  }
+}
