@@ -61,6 +61,7 @@ fn show_preview(source: Source, options: Options) -> Release {
   plan = Plan(cars, source.offers)
   release = Release(plan, cars)
   proof rules.planning_keeps_them(source.cars, source.offers, plan, release)
+  proof rules.keeping_them_is_unambiguous(release, source.cars, source.offers)
   comparison = options.last.map(last => changes.compare(read_release(last.path()), release))
   io.write_stdout(
     report.preview(source.cars, source.offers, plan, release, comparison, options.all)
