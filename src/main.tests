@@ -1,6 +1,8 @@
 // These tests run the real main on a simulated machine.
 import sim
 import server/scenarios { CommandResult, read_file, remove_file, run_command, write_file }
+import ./conditions
+import ./fleet { Fleet }
 import ./helpers
 import ./model
 
@@ -213,23 +215,105 @@ test "a release isn't staged inside the last one" with scenarios {
   })
 }
 
-test "what's staged matches the model" (cars: model.Cars, offers: model.Offers) with scenarios {
-  expected = cars.map(car => model.folder(car, offers))
+// Stages the model's source in `out`, checks the exit code and the folders, and returns the
+// preview.
+fn stage_model(
+  cars: Map<Text, model.Car>,
+  offers: [model.Offer],
+  out: Str,
+  options: Str = "",
+) -> Text {
+  for (path, contents) in model.source(cars, offers) { write_file("model/{path}", contents) }
+  expected = cars.map((_, car) => model.folder(car, offers))
   blocked = expected.count(files => files is none)
-  scenarios.run(main, autostart: false, () => {
-    for (path, contents) in model.source(cars, offers) { write_file("model/{path}", contents) }
-    exit_code = if blocked == 0 { 0 } else if blocked < cars.size { 1 } else { 2 }
-    expect run_command("stage model --out r").exit_code == exit_code
+  outcome = run_command("stage model --out {out} {options}")
+  expect outcome.exit_code == if blocked == 0 { 0 } else if blocked < cars.size { 1 } else { 2 }
 
-    index = (read_file("r/index.csv") else "").lines().map(line => "{line}")
-    folders =
-      List.filled_by(cars.size, at => index.filter_map(line => "{try line.strip_prefix("c{at},")}"))
-    for at, files in expected {
-      expect folders[at].size <= 1
-      expect folders[at].first().map(folder => files_in("r/{folder}")) == files
-      for other in 0..at {
-        expect (folders[at] == folders[other]) == (files == expected[other])
-      }
+  index = (read_file("{out}/index.csv") else "").lines().map(line => "{line}")
+  folders = cars.map((name, _) => index.filter_map(line => "{try line.strip_prefix("{name},")}"))
+  for at, files in expected {
+    expect folders[at].size <= 1
+    expect folders[at].first().map(folder => files_in("{out}/{folder}")) == files
+    for other in 0..at {
+      expect (folders[at] == folders[other]) == (files == expected[other])
     }
+  }
+
+  outcome.stdout
+}
+
+test "what's staged matches the model" (cars: model.Cars, offers: model.Offers) with scenarios {
+  var named = Map<Text, model.Car>()
+  for at, car in cars { named["c{at}"] = car }
+  scenarios.run(main, autostart: false, () => { _ = stage_model(named, offers, "r") })
+}
+
+// A paragraph of a preview that lists configurations. `details` has its indented lines by label.
+data Paragraph { title: Text, names: List<Text>, details: Map<Text, Text> }
+
+fn paragraphs_of(preview: Str) -> List<Paragraph> {
+  var paragraphs = List<Paragraph>()
+  for text in preview.split_text("\n\n") {
+    lines = text.lines().map(line => line.trim().cut_text(": "))
+    details = Map.of(lines[1..], ((label, value)) => ("{label}", "{value else ""}"))
+    listed = details.get("configurations") else continue
+    names = listed.split_text(", ").map(name => "{name}").sorted()
+    (title, extent) = lines[0]
+    expect extent is some(count) and count.starts_with("{names.size} configuration")
+    paragraphs.push(Paragraph { title, names, details })
+  }
+
+  paragraphs
+}
+
+fn expect_folders(shown: [Paragraph], out: Str) {
+  var rows = List<Text>()
+  for paragraph in shown {
+    folder = paragraph.title.trim_prefix("Folder ")
+    expect paragraph.details["files"] == files_in("{out}/{folder}").map(file => file.0).join(", ")
+    for name in paragraph.names { rows.push("{name},{folder}") }
+  }
+
+  index = read_file("{out}/index.csv") else "configuration,folder\n"
+  expect rows.sorted().join("\n") == index.lines()[1..].sorted().join("\n")
+}
+
+fn expect_findings(shown: [Paragraph], expected: Map<model.Finding, List<Text>>, cars: Fleet) {
+  expect shown.map(paragraph => paragraph.title).sorted()
+    == expected.map((finding, _) => finding.title).sorted()
+  for finding, names in expected {
+    matching = shown.filter(
+      paragraph => paragraph.title == finding.title
+        and paragraph.details.get("deliveries") == finding.deliveries
+    )
+    expect matching.map(paragraph => paragraph.names) == [names]
+    if matching[0].details.get("when") is some(text) {
+      condition = conditions.parse(text, cars)
+      picked =
+        cars.configurations.filter(car => finding.among.has(car.name) and condition.holds(car))
+      expect picked.map(car => car.name).sorted() == names
+    }
+  }
+}
+
+test "a preview shows the staged folders, and just the model's changes, gaps and overlaps" (
+  last: model.Month,
+  next: model.Month,
+) with scenarios {
+  scenarios.run(main, autostart: false, () => {
+    _ = stage_model(last.cars(), last.offers(), "r1")
+    if files_in("r1").is_empty() { return }  // Every car was blocked, so there's no last release.
+    preview = stage_model(next.cars(), next.offers(), "r2", "--last r1")
+    expect run_command("preview model --last r1").stdout == preview
+
+    shown = paragraphs_of(preview)
+    expect_folders(shown.filter(paragraph => paragraph.details.has("files")), "r2")
+    expect_findings(
+      shown.filter(paragraph => not paragraph.details.has("files")),
+      model.findings(last, next),
+      Fleet.parse(model.configurations_sheet(next.cars())),
+    )
+
+    expect preview.ends_with(model.summary_of_changes(last, next))
   })
 }

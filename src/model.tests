@@ -43,34 +43,51 @@ fn names_as_replaced(offers: [Offer], newer: Int, older: Int) -> Bool {
   newer != older and offers[newer].slot == offers[older].slot and offers[newer].replaces[older]
 }
 
+fn needs(car: Car, slot: Slot) -> Bool { car.needs.cell.contains(slot.name) }
+
+fn fitting(car: Car, slot: Slot, offers: [Offer]) -> List<Int> {
+  List
+    .filled_by(offers.size, at => at)
+    .filter(at => offers[at].slot == slot and meets(car, offers[at].label))
+}
+
+// Returns none if the car doesn't need the slot, or has a gap or an overlap there.
+fn upload_for(car: Car, slot: Slot, offers: [Offer]) -> Upload? {
+  if not needs(car, slot) { return none }
+  rivals = fitting(car, slot, offers)
+  [winner] = rivals.filter(at => {
+    rivals.count(other => names_as_replaced(offers, at, other)) == rivals.size - 1
+      and not rivals.any(other => names_as_replaced(offers, other, at))
+  }) else return none
+
+  offers[winner].upload
+}
+
 // Returns the paths and contents of the car's folder, or none if it's blocked.
 pub fn folder(car: Car, offers: [Offer]) -> List<(Text, Text)>? {
   var files = List<(Text, Text)>()
   for slot in Slot.all {
-    if not car.needs.cell.contains(slot.name) { continue }
-    fitting = List
-      .filled_by(offers.size, at => at)
-      .filter(at => offers[at].slot == slot and meets(car, offers[at].label))
-    [winner] = fitting.filter(at => {
-      fitting.count(other => names_as_replaced(offers, at, other)) == fitting.size - 1
-        and not fitting.any(other => names_as_replaced(offers, other, at))
-    }) else return none
-
-    files.push(("{slot.name}/{offers[winner].upload.file_name}", offers[winner].upload.contents))
+    if not needs(car, slot) { continue }
+    upload = try upload_for(car, slot, offers)
+    files.push(("{slot.name}/{upload.file_name}", upload.contents))
   }
 
   files
 }
 
-// Returns the paths and contents of the source folder.
-pub fn source(cars: [Car], offers: [Offer]) -> List<(Text, Text)> {
-  var configurations = "configuration,market,heated,slots\n"
-  var deliveries: Text = "{helpers.deliveries_header}"
-  for at, car in cars {
+pub fn configurations_sheet(cars: Map<Text, Car>) -> Text {
+  var sheet = "configuration,market,heated,slots\n"
+  for name, car in cars {
     heated = if car.is_heated { "yes" } else { "no" }
-    configurations.add("c{at},{car.market.name},{heated},{car.needs.cell}\n")
+    sheet.add("{name},{car.market.name},{heated},{car.needs.cell}\n")
   }
 
+  sheet
+}
+
+// Returns the paths and contents of the source folder.
+pub fn source(cars: Map<Text, Car>, offers: [Offer]) -> List<(Text, Text)> {
+  var deliveries: Text = "{helpers.deliveries_header}"
   for at, offer in offers {
     deliveries.add("d{at},S,{offer.slot.name},{offer.upload.path},{offer.label.condition},")
     for older in 0..offers.size {
@@ -81,11 +98,102 @@ pub fn source(cars: [Car], offers: [Offer]) -> List<(Text, Text)> {
   }
 
   var files: List<(Text, Text)> = [
-    ("configurations.csv", configurations),
+    ("configurations.csv", configurations_sheet(cars)),
     ("deliveries.csv", deliveries),
     ("unbuilt.csv", "option,value\nmarket,jp\n"),
   ]
 
   for upload in Upload.all { files.push((upload.path, upload.contents)) }
   files
+}
+
+type Name = a | b | c | d
+type Lineup = List<(Name, Car)> where 1 <= it.size <= 8
+type Extras = List<Offer> where it.size <= 3
+
+// The usual deliveries cover most cars, so that two months have files to compare.
+pub data Month { lineup: Lineup, usual: [Upload; 3], extras: Extras }
+
+pub fn Month.cars(self) -> Map<Text, Car> { Map.of(@lineup, ((name, car)) => ("{name.name}", car)) }
+
+pub fn Month.offers(self) -> List<Offer> {
+  usual: List<Offer> = [
+    Offer { slot: :x, upload: @usual[0], label: :everyone, replaces: [false; 6] },
+    Offer { slot: :y, upload: @usual[1], label: :unheated, replaces: [false; 6] },
+    Offer { slot: :y, upload: @usual[2], label: :heated_abroad, replaces: [false; 6] },
+  ]
+
+  usual + @extras
+}
+
+fn Month.standing(self, name: Str) -> Text {
+  cars = @cars()
+  car = cars.get(name) else return "not listed"
+  if folder(car, @offers()) is none { "blocked" } else { "ready" }
+}
+
+// Something that a preview has to say of a car. Its `when` line picks the cars out from `among`.
+pub data Finding { title: Text, deliveries: Text? = none, among: List<Text> }
+
+fn faults(car: Car, month: Month) -> List<Finding> {
+  offers = month.offers()
+  Slot.all.filter(slot => needs(car, slot) and upload_for(car, slot, offers) is none).map(slot => {
+    among = month.cars().keys().filter(name => needs(month.cars()[name], slot))
+    rivals = fitting(car, slot, offers).map(at => "d{at} (S)")
+    if rivals.is_empty() { return Finding { title: "Gap in {slot.name}", among } }
+    Finding { title: "Overlap in {slot.name}", deliveries: rivals.join(", "), among }
+  })
+}
+
+fn differences(name: Str, last: Month, next: Month) -> List<Finding> {
+  (was, now) = (last.standing(name), next.standing(name))
+  listed = next.cars().keys()
+  if was != now {
+    return [Finding { title: "Was {was}, now {now}", among: listed }]
+  }
+
+  if now != "ready" { return [] }
+  among =
+    listed.filter(other => last.standing(other) == "ready" and next.standing(other) == "ready")
+  Slot.all.filter_map(slot => {
+    before = upload_for(last.cars()[name], slot, last.offers())
+    after = upload_for(next.cars()[name], slot, next.offers())
+    Finding { title: try change_title(slot, before, after), among }
+  })
+}
+
+fn change_title(slot: Slot, before: Upload?, after: Upload?) -> Text? {
+  match (before, after) {
+    (none, some(now)) => "Added {slot.name}, {version(now)}"
+    (some(was), none) => "Removed {slot.name}, {version(was)}"
+    (some(was), some(now)) if version(was) != version(now) =>
+      "Changed {slot.name}, {version(was)} -> {version(now)}"
+    else => none
+  }
+}
+
+fn version(upload: Upload) -> Text {
+  "{upload.file_name} ({helpers.digest(upload.contents)[..8]})"
+}
+
+// Returns each change, gap and overlap, with the names of its cars in sorted order.
+pub fn findings(last: Month, next: Month) -> Map<Finding, List<Text>> {
+  var found = Map<Finding, List<Text>>()
+  for name in Name.all {
+    for change in differences(name.name, last, next) {
+      found.get_or_insert(change, []).push(name.name)
+    }
+  }
+
+  for name in next.cars().keys().sorted() {
+    for fault in faults(next.cars()[name], next) { found.get_or_insert(fault, []).push(name) }
+  }
+
+  found
+}
+
+pub fn summary_of_changes(last: Month, next: Month) -> Text {
+  names = Set.of(last.cars().keys() + next.cars().keys())
+  changed = names.count(name => not differences(name, last, next).is_empty())
+  "Since the last release: {changed} changed, {names.size - changed} unchanged.\n"
 }
