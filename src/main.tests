@@ -125,6 +125,17 @@ test "staging previews, and then writes a folder for each group and none for the
   })
 }
 
+test "a comma or a quote in a name can't send a vehicle to another folder" with scenarios {
+  with_example(() => {
+    append("small/configurations.csv", `"car,set-0 ""GT""",x`)
+    expect run_command("stage small --out r1").exit_code == 0
+    group = Release.decode(read_file("r1/release.json") else panic("it was staged")).groups[0]
+    expect group.configurations == ["car", `car,set-0 "GT"`]
+    expect read_file("r1/index.csv")
+      == "configuration,folder\ncar,{group.folder}\n" + `"car,set-0 ""GT""",` + "{group.folder}\n"
+  })
+}
+
 test "nothing is overwritten, and an empty release isn't staged" with scenarios {
   with_example(() => {
     write_file("r1/notes", "mine")
