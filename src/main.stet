@@ -22,6 +22,9 @@ claim never uses files except [
 
 claim before file_trees.save_tree_with(_, options, _) { not options.replace_target }
 
+// Whatever is staged was previewed first.
+claim before staging.stage(release, _, _) { show_preview returned release }
+
 const some_blocked: u8 = 1
 const failed: u8 = 2
 
@@ -56,6 +59,22 @@ fn read_release(folder: Path) -> Release {
 
 fn show_preview(source: Source, options: Options) -> Release {
   claim if succeeds { rules.are_kept(result, source.cars, source.offers) }
+
+  // The report is printed, and it's the one of the release that's returned.
+  claim if succeeds {
+    any report.preview(_, _, _, shown, _, _) returned text {
+      shown == result and io.printed() == text.bytes
+    }
+  }
+
+  // With --last, the report is given exactly the differences from the release in that folder.
+  claim before report.preview(_, _, _, shown, compared, _) {
+    if options.last is some(named) {
+      compared is some(found) and any read_release(folder) returned last {
+        folder == named.path() and changes.are_the_differences(found.affected, last, shown)
+      }
+    }
+  }
 
   cars = source.cars.configurations
   plan = Plan(cars, source.offers)

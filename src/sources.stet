@@ -33,6 +33,8 @@ pub fn Source.open(path: Path) -> Source {
 
 // Passes on a delivered file's bytes, and then fails if they aren't the ones that were previewed.
 pub fn Source.read_file<E>(self, file: File, add: fn([u8]) fails E) {
+  claim if succeeds { digest_file returned file.sha256 }
+
   path = @paths[file.sha256]
   if digest_file(@folder, path, add) != file.sha256 { fail @folder.error(path, :changed) }
 }
