@@ -26,6 +26,17 @@ pub data Delivery {
 
 // `digest_of` is given the path of each delivered file.
 pub fn parse(text: Str, cars: Fleet, digest_of: fn(Str) -> Digest fails BadRow) -> List<Delivery> {
+  // Each delivery was read from a row, and no row that was read is dropped.
+  claim if succeeds {
+    every delivery in result { read_delivery returned delivery }
+  }
+
+  claim if succeeds {
+    every read_delivery(_, _, _, _) returned delivery { result.has(delivery) }
+  }
+
+  claim if succeeds { read_delivery never failed }
+
   sheet = Sheet(deliveries_file, text, columns)
 
   // A column such as "except in" would look as if it narrowed the conditions.
@@ -36,18 +47,39 @@ pub fn parse(text: Str, cars: Fleet, digest_of: fn(Str) -> Digest fails BadRow) 
 
   slots = slots_by_delivery(sheet)
   var deliveries = List<Delivery>()
-  sheet.each_row(row => {
-    condition = read_condition(row, cars)
-    replaces = read_replaces(row, slots)
-    path = row.required("file")
-    (_, file_name) = path.cut_last('/')
-    file = File { slot: row.required("slot"), name: file_name else path, sha256: digest_of(path) }
-    name = row.required("delivery")
-    supplier = row.required("supplier")
-    deliveries.push(Delivery { name, supplier, path, file, condition, replaces })
-  })
-
+  sheet.each_row(row => deliveries.push(read_delivery(row, cars, slots, digest_of)))
   deliveries
+}
+
+fn read_delivery(
+  row: Row,
+  cars: Fleet,
+  slots: Map<Text, Text>,
+  digest_of: fn(Str) -> Digest fails BadRow,
+) -> Delivery {
+  // Every part comes from its own column of this row.
+  claim if succeeds {
+    row.says("delivery", result.name)
+      and row.says("supplier", result.supplier)
+      and row.says("slot", result.file.slot)
+      and row.says("file", result.path)
+      and is_last_part(result.file.name, result.path)
+      and result.condition == conditions.parse(row.required("condition"), cars)
+      and result.replaces == row.names("replaces")
+  }
+
+  condition = read_condition(row, cars)
+  replaces = read_replaces(row, slots)
+  path = row.required("file")
+  (_, file_name) = path.cut_last('/')
+  file = File { slot: row.required("slot"), name: file_name else path, sha256: digest_of(path) }
+  name = row.required("delivery")
+  supplier = row.required("supplier")
+  Delivery { name, supplier, path, file, condition, replaces }
+}
+
+spec fn is_last_part(name: [u8], path: [u8]) -> Bool {
+  not name.has('/') and (path == name or path.ends_with(['/'] + name))
 }
 
 // This is a pass of its own, since a delivery may replace one in a later row.

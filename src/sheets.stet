@@ -98,7 +98,14 @@ fn Row.cell(self, column: Str) -> Str {
   @cells[@columns.find_where(name => name == column) else panic("Sheet.new requires the column")]
 }
 
+// The row has this text under the column with this name.
+pub spec fn Row.says(self, column: Str, text: Str) -> Bool {
+  any at, name in @columns { name == column and at < @cells.size and @cells[at] == text }
+}
+
 pub fn Row.required(self, column: Str) -> Text {
+  claim if succeeds { @says(column, result) and not result.is_empty() }
+
   cell = @cell(column)
   if cell.is_empty() { fail BadRow { message: "{column} is blank" } }
   cell

@@ -14,8 +14,20 @@ pub type Source {
   folder: io.Folder,
   paths: Map<Digest, Text>,
 }
+  // Each delivered file can be copied, from the path of a delivery that has its digest.
+  claim every delivery in @offers.deliveries { @paths.has(delivery.file.sha256) }
+  claim every digest, path in @paths {
+    any delivery in @offers.deliveries { delivery.path == path and delivery.file.sha256 == digest }
+  }
 
 pub fn Source.open(path: Path) -> Source {
+  // Each delivery's digest is that of the file at its own path.
+  claim if succeeds {
+    every delivery in result.offers.deliveries {
+      digest_file(path: delivery.path) returned delivery.file.sha256
+    }
+  }
+
   folder = io.Folder.open_to_read(path)
   cars = Fleet.parse(folder.read_text(fleet.configurations_file), read_unbuilt(folder))
   if cars.configurations.is_empty() {
