@@ -16,6 +16,9 @@ pub type Option {
   pub readonly values: List<Text> = [],
   positions: Map<Text, Size> = Map(),  // by each value's `unicode.name_key`
 }
+  // `positions` indexes the values, so no two of them differ only by case.
+  claim every at, value in @values { @positions.get(unicode.name_key(value)) == at }
+  claim every key, at in @positions { at < @values.size and unicode.name_key(@values[at]) == key }
 
 // One value of one option, as positions in `Fleet.options` and `Option.values`.
 pub data Choice { option: Size, value: Size }
@@ -44,12 +47,28 @@ pub fn Configuration.has(self, choice: Choice) -> Bool {
 }
 
 // Case is ignored, or a car whose market was typed as jp would escape `except market = JP`.
-pub fn Option.find(self, value: Str) -> Size? { @positions.get(unicode.name_key(value)) }
+pub fn Option.find(self, value: Str) -> Size? {
+  claim if result is some(at) { @has_at(at, value) }
+  claim every at in 0..@values.size {
+    if @has_at(at, value) { result == at }
+  }
+
+  @positions.get(unicode.name_key(value))
+}
+
+pub spec fn Option.has_at(self, at: Int, value: Str) -> Bool {
+  0 <= at < @values.size and unicode.name_key(@values[at]) == unicode.name_key(value)
+}
 
 // Whether the option is only ever yes or no.
 pub fn Option.is_switch(self) -> Bool { @positions.all((key, _) => key is "yes" | "no") }
 
 fn Option.find_or_add(edit self, value: Str) -> Size {
+  claim @has_at(result, value)
+
+  // The positions that configurations already hold keep their meaning.
+  claim (old @values).is_prefix_of(@values)
+
   if @find(value) is some(position) { return position }
   @positions[unicode.name_key(value)] = @values.size
   @values.push(value)
@@ -95,6 +114,11 @@ fn parse_configurations(text: Str) -> Fleet {
 
 fn read_slots(row: Row) -> List<Text> {
   claim if succeeds { is_ascending(result) and not result.is_empty() }
+
+  // No slot that the row asks for is lost.
+  claim if succeeds {
+    if row.names("slots") returns listed { is_permutation(result, listed) }
+  }
 
   slots = row.names("slots")
   if slots.is_empty() { fail BadRow { message: "slots is blank" } }
