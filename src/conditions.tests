@@ -51,6 +51,12 @@ test "a typo is refused, and never just fails to match" {
     == "column 31: an option can't have two values at once, so use `or` or `in`"
 }
 
+test "a contradiction is found across other terms, and lists that share a value aren't one" {
+  expect matching("always except market = JP and heated and market = US")
+    == "column 42: an option can't have two values at once, so use `or` or `in`"
+  expect matching("market in (DE, JP) and market in (JP, US)") == "jp"
+}
+
 test "bad syntax is refused" {
   expect matching("heated and") == "column 11: expected an option"
   expect matching("market in ()") == "column 12: expected a value"

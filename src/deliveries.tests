@@ -35,6 +35,10 @@ test "a name has to pick out one delivery, and a slot has to be a safe name" {
   ]
 }
 
+test "two deliveries can't share a name, even in different slots" {
+  expect mistakes("a,S,x,f,always,\na,S,y,f,always,") == ["deliveries.csv:3: a is listed twice"]
+}
+
 test "a replacement has to name another delivery for the same slot" {
   expect mistakes("a,S,x,f,always,a\nb,S,x,f,always,z\nc,S,y,f,always,a") == [
     "deliveries.csv:2: it replaces itself",

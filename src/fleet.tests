@@ -25,6 +25,12 @@ test "unbuilt values are known, and so are both values of a switch" {
     == ["unbuilt.csv:2: there's no option named markt"]
 }
 
+test "an option with a third value isn't a switch, so `not heated` can't sweep that value in" {
+  expect not Fleet.parse(header + "a,JP,yes,x\nb,JP,front,x\n").options[1].is_switch()
+  expect not Fleet.parse(header + "a,JP,yes,x\n", "option,value\nheated,front\n").options[1]
+    .is_switch()
+}
+
 test "a configuration that's ambiguous or incomplete is refused" {
   expect mistakes("a,JP,no,x\nA,JP,no,x\nb,,no,x\nc,JP,no,;\nd,JP,no,x y X\n") == [
     "configurations.csv:3: A is listed twice",

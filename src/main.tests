@@ -58,10 +58,12 @@ test "a delivery that fits nobody is pointed out" with scenarios {
 
 test "a long list is shortened, unless --all is given" with scenarios {
   with_example(() => {
-    for n in 1..=9 {
+    for n in 1..=8 {
       append("january/configurations.csv", "v{n},DE,left,no,engine")
     }
 
+    expect run_command("preview january").stdout.contains("v7, v8\n")
+    append("january/configurations.csv", "v9,DE,left,no,engine")
     expect run_command("preview january").stdout.contains("v7, v8 and 1 more (see --all)\n")
     expect run_command("preview january --all").stdout.contains("v7, v8, v9\n")
   })
@@ -76,6 +78,13 @@ test "a missing input is an error, and not a gap" with scenarios {
     write_file("january/configurations.csv", "configuration,slots\n")
     expect run_command("preview january")
       == refusal("configurations.csv:1: no configuration is listed")
+  })
+}
+
+test "an unbuilt.csv that can't be read isn't taken for a missing one" with scenarios {
+  with_example(() => {
+    write_file("small/unbuilt.csv", concat(["option,value\n", [u8(0xff)]]))
+    expect run_command("preview small") == refusal("small/unbuilt.csv: it isn't UTF-8 text")
   })
 }
 
@@ -215,6 +224,20 @@ test "a last release that's missing or damaged isn't taken for an empty one" wit
     expect run_command("stage small --last r1 --out r2")
       == refusal("r1/release.json is damaged: a is listed twice")
     expect files_in("r2").is_empty()
+  })
+}
+
+test "a name in the last release can't erase lines of the preview" with scenarios {
+  with_example(() => {
+    append("small/configurations.csv", "van,x")
+    expect run_command("stage small --out r1").exit_code == 0
+    record = read_file("r1/release.json") else panic("it was staged")
+    write_file(
+      "r1/release.json",
+      record.replace("van", `van\u001b[2J`).replace("f.bin", `f\u001b[2J`),
+    )
+    preview = run_command("preview small --last r1").stdout
+    expect preview.ends_with("3 changed, 0 unchanged.\n") and not preview.contains("\u{1b}")
   })
 }
 

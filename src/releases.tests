@@ -26,6 +26,7 @@ test "a record reads back" { expect Release.decode(sample().encode()) == sample(
 test "a damaged record is refused" {
   saved = sample().encode()
   expect Release.decode(saved[..saved.size / 2]) fails Damaged { .. }
+  expect Release.decode(`{"groups": [], "blocked": [], "more": []}`) fails Damaged { .. }
   expect Release.decode("\{}") fails Damaged { .. }
   expect Release.decode(saved.replace(digest("one"), "abc")) fails Damaged { .. }
   expect Release.decode(saved.replace(`"c"`, `"a"`)) fails Damaged { message: "a is listed twice" }

@@ -30,6 +30,10 @@ test "every bad row is reported, with its line" {
   ]
 }
 
+test "a row that's cut short isn't skipped" {
+  expect mistakes("part,tags\ndoor\nseat,a\n") == ["parts.csv:2: expected 2 cells, but found 1"]
+}
+
 test "a quote that's never closed doesn't hide the rows after it" {
   expect read_parts("part,tags\ndoor,\"a\nseat,b\n") fails Invalid { .. }
 }

@@ -46,5 +46,22 @@ expect_exit 0 "$PROGRAM" stage source --out second --last first
 expect_text out 'Since the last release: 2 changed, 0 unchanged.'
 cmp source/v2.bin second/set-*/engine/v2.bin
 
+# One byte is a change, wherever it is in a file that's read in many pieces.
+head -c 3000000 /dev/zero > source/v2.bin
+expect_exit 0 "$PROGRAM" stage source --out zeros
+expect_text zeros/release.json 35bce4eae54ec8e6cc2868baa8d157914d6ae2858811b4cc0c078c94460fa26f  # by sha256sum
+for offset in 0 1500000 2999999; do
+  head -c 3000000 /dev/zero > source/v2.bin
+  printf x | dd of=source/v2.bin bs=1 seek=$offset conv=notrunc 2> /dev/null
+  expect_exit 0 "$PROGRAM" preview source --last zeros
+  expect_text out 'Since the last release: 2 changed, 0 unchanged.'
+done
+
+# A link takes up its name, even if it leads nowhere.
+ln -s nowhere latest
+expect_exit 2 "$PROGRAM" stage source --out latest
+expect_text err 'a release is never overwritten'
+[ ! -e nowhere ]
+
 expect_exit 0 "$PROGRAM" --help
 expect_text out usage
