@@ -14,7 +14,21 @@ pub type Condition =
   | all_of(List<Condition>)
   | any_of(List<Condition>)
 
+// The other rules are stated in terms of `holds`, so a slip there has to show against this.
+pub spec fn Condition.is_met_by(self, values: [Size]) -> Bool {
+  match self {
+    :one_of(choices) => any choice in choices {
+      choice.option < values.size and values[choice.option] == choice.value
+    }
+    :unless(inner) => not inner.is_met_by(values)
+    :all_of(parts) => every part in parts { part.is_met_by(values) }
+    :any_of(parts) => any part in parts { part.is_met_by(values) }
+  }
+}
+
 pub fn Condition.holds(self, configuration: Configuration) -> Bool {
+  claim result == @is_met_by(configuration.values)
+
   match self {
     :one_of(choices) => choices.any(choice => configuration.has(choice))
     :unless(inner) => not inner.holds(configuration)
