@@ -26,7 +26,7 @@ pub data Delivery {
 
 // `digest_of` is given the path of each delivered file.
 pub fn parse(text: Str, cars: Fleet, digest_of: fn(Str) -> Digest fails BadRow) -> List<Delivery> {
-  // Each delivery was read from a row, and no row that was read is dropped.
+  // Each delivery was read from a row, and no row is dropped.
   claim if succeeds {
     every delivery in result { read_delivery returned delivery }
   }
@@ -35,7 +35,7 @@ pub fn parse(text: Str, cars: Fleet, digest_of: fn(Str) -> Digest fails BadRow) 
     every read_delivery(_, _, _, _) returned delivery { result.has(delivery) }
   }
 
-  claim if succeeds { read_delivery never failed }
+  claim if succeeds { result.size == sheets.row_count(text) }
 
   sheet = Sheet(deliveries_file, text, columns)
 
@@ -47,7 +47,7 @@ pub fn parse(text: Str, cars: Fleet, digest_of: fn(Str) -> Digest fails BadRow) 
 
   slots = slots_by_delivery(sheet)
   var deliveries = List<Delivery>()
-  sheet.each_row(row => deliveries.push(read_delivery(row, cars, slots, digest_of)))
+  sheet.read_into(edit deliveries, row => read_delivery(row, cars, slots, digest_of))
   deliveries
 }
 

@@ -82,6 +82,11 @@ pub fn Fleet.find_option(self, name: Str) -> Size? {
 
 // `unbuilt` lists values that no configuration has, but that a condition may name.
 pub fn Fleet.parse(configurations: Str, unbuilt: Str? = none) -> Fleet {
+  // No configuration goes missing on the way in.
+  claim if succeeds {
+    result.configurations.size == sheets.row_count(configurations)
+  }
+
   var fleet = parse_configurations(configurations)
   if unbuilt is some(text) { fleet.add_unbuilt_values(text) }
   for edit option in fleet.options {
@@ -94,11 +99,13 @@ pub fn Fleet.parse(configurations: Str, unbuilt: Str? = none) -> Fleet {
 }
 
 fn parse_configurations(text: Str) -> Fleet {
+  claim if succeeds { result.configurations.size == sheets.row_count(text) }
+
   sheet = Sheet(configurations_file, text, fixed_columns)
   var options =
     sheet.columns.filter(name => not fixed_columns.has(name)).map(name => Option { name })
   var configurations = List<Configuration>(), names = Set<Text>()
-  sheet.each_row(row => {
+  sheet.read_into(edit configurations, row => {
     invariant configurations.all_distinct(car => car.name)
     invariant every car in configurations { names.has(unicode.name_key(car.name)) }
 
@@ -106,7 +113,7 @@ fn parse_configurations(text: Str) -> Fleet {
     if not names.add(unicode.name_key(name)) { fail BadRow { message: "{name} is listed twice" } }
     var values = List<Size>()
     for edit option in options { values.push(option.find_or_add(row.required(option.name))) }
-    configurations.push(Configuration { name, values, slots: read_slots(row) })
+    Configuration { name, values, slots: read_slots(row) }
   })
 
   Fleet { options, configurations }

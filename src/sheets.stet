@@ -11,16 +11,18 @@ Mistake is Shown {
 // The failure of a whole file. It has a mistake for each bad row, so that one run shows them all.
 pub data Invalid { mistakes: List<Mistake> }
 
-// The failure of one row, which `Sheet.each_row` turns into a Mistake.
+// The failure of one row, which `Sheet.read_into` turns into a Mistake.
 pub data BadRow { message: Text }
 
 pub type Row { pub readonly line: Int, columns: [Text], cells: List<Text> }
 
-pub type Sheet { file: Str, text: Str, pub readonly columns: List<Text> }
+pub type Sheet { file: Str, pub readonly text: Str, pub readonly columns: List<Text> }
 
 const list_separators = ascii_set(" ,;")
 
 pub fn Sheet.new(file: Str, text: Str, required_columns: [Text]) -> Sheet {
+  claim if succeeds { result.text == text }
+
   var reader = csv.reader(text, ',')
   _ = reader.next() catch e { fail Invalid { mistakes: [csv_mistake(file, e)] } }
   columns = read_header(reader.row, required_columns) catch e {
@@ -47,18 +49,52 @@ fn read_header(cells: [Text], required_columns: [Text]) -> List<Text> {
   columns
 }
 
-// Visits each row that isn't blank. It carries on past a bad row, and fails at the end.
+// How many rows below the header have something in them.
+pub spec fn row_count(text: Str) -> Int { rows_left(csv.without_bom(text, true), true) }
+
+spec fn rows_left(text: [u8], has_header: Bool) -> Int {
+  rows = csv.table_of(text, ',')
+  below = if has_header and rows.size > 0 { rows[1..] } else { rows }
+  below.count(cells => is_filled(cells))
+}
+
+spec fn is_filled(cells: [List<u8>]) -> Bool {
+  any cell in cells {
+    any char in utf8_chars(cell) { not is_blank_char(char) }
+  }
+}
+
 pub fn Sheet.each_row(self, visit: fn(Row) fails BadRow) {
+  var visited = List<()>()
+  @read_into(edit visited, visit)
+}
+
+// Adds an item for each row that isn't blank. It carries on past a bad row, and fails at the end.
+pub fn Sheet.read_into<T: Owned>(self, edit found: List<T>, read_row: fn(Row) -> T fails BadRow) {
+  claim if succeeds { found.size == old found.size + row_count(@text) }
+
   var reader = csv.reader(@text, ','), mistakes = List<Mistake>(), is_header = true
   loop {
+    invariant reader.separator_byte() == ',' and not reader.is_exact()
+    invariant not mistakes.is_empty()
+      or found.size + rows_left(reader.remaining(), is_header) == old found.size + row_count(@text)
+
+    spec unread = reader.remaining()
     has_row = reader.next() catch e {
       mistakes.push(csv_mistake(@file, e))
       break
     }
 
     if not has_row { break }
+    spec cells = csv.table_of(unread, ',')[0]
+    prove csv.table_of(unread, ',') == [cells] + csv.table_of(reader.remaining(), ',')
+    prove cells.size == reader.row.size
+      and every at in 0..cells.size { cells[at] == reader.row[at].bytes }
+    prove reader.row.all(cell => cell.is_blank()) == not is_filled(cells)
+    prove rows_left(unread, is_header)
+      == Int(not is_header and is_filled(cells)) + rows_left(reader.remaining(), false)
     if replace(edit is_header, false) or reader.row.all(cell => cell.is_blank()) { continue }
-    visit(@row(reader.line, reader.row)) catch e {
+    found.push(read_row(@row(reader.line, reader.row))) catch e {
       mistakes.push(Mistake { file: @file, line: reader.line, message: e.message })
     }
   }

@@ -21,6 +21,8 @@ pub type Source {
   }
 
 pub fn Source.open(path: Path) -> Source {
+  claim if succeeds { deliveries.parse returned result.offers.deliveries }
+
   // Each delivery's digest is that of the file at its own path.
   claim if succeeds {
     every delivery in result.offers.deliveries {
