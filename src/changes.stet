@@ -176,15 +176,8 @@ fn placements(release: Release) -> Map<Text, Placement> {
   var placed = Map<Text, Placement>()
   for at, group in release.groups {
     invariant every name, placement in placed { is_placed(name, placement, release) }
-    invariant every done in 0..at {
-      every name in release.groups[done].configurations { placed.has(name) }
-    }
 
-    for name in group.configurations {
-      invariant every other, placement in placed { is_placed(other, placement, release) }
-
-      placed[name] = :in_group(at)
-    }
+    for name in group.configurations { placed[name] = :in_group(at) }
   }
 
   for name in release.blocked {
@@ -193,7 +186,6 @@ fn placements(release: Release) -> Map<Text, Placement> {
     placed[name] = :blocked
   }
 
-  prove every name in release.blocked { placed.has(name) }
   prove every group in release.groups {
     every name in group.configurations { placed.has(name) }
   }

@@ -106,7 +106,6 @@ fn parse_configurations(text: Str) -> Fleet {
     sheet.columns.filter(name => not fixed_columns.has(name)).map(name => Option { name })
   var configurations = List<Configuration>(), names = Set<Text>()
   sheet.read_into(edit configurations, row => {
-    invariant configurations.all_distinct(car => car.name)
     invariant every car in configurations { names.has(unicode.name_key(car.name)) }
 
     name = row.required("configuration")

@@ -161,7 +161,5 @@ pub proof fn same_files_are_one_list(
   require every file in files { others.has(file) }, every file in others { files.has(file) }
   claim files == others
 
-  files_suit_the_vehicle(files, car, offers)
-  files_suit_the_vehicle(others, other_car, offers)
   same_members_sorted(files, others, (a, b) => a.slot < b.slot)
 }

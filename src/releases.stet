@@ -103,10 +103,7 @@ proof fn groups_are_disjoint(groups: [Group]) {
 
   if groups.last() is some(last) {
     spec others = groups[..groups.size - 1]
-    spec names = others.flat_map(group => group.configurations)
-    prove groups.flat_map(group => group.configurations) == names + last.configurations
     groups_are_disjoint(others)
-    prove every name in last.configurations { not names.has(name) }
   }
 }
 

@@ -59,9 +59,5 @@ pub proof fn keeping_them_is_unambiguous(release: Release, cars: Fleet, offers: 
   require are_kept(release, cars, offers)
   claim release.is_unambiguous()
 
-  prove every group in release.groups { group.files.all_distinct(file => file.slot) } by {
-    if cars.configurations.first_where(car => car.name == group.configurations[0]) is some(car) {
-      plans.files_suit_the_vehicle(group.files, car, offers)
-    }
-  }
+  prove every group in release.groups { group.files.all_distinct(file => file.slot) }
 }
