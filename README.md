@@ -60,16 +60,37 @@ For example, `drive = left and heated_seats except market in (US, CA)`. As usual
 
 ## What's proved, and what isn't
 
-Proved of the plan, given the parsed sheets:
-- A group has one file for each slot that its configurations list, and no others. Each is from a delivery for that slot whose condition holds, and which names as replaced every other delivery that applies, while none of those names it.
-- A configuration is blocked exactly when one of its slots has no such delivery. Every other one is in exactly one group.
-- Configurations are in the same group exactly when their lists of files have the same slots, names and SHA-256 digests. The release record that's made from a plan has just those groups.
+Proved of reading the source:
+- If a sheet is accepted, it gives as many configurations, or deliveries, as it has rows that aren't blank.
+- No two configurations have one name. Each has at least one slot, and none twice.
+- A delivery's name, supplier, slot, file, condition and `replaces` all come from one row, and its digest was taken from the file at that row's path.
 
-Proved of the whole program: `preview` writes no file, and `stage` only writes by the library's call that creates a whole folder, which it never asks to replace one.
+Proved of every release that's previewed or staged, given the parsed sheets:
+- A configuration's group has exactly one file for each slot that it needs, and no others. Each is from a delivery for that slot whose condition holds, and which names as replaced every other delivery that applies, while none of those names it.
+- A configuration is listed as blocked exactly when one of its slots has no such delivery. Every other one is in exactly one group, and no other name is listed.
+- Each such slot is found as one fault, and nothing else is. Nothing applies in a gap, and an overlap names just the deliveries that apply.
+- Configurations share a folder exactly when their files have the same slots, names and SHA-256 digests, in whatever order they listed their slots.
+- With `--last`, the report is given every difference from that release's record, and no false one. A difference is a move between not listed, blocked and ready, or for a configuration that's ready in both, a file that's added, removed or changed. So no configuration gains or loses a file without a change being found for it.
 
-Checked on every run: no two groups get the same folder name, and each file that's copied still has the digest that the same run previewed.
+Proved of what's written:
+- `preview` writes no file, and `stage` only writes by the library's call that creates a whole folder, which it never asks to replace one.
+- The release that's staged is one whose preview that run has printed.
+- Every group's files are added to the new folder as FOLDER/SLOT/FILE, and no other file but index.csv and release.json.
+- The text made for index.csv reads back as its header and one row for each staged configuration, with its own group's folder, whatever commas or quotes the names have.
 
-Only tested: reading the sheets (including that a slot is listed once, and that the slots' order doesn't matter), what a condition means, the report and its descriptions, the differences from the last release, and that the folders on disk match the plan. The tests compare staged releases with an independent model, and try kills, power cuts, failing disks and two runs at once.
+The proofs are about calls that don't crash or run out of memory, and they take the claims of Stet's libraries as given.
+
+Checked on every run: no two groups get the same folder name, each file that's copied still has the digest that the same run previewed, and the last release's record lists no configuration twice, and no slot twice in a group.
+
+Only tested, which is where the proofs stop:
+- That valid input is accepted, and the exit codes.
+- The rest of reading the sheets: matching cells to columns, splitting lists of names, giving a configuration its row's name, options and slots, refusing two deliveries with one name, and turning a condition's text into its meaning.
+- That a digest covers all of a file's bytes.
+- That the report's text shows all the folders, differences and faults that it's given, and its counts and descriptions.
+- Writing release.json and reading it back.
+- That the right bytes reach the disk, and that a release appears whole or not at all.
+
+The tests compare staged releases, and the printed previews of two generated months, with an independent model. They also try kills, power cuts, failing disks and two runs at once.
 
 ## Size
 
