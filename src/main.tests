@@ -56,6 +56,13 @@ test "a delivery that fits nobody is pointed out" with scenarios {
   })
 }
 
+test "a character that can't be seen doesn't get a vehicle past an exception" with scenarios {
+  with_example(() => {
+    append("january/configurations.csv", "us-pasted,US\u{200b},left,yes,seats")
+    expect run_command("preview january").stdout.contains("Gap in seats: 3 configurations blocked")
+  })
+}
+
 test "a long list is shortened, unless --all is given" with scenarios {
   with_example(() => {
     for n in 1..=8 {
