@@ -1,6 +1,5 @@
 // The configurations that the carmaker builds: their options, and the slots that each one needs.
-import unicode
-import ./sheets { BadRow, Row, Sheet }
+import ./sheets { BadRow, Row, Sheet, name_key }
 
 pub const configurations_file = "configurations.csv"
 pub const unbuilt_file = "unbuilt.csv"
@@ -14,11 +13,11 @@ const slot_bytes = ascii_set_where(c => c is 'a'..='z' | 'A'..='Z' | '0'..='9' |
 pub type Option {
   pub readonly name: Text,
   pub readonly values: List<Text> = [],
-  positions: Map<Text, Size> = Map(),  // by each value's `unicode.name_key`
+  positions: Map<Text, Size> = Map(),  // by each value's `name_key`
 }
-  // `positions` indexes the values, so no two of them differ only by case.
-  claim every at, value in @values { @positions.get(unicode.name_key(value)) == at }
-  claim every key, at in @positions { at < @values.size and unicode.name_key(@values[at]) == key }
+  // `positions` indexes the values, so no two of them read the same.
+  claim every at, value in @values { @positions.get(name_key(value)) == at }
+  claim every key, at in @positions { at < @values.size and name_key(@values[at]) == key }
 
 // One value of one option, as positions in `Fleet.options` and `Option.values`.
 pub data Choice { option: Size, value: Size }
@@ -46,18 +45,17 @@ pub fn Configuration.has(self, choice: Choice) -> Bool {
   @values.get(choice.option) == choice.value
 }
 
-// Case is ignored, or a car whose market was typed as jp would escape `except market = JP`.
 pub fn Option.find(self, value: Str) -> Size? {
   claim if result is some(at) { @has_at(at, value) }
   claim every at in 0..@values.size {
     if @has_at(at, value) { result == at }
   }
 
-  @positions.get(unicode.name_key(value))
+  @positions.get(name_key(value))
 }
 
 pub spec fn Option.has_at(self, at: Int, value: Str) -> Bool {
-  0 <= at < @values.size and unicode.name_key(@values[at]) == unicode.name_key(value)
+  0 <= at < @values.size and name_key(@values[at]) == name_key(value)
 }
 
 // Whether the option is only ever yes or no.
@@ -70,14 +68,14 @@ fn Option.find_or_add(edit self, value: Str) -> Size {
   claim (old @values).is_prefix_of(@values)
 
   if @find(value) is some(position) { return position }
-  @positions[unicode.name_key(value)] = @values.size
+  @positions[name_key(value)] = @values.size
   @values.push(value)
   @values.size - 1
 }
 
 pub fn Fleet.find_option(self, name: Str) -> Size? {
-  key = unicode.name_key(name)
-  @options.find_where(option => unicode.name_key(option.name) == key)
+  key = name_key(name)
+  @options.find_where(option => name_key(option.name) == key)
 }
 
 // `unbuilt` lists values that no configuration has, but that a condition may name.
@@ -106,10 +104,10 @@ fn parse_configurations(text: Str) -> Fleet {
     sheet.columns.filter(name => not fixed_columns.has(name)).map(name => Option { name })
   var configurations = List<Configuration>(), names = Set<Text>()
   sheet.read_into(edit configurations, row => {
-    invariant every car in configurations { names.has(unicode.name_key(car.name)) }
+    invariant every car in configurations { names.has(name_key(car.name)) }
 
     name = row.required("configuration")
-    if not names.add(unicode.name_key(name)) { fail BadRow { message: "{name} is listed twice" } }
+    if not names.add(name_key(name)) { fail BadRow { message: "{name} is listed twice" } }
     var values = List<Size>()
     for edit option in options { values.push(option.find_or_add(row.required(option.name))) }
     Configuration { name, values, slots: read_slots(row) }

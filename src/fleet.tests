@@ -1,3 +1,4 @@
+import unicode
 import ./helpers { mistakes_of }
 
 const header = "configuration,market,heated,slots\n"

@@ -36,8 +36,8 @@ fn read_header(cells: [Text], required_columns: [Text]) -> List<Text> {
   columns = cells.map(cell => clean(cell))
   var seen = Set<Text>()
   for column in columns {
-    if column.is_empty() { fail BadRow { message: "a column has no name" } }
-    if not seen.add(unicode.name_key(column)) {
+    if looks_blank(column) { fail BadRow { message: "a column has no name" } }
+    if not seen.add(name_key(column)) {
       fail BadRow { message: "there are two columns named {column}" }
     }
   }
@@ -130,6 +130,22 @@ fn clean(cell: Str) -> Text {
   cleaned
 }
 
+// Names that read the same have one key, whatever their case, spacing and invisible characters.
+// Otherwise a car whose market was typed as jp would escape `except market = JP`.
+pub fn name_key(name: Str) -> Text {
+  if name.bytes.all(byte => byte is '!'..='~') { return name.lower_ascii() }  // Only for speed.
+  var visible = ""
+  for char in name.chars {
+    if not unicode.is_default_ignorable(char) { visible.push_char(char) }
+  }
+
+  unicode.name_key(unicode.words(visible).join(" "))
+}
+
+fn looks_blank(cell: Str) -> Bool {
+  cell.chars.all(char => char.is_space() or unicode.is_default_ignorable(char))
+}
+
 fn Row.cell(self, column: Str) -> Str {
   @cells[@columns.find_where(name => name == column) else panic("Sheet.new requires the column")]
 }
@@ -143,7 +159,7 @@ pub fn Row.required(self, column: Str) -> Text {
   claim if succeeds { @says(column, result) and not result.is_empty() }
 
   cell = @cell(column)
-  if cell.is_empty() { fail BadRow { message: "{column} is blank" } }
+  if looks_blank(cell) { fail BadRow { message: "{column} is blank" } }
   cell
 }
 
