@@ -117,6 +117,12 @@ fn files_in(folder: Str) -> List<(Text, Text)> {
   found.sorted()
 }
 
+fn only_group(out: Str) -> releases.Group {
+  groups = Release.decode(read_file("{out}/release.json") else panic("it was staged")).groups
+  expect groups.size == 1
+  groups[0]
+}
+
 test "staging previews, and then writes a folder for each group and none for the blocked"
     with scenarios {
   with_example(() => {
@@ -145,10 +151,20 @@ test "a comma or a quote in a name can't send a vehicle to another folder" with 
   with_example(() => {
     append("small/configurations.csv", `"car,set-0 ""GT""",x`)
     expect run_command("stage small --out r1").exit_code == 0
-    group = Release.decode(read_file("r1/release.json") else panic("it was staged")).groups[0]
+    group = only_group("r1")
     expect group.configurations == ["car", `car,set-0 "GT"`]
     expect read_file("r1/index.csv")
       == "configuration,folder\ncar,{group.folder}\n" + `"car,set-0 ""GT""",` + "{group.folder}\n"
+  })
+}
+
+test "a file with a wide space in its name isn't taken for one with a plain space" with scenarios {
+  with_example(() => {
+    write_file("small/seat 2.bin", "draft")
+    write_file("small/seat\u{3000}2.bin", "final")
+    append("small/deliveries.csv", "b,S,x,seat\u{3000}2.bin,always,a")
+    expect run_command("stage small --out r1").exit_code == 0
+    expect files_in("r1/{only_group("r1").folder}") == [("x/seat\u{3000}2.bin", "final")]
   })
 }
 
@@ -191,7 +207,7 @@ test "a file that changes during a run is never staged under its old digest" wit
 
     if operation == 200 { expect change is none }  // So no operation was left out.
     if outcome.exit_code == 0 {
-      group = Release.decode(read_file("r1/release.json") else panic("it was staged")).groups[0]
+      group = only_group("r1")
       expect read_file("r1/{group.folder}/x/f.bin").map(text => helpers.digest(text))
         == group.files[0].sha256
     } else {
