@@ -27,6 +27,24 @@ test "a delivery may replace several, in any row" {
   }
 }
 
+// Characters that other cells tidy away, split at or ignore.
+const odd_chars = " \t\n\r\u{85}\u{a0}\u{202f}\u{2028}\u{3000}\u{200b}\u{301}éÉ,;'\"\\/"
+
+test "a path is read exactly as it's written, unless it can't be printed" (
+  picks: List<u8>,
+  more: Text,
+) {
+  odd = odd_chars.char_list()
+  path = "a" + picks.map(pick => "{odd[Int(pick) % odd.size]}").join("") + more + "z"
+  row = "d,S,x,\" {path.replace("\"", "\"\"")} \",always,"
+  if path.chars.any(char => char.is_unsafe_to_print()) {
+    expect mistakes(row).size == 1
+  } else {
+    delivery = parse_text(deliveries_header + row)[0]
+    expect delivery.path == path and delivery.file.sha256 == digest(path)
+  }
+}
+
 test "a name has to pick out one delivery, and a slot has to be a safe name" {
   expect mistakes("a,S,x,f,always,\na,S,x,f,always,\nb c,S,x,f,always,\nd,S,../x,f,always,") == [
     "deliveries.csv:3: a is listed twice",
