@@ -62,7 +62,7 @@ fn read_delivery(
     row.says("delivery", result.name)
       and row.says("supplier", result.supplier)
       and row.says("slot", result.file.slot)
-      and row.says("file", result.path)
+      and row.says_exactly("file", result.path)
       and is_last_part(result.file.name, result.path)
       and result.condition == conditions.parse(row.required("condition"), cars)
       and result.replaces == row.names("replaces")
@@ -70,7 +70,7 @@ fn read_delivery(
 
   condition = read_condition(row, cars)
   replaces = read_replaces(row, slots)
-  path = row.required("file")
+  path = row.path("file")
   (_, file_name) = path.cut_last('/')
   file = File { slot: row.required("slot"), name: file_name else path, sha256: digest_of(path) }
   name = row.required("delivery")

@@ -14,7 +14,12 @@ pub data Invalid { mistakes: List<Mistake> }
 // The failure of one row, which `Sheet.read_into` turns into a Mistake.
 pub data BadRow { message: Text }
 
-pub type Row { pub readonly line: Int, columns: [Text], cells: List<Text> }
+pub type Row {
+  pub readonly line: Int,
+  columns: [Text],
+  typed: [Text],
+  cells: List<Text>,  // `typed`, trimmed and with every kind of space made plain
+}
 
 pub type Sheet { file: Str, pub readonly text: Str, pub readonly columns: List<Text> }
 
@@ -107,7 +112,7 @@ fn Sheet.row(self, line: Int, cells: [Text]) -> Row {
     fail BadRow { message: "expected {@columns.size} cells, but found {cells.size}" }
   }
 
-  Row { line, columns: @columns, cells: cells.map(cell => clean(cell)) }
+  Row { line, columns: @columns, typed: cells, cells: cells.map(cell => clean(cell)) }
 }
 
 fn csv_mistake(file: Str, error: csv.ParseError) -> Mistake {
@@ -146,9 +151,11 @@ fn looks_blank(cell: Str) -> Bool {
   cell.chars.all(char => char.is_space() or unicode.is_default_ignorable(char))
 }
 
-fn Row.cell(self, column: Str) -> Str {
-  @cells[@columns.find_where(name => name == column) else panic("Sheet.new requires the column")]
+fn Row.position(self, column: Str) -> Size {
+  @columns.find_where(name => name == column) else panic("Sheet.new requires the column")
 }
+
+fn Row.cell(self, column: Str) -> Str { @cells[@position(column)] }
 
 // The row has this text under the column with this name.
 pub spec fn Row.says(self, column: Str, text: Str) -> Bool {
@@ -161,6 +168,26 @@ pub fn Row.required(self, column: Str) -> Text {
   cell = @cell(column)
   if looks_blank(cell) { fail BadRow { message: "{column} is blank" } }
   cell
+}
+
+// As `says`, but only the cell's padding is left out.
+pub spec fn Row.says_exactly(self, column: Str, text: Str) -> Bool {
+  any at, name in @columns {
+    name == column and at < @typed.size and unicode.trim(@typed[at]) == text
+  }
+}
+
+// A path keeps its spaces as they were typed, since another kind would name another file.
+pub fn Row.path(self, column: Str) -> Text {
+  claim if succeeds { @says_exactly(column, result) }
+
+  _ = @required(column)
+  path = unicode.trim(@typed[@position(column)])
+  if path.chars.any(char => char.is_unsafe_to_print()) {
+    fail BadRow { message: "{column} has a tab or a line break" }
+  }
+
+  path
 }
 
 // Reads a cell that lists any number of names.
