@@ -63,6 +63,15 @@ test "a character that can't be seen doesn't get a vehicle past an exception" wi
   })
 }
 
+test "ditto marks don't join two rows and hide their overlap" with scenarios {
+  with_example(() => {
+    append("small/deliveries.csv", "b,\",x,f.bin,always,a\nc,\",x,f.bin,always,a")
+    expect run_command("preview small") == refusal(
+      "deliveries.csv:3: supplier has a line break and a comma, as if a stray quote had joined two rows"
+    )
+  })
+}
+
 test "a long list is shortened, unless --all is given" with scenarios {
   with_example(() => {
     for n in 1..=8 {
