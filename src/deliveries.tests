@@ -72,6 +72,11 @@ test "a condition has to be given and valid" {
   ]
 }
 
+test "a condition or a list may run over several lines, and so may a name with no comma" {
+  rows = "a,\"Acme\nLtd\",x,f,\"heated in (yes,\nno)\",\"b,\nc\"\nb,\"Acme, Ltd\",x,f,always,\nc,S,x,f,always,"
+  expect mistakes(rows) == []
+}
+
 test "an unknown column isn't ignored" {
   expect mistakes_of(() => { _ = parse_text("except," + deliveries_header) })
     == ["deliveries.csv:1: unknown column except"]

@@ -72,6 +72,37 @@ test "ditto marks don't join two rows and hide their overlap" with scenarios {
   })
 }
 
+test "stray quotes in any column of any sheet don't go unnoticed" with scenarios {
+  sound = [
+    ("configurations.csv", "configuration,market,slots\ncar,DE,x\nvan,US,y\n"),
+    (
+      "deliveries.csv",
+      "delivery,supplier,slot,file,condition,replaces\na,S,x,f.bin,always,\nb,T,y,f.bin,always,\n",
+    ),
+    ("unbuilt.csv", "option,value\nmarket,JP\nmarket,KR\n"),
+  ]
+
+  (damaged, text) = sound[each(0..sound.size)]
+  var rows = text.lines().map(line => line.split(',').map(cell => "{cell}"))
+  column = each(0..rows[0].size)
+  is_ditto = each(false, true)
+  rows[1][column] = if is_ditto { "\"" } else { "\"{rows[1][column]}" }
+  rows[2][column] = if is_ditto { "\"" } else { "{rows[2][column]}\"" }
+  with_example(() => {
+    for (file, contents) in sound { write_file("small/{file}", contents) }
+    expect run_command("preview small").exit_code == 0
+
+    write_file("small/{damaged}", rows.map(row => row.join(",")).join("\n"))
+    outcome = run_command("preview small")
+    if rows[0][column] == "slots" {
+      // A list may have commas and line breaks, so the lost row's cells are taken for slots.
+      expect outcome.exit_code == 1 and outcome.stdout.contains("Gap in van")
+    } else {
+      expect outcome.exit_code == 2 and outcome.stderr.starts_with("stager: {damaged}:2: ")
+    }
+  })
+}
+
 test "a long list is shortened, unless --all is given" with scenarios {
   with_example(() => {
     for n in 1..=8 {
