@@ -72,9 +72,9 @@ fn read_delivery(
   replaces = read_replaces(row, slots)
   path = row.path("file")
   (_, file_name) = path.cut_last('/')
-  file = File { slot: row.required("slot"), name: file_name else path, sha256: digest_of(path) }
-  name = row.required("delivery")
-  supplier = row.required("supplier")
+  file = File { slot: row.name("slot"), name: file_name else path, sha256: digest_of(path) }
+  name = row.name("delivery")
+  supplier = row.name("supplier")
   Delivery { name, supplier, path, file, condition, replaces }
 }
 
@@ -86,13 +86,13 @@ spec fn is_last_part(name: [u8], path: [u8]) -> Bool {
 fn slots_by_delivery(sheet: Sheet) -> Map<Text, Text> {
   var slots = Map<Text, Text>()
   sheet.each_row(row => {
-    name = row.required("delivery")
+    name = row.name("delivery")
     if not row.names("delivery").has(name) {
       fail BadRow { message: "a delivery's name can't have a space, a comma or a semicolon" }
     }
 
     if slots.has(name) { fail BadRow { message: "{name} is listed twice" } }
-    slot = row.required("slot")
+    slot = row.name("slot")
     fleet.check_slot_name(slot)
     slots[name] = slot
   })
@@ -112,8 +112,8 @@ fn read_replaces(row: Row, slots: Map<Text, Text>) -> List<Text> {
   names = row.names("replaces")
   for name in names {
     slot = slots.get(name) else fail BadRow { message: "it replaces {name}, which isn't listed" }
-    if name == row.required("delivery") { fail BadRow { message: "it replaces itself" } }
-    if slot != row.required("slot") {
+    if name == row.name("delivery") { fail BadRow { message: "it replaces itself" } }
+    if slot != row.name("slot") {
       fail BadRow { message: "it replaces {name}, which is for another slot ({slot})" }
     }
   }

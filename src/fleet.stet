@@ -106,10 +106,10 @@ fn parse_configurations(text: Str) -> Fleet {
   sheet.read_into(edit configurations, row => {
     invariant every car in configurations { names.has(name_key(car.name)) }
 
-    name = row.required("configuration")
+    name = row.name("configuration")
     if not names.add(name_key(name)) { fail BadRow { message: "{name} is listed twice" } }
     var values = List<Size>()
-    for edit option in options { values.push(option.find_or_add(row.required(option.name))) }
+    for edit option in options { values.push(option.find_or_add(row.name(option.name))) }
     Configuration { name, values, slots: read_slots(row) }
   })
 
@@ -149,8 +149,8 @@ pub fn check_slot_name(slot: Str) {
 fn Fleet.add_unbuilt_values(edit self, text: Str) {
   sheet = Sheet(unbuilt_file, text, ["option", "value"])
   sheet.each_row(row => {
-    name = row.required("option")
+    name = row.name("option")
     option = @find_option(name) else fail BadRow { message: "there's no option named {name}" }
-    _ = @options[option].find_or_add(row.required("value"))
+    _ = @options[option].find_or_add(row.name("value"))
   })
 }

@@ -162,6 +162,21 @@ pub spec fn Row.says(self, column: Str, text: Str) -> Bool {
   any at, name in @columns { name == column and at < @cells.size and @cells[at] == text }
 }
 
+// Reads a cell that holds one name. A quote that's typed in two rows, as ditto marks are, makes one
+// cell of all that's between them, which would lose a row.
+pub fn Row.name(self, column: Str) -> Text {
+  claim if succeeds { @says(column, result) }
+
+  typed = @typed[@position(column)]
+  if typed.has('\n') and typed.has(',') {
+    fail BadRow {
+      message: "{column} has a line break and a comma, as if a stray quote had joined two rows",
+    }
+  }
+
+  @required(column)
+}
+
 pub fn Row.required(self, column: Str) -> Text {
   claim if succeeds { @says(column, result) and not result.is_empty() }
 
