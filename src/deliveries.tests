@@ -81,3 +81,11 @@ test "an unknown column isn't ignored" {
   expect mistakes_of(() => { _ = parse_text("except," + deliveries_header) })
     == ["deliveries.csv:1: unknown column except"]
 }
+
+test "a mistake in the header is reported on its line, below any blank ones" {
+  blank_lines = each(0..3)
+  header =
+    each("note,{deliveries_header}", "slot,{deliveries_header}", ",{deliveries_header}", "slot\n")
+  found = mistakes_of(() => { _ = parse_text("\n".repeat(blank_lines) + header) })
+  expect found.size == 1 and found[0].starts_with("deliveries.csv:{blank_lines + 1}: ")
+}
