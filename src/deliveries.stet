@@ -41,8 +41,7 @@ pub fn parse(text: Str, cars: Fleet, digest_of: fn(Str) -> Digest fails BadRow) 
 
   // A column such as "except in" would look as if it narrowed the conditions.
   if sheet.columns.first_where(column => not columns.has(column)) is some(unknown) {
-    message = "unknown column {unknown}"
-    fail sheets.Invalid { mistakes: [sheets.Mistake { file: deliveries_file, line: 1, message }] }
+    fail sheet.bad_header("unknown column {unknown}")
   }
 
   slots = slots_by_delivery(sheet)

@@ -21,7 +21,12 @@ pub type Row {
   cells: List<Text>,  // `typed`, trimmed and with every kind of space made plain
 }
 
-pub type Sheet { file: Str, pub readonly text: Str, pub readonly columns: List<Text> }
+pub type Sheet {
+  file: Str,
+  pub readonly text: Str,
+  pub readonly columns: List<Text>,
+  header_line: Int,
+}
 
 const list_separators = ascii_set(" ,;")
 
@@ -34,7 +39,11 @@ pub fn Sheet.new(file: Str, text: Str, required_columns: [Text]) -> Sheet {
     fail Invalid { mistakes: [Mistake { file, line: reader.line, message: e.message }] }
   }
 
-  Sheet { file, text, columns }
+  Sheet { file, text, columns, header_line: reader.line }
+}
+
+pub fn Sheet.bad_header(self, message: Str) -> Invalid {
+  Invalid { mistakes: [Mistake { file: @file, line: @header_line, message }] }
 }
 
 fn read_header(cells: [Text], required_columns: [Text]) -> List<Text> {
