@@ -66,11 +66,22 @@ pub fn Catalog.select(self, car: Configuration, slot: Str) -> Selection {
   }
 
   candidates = @candidates(car, slot)
-  if candidates.is_empty() { return :gap }
-  for id in candidates {
-    if candidates.all(rival => rival == id or supersedes(@deliveries[id], @deliveries[rival])) {
-      return :chosen(id)
+  var leader = candidates.first() else return :gap
+
+  // One that supersedes all the others takes the lead and keeps it, so only the leader can prevail.
+  for at, rival in candidates {
+    invariant candidates.has(leader)
+    invariant every id in candidates[..at] {
+      if @prevails(id, car, slot) { id == leader }
     }
+
+    if supersedes(@deliveries[rival], @deliveries[leader]) { leader = rival }
+  }
+
+  if candidates.all(
+    rival => rival == leader or supersedes(@deliveries[leader], @deliveries[rival])
+  ) {
+    return :chosen(leader)
   }
 
   :overlap(candidates)

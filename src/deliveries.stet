@@ -21,7 +21,7 @@ pub data Delivery {
   path: Text,  // inside the source folder
   file: File,
   condition: Condition,
-  replaces: List<Text>,
+  replaces: Set<Text>,
 }
 
 // `digest_of` is given the path of each delivered file.
@@ -64,7 +64,7 @@ fn read_delivery(
       and row.says_exactly("file", result.path)
       and is_last_part(result.file.name, result.path)
       and result.condition == conditions.parse(row.required("condition"), cars)
-      and result.replaces == row.names("replaces")
+      and result.replaces == Set.of(row.names("replaces"))
   }
 
   condition = read_condition(row, cars)
@@ -107,7 +107,7 @@ fn read_condition(row: Row, cars: Fleet) -> Condition {
   }
 }
 
-fn read_replaces(row: Row, slots: Map<Text, Text>) -> List<Text> {
+fn read_replaces(row: Row, slots: Map<Text, Text>) -> Set<Text> {
   names = row.names("replaces")
   for name in names {
     slot = slots.get(name) else fail BadRow { message: "it replaces {name}, which isn't listed" }
@@ -117,5 +117,5 @@ fn read_replaces(row: Row, slots: Map<Text, Text>) -> List<Text> {
     }
   }
 
-  names
+  Set.of(names)
 }

@@ -23,7 +23,7 @@ test "a delivery may replace several, in any row" {
     path: "acme/3/seat.bin",
     file: File { slot: "seats", name: "seat.bin", sha256: digest("acme/3/seat.bin") },
     condition: :all_of([]),
-    replaces: ["v1", "v2"],
+    replaces: Set.of(["v1", "v2"]),
   }
 }
 
