@@ -257,6 +257,33 @@ test "a file that changes during a run is never staged under its old digest" wit
   })
 }
 
+// Rewrites small/f.bin at each point of a preview, which has to show it as it was or as it is, or
+// else fail. The file is large enough to be read in pieces.
+fn expect_one_version_previewed() {
+  write_file("small/f.bin", "new".repeat(100_000))
+  of_new = run_command("preview small")
+  write_file("small/f.bin", "old".repeat(100_000))
+  of_old = run_command("preview small")
+  expect of_old.exit_code == 0 and of_new.exit_code == 0
+
+  operation = each(1..=60)
+  (outcome, change) = sim.pause_at_file_operation(
+    operation,
+    1m,
+    () => run_command("preview small"),
+    _ => write_file("small/f.bin", "new".repeat(100_000)),
+  )
+
+  if operation == 60 { expect change is none }  // So no operation was left out.
+  expect outcome == of_old
+    or outcome == of_new
+    or (outcome.exit_code == 2 and outcome.stderr.contains("changed"))
+}
+
+test "a preview doesn't show a mix of a file's old and new bytes" with scenarios {
+  with_example(() => expect_one_version_previewed())
+}
+
 test "both commands show the differences from the last release" with scenarios {
   with_example(() => {
     expect run_command("stage january --out r1").exit_code == 1
