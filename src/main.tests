@@ -284,6 +284,14 @@ test "a preview doesn't show a mix of a file's old and new bytes" with scenarios
   with_example(() => expect_one_version_previewed())
 }
 
+test "two rows that name one file don't preview two versions of it" with scenarios {
+  with_example(() => {
+    append("small/configurations.csv", "van,y")
+    append("small/deliveries.csv", "b,S,y,f.bin,always,")
+    expect_one_version_previewed()
+  })
+}
+
 test "both commands show the differences from the last release" with scenarios {
   with_example(() => {
     expect run_command("stage january --out r1").exit_code == 1
