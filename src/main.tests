@@ -292,6 +292,27 @@ test "two rows that name one file don't preview two versions of it" with scenari
   })
 }
 
+// Counts the file operations of a preview whose deliveries name these files.
+fn file_operations(uploads: [model.Upload]) -> Int {
+  write_file("small/deliveries.csv", helpers.deliveries_header)
+  for at, upload in uploads {
+    write_file("small/{upload.path}", upload.contents)
+    append("small/deliveries.csv", "d{at},S,s{at},{upload.path},always,")
+  }
+
+  start = sim.file_operations()
+  expect run_command("preview small").exit_code == 1
+  sim.file_operations() - start
+}
+
+type Uploads = List<model.Upload> where it.size <= 6
+
+test "a preview reads a file once, whichever rows name it" (uploads: Uploads) with scenarios {
+  with_example(() => {
+    expect file_operations(uploads) == file_operations(Set.of(uploads).keys())
+  })
+}
+
 test "both commands show the differences from the last release" with scenarios {
   with_example(() => {
     expect run_command("stage january --out r1").exit_code == 1
