@@ -37,7 +37,7 @@ pub spec fn Catalog.prevails(self, id: Int, car: Configuration, slot: Str) -> Bo
 }
 
 pub fn Catalog.new(take listed: List<Delivery>) -> Catalog {
-  claim result.deliveries == old listed
+  claim identical(result.deliveries, old listed)
 
   var by_slot = Map<Text, List<Size>>()
   for id, delivery in listed {

@@ -37,8 +37,16 @@ pub fn Source.open(path: Path) -> Source {
     fail Invalid { mistakes: [Mistake { file: fleet.configurations_file, line: 1, message }] }
   }
 
+  // Several rows may name one file, and they have to agree on what it holds.
+  var digests = Map<Text, Digest>()
   listed = deliveries.parse(folder.read_text(deliveries.deliveries_file), cars, delivered => {
-    digest_file(folder, delivered, _ => {}) catch e { fail BadRow { message: e.unquoted() } }
+    if digests.get(delivered) is some(known) { return known }
+    digest = digest_file(folder, delivered, _ => {}) catch e {
+      fail BadRow { message: e.unquoted() }
+    }
+
+    digests[delivered] = digest
+    digest
   })
 
   paths = Map.of(listed, delivery => (delivery.file.sha256, delivery.path))
