@@ -51,6 +51,9 @@ Stage is cli.Cli { out as "--out FOLDER" }
 data Refused { message: Text }
 
 fn read_release(folder: Path) -> Release {
+  // Nothing else, such as an empty release, stands in for a record that can't be read.
+  claim if succeeds { Release.decode returned result }
+
   record: Path = "{folder}/{releases.record_file}"
   Release.decode(io.read(record)) catch releases.Damaged(e) {
     fail Refused { message: "{record.display()} is damaged: {e.message}" }
@@ -110,6 +113,7 @@ fn stage(folder: Path, out: Path, options: Options) -> Release {
 
 fn run(options: Options) -> Release {
   claim if options.command is :preview(_) { file_trees.save_tree_with never called }
+  claim if options.command is :stage(_, _) and succeeds { staging.stage(result) returned _ }
 
   match options.command {
     :preview(folder) => show_preview(Source.open(folder.path()), options)

@@ -17,17 +17,21 @@ fn tree_options() -> system.TreeOptions {
 pub fn stage(release: Release, source: Source, out: Path) {
   proved require rules.are_kept(release, source.cars, source.offers)
 
-  file_trees.save_tree_with(out, tree_options(), tree => fill(edit tree, release, source))
-}
-
-fn fill(edit tree: TreeWriter, release: Release, source: Source) {
-  // Each of a group's files is added, in its folder and slot, and nothing else but the two lists.
+  // Nothing is added but the two lists, and the groups' files in their folders and slots.
   claim before TreeWriter.add_file(_, path, _, _) {
     path == index_file or path == releases.record_file or any group in release.groups {
       any file in group.files { path == "{group.folder}/{file.slot}/{file.name}" }
     }
   }
 
+  claim if succeeds {
+    fill(release: release) returned _ and file_trees.save_tree_with(out) returned _
+  }
+
+  file_trees.save_tree_with(out, tree_options(), tree => fill(edit tree, release, source))
+}
+
+fn fill(edit tree: TreeWriter, release: Release, source: Source) {
   claim if succeeds {
     every group in release.groups {
       every file in group.files { add_delivered(folder: group.folder, file: file) returned _ }
@@ -55,6 +59,9 @@ fn add_delivered(edit tree: TreeWriter, folder: Str, file: File, source: Source)
   }
 
   claim before Source.read_file(_, copied, _) { copied == file }
+
+  // So a file whose digest no longer matches can't be kept.
+  claim if succeeds { Source.read_file returned _ }
 
   tree.add_file("{folder}/{file.slot}/{file.name}", add => source.read_file(file, add))
 }
