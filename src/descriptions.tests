@@ -49,6 +49,15 @@ test "no condition tells two configurations with the same options apart" {
   expect Describer(cars).exact_condition([0], BitSet.of([0, 1])) is none
 }
 
+test "a condition has up to four alternatives, and is left out if it would need five" {
+  four = "(market = DE and drive = left and heated = yes and 'not' = 'always')"
+    + " or (market = DE and drive = left and heated = no and 'not' = in)"
+    + " or (market = DE and drive = right and heated = yes and 'not' = in)"
+    + " or (market = DE and drive = right and heated = no and 'not' = 'always')"
+  expect described(four) == four
+  expect described("{four} or (market = JP and drive = left and heated and 'not' = in)") is none
+}
+
 test "the shared options are those that every member has" {
   cars = all_combinations()
   describer = Describer(cars)
