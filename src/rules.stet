@@ -52,7 +52,43 @@ pub proof fn planning_keeps_them(cars: Fleet, offers: Catalog, plan: Plan, relea
 
   prove lists_the_fleet(release, cars)
   prove blocks_just_the_faulty(release, cars, offers)
-  prove groups_by_file_set(release, cars, offers)
+  prove release.groups.all_distinct(group => group.files)
+  prove members_get_their_files(release, cars, offers)
+
+  nobody_else_gets_them(release, cars, offers)
+}
+
+spec fn members_get_their_files(release: Release, cars: Fleet, offers: Catalog) -> Bool {
+  every group in release.groups {
+    every car in cars.configurations {
+      if group.configurations.has(car.name) { is_file_set(group.files, car, offers) }
+    }
+  }
+}
+
+// A configuration has just one file set, so a group with that set can only be its own.
+proof fn nobody_else_gets_them(release: Release, cars: Fleet, offers: Catalog) {
+  require lists_the_fleet(release, cars), blocks_just_the_faulty(release, cars, offers)
+  require members_get_their_files(release, cars, offers)
+  require release.groups.all_distinct(group => group.files)
+  claim every group in release.groups {
+    every car in cars.configurations {
+      if is_file_set(group.files, car, offers) { group.configurations.has(car.name) }
+    }
+  }
+
+  prove every car in cars.configurations {
+    every group in release.groups {
+      every own in release.groups {
+        if is_file_set(group.files, car, offers) {
+          not has_fault(car, offers)
+            and if is_file_set(own.files, car, offers) { own.files == group.files }
+        }
+      }
+    }
+  } by {
+    plans.outcome_is_unambiguous(group.files, own.files, car, offers)
+  }
 }
 
 pub proof fn keeping_them_is_unambiguous(release: Release, cars: Fleet, offers: Catalog) {
