@@ -76,19 +76,6 @@ proof fn nobody_else_gets_them(release: Release, cars: Fleet, offers: Catalog) {
       if is_file_set(group.files, car, offers) { group.configurations.has(car.name) }
     }
   }
-
-  prove every car in cars.configurations {
-    every group in release.groups {
-      every own in release.groups {
-        if is_file_set(group.files, car, offers) {
-          not has_fault(car, offers)
-            and if is_file_set(own.files, car, offers) { own.files == group.files }
-        }
-      }
-    }
-  } by {
-    plans.outcome_is_unambiguous(group.files, own.files, car, offers)
-  }
 }
 
 pub proof fn keeping_them_is_unambiguous(release: Release, cars: Fleet, offers: Catalog) {

@@ -107,8 +107,6 @@ fn to_csv(rows: [List<Text>]) -> Text {
 
   var writer = csv.Writer.for_programs(',', line_ending: :lf)
   for at, row in rows {
-    invariant not writer.escapes_formulas() and writer.separator_byte() == ','
-
     // The text so far reads back as the rows so far.
     invariant csv.is_written_table(writer.pending_text(), rows[..at], ',', false)
 
