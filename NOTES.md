@@ -6,6 +6,10 @@
 - **Is a replaced delivery withdrawn everywhere?** Here it only gives way where its replacement applies, so that a fix for one market leaves the others alone.
 - **Should one blocked configuration hold back the release?** The spec blocks "that configuration", so the others are staged, and the exit code is 1.
 - **May a condition name a value that no configuration has?** It looks just like a typo, and `except market = JPN` would send a file to `JP`. So it's refused until the release team lists the value in unbuilt.csv.
+- **Should the values in configurations.csv be checked too?** Here that sheet says which values exist. So a car whose market is typed as `JPN`, or in wide letters as `ＪＰ`, is in a market of its own, and gets a file that's labeled `except market = JP`. The alternative is a list of each option's allowed values, which the release team would have to keep.
+- **Should every exception that can exclude nobody be refused?** Only the plain `market = JP and market = US` is. `market != JP or market != US` and `always except market = JP and (market = US or market = CA)` are taken as they're written, and hold for everyone.
+- **Should an empty delivered file be refused?** It may be a failed upload, or settings with nothing to set. Here it's staged like any other.
+- **Should overlaps be reported by pairs of deliveries?** Here each combination has its own paragraph. If 20 unrelated deliveries land in one slot, that's nearly one for each configuration, and slow (see Size in README.md).
 
 ## Rules that must always hold
 1. A staged configuration has exactly one file in each slot that it needs, and no other file.
@@ -30,5 +34,6 @@
 - The `when` line is left out if no condition with up to four alternatives is found. It uses no option that has over 256 values.
 - The last release is the one that `--last` names, and only its release.json is read. A configuration that was blocked there is shown as "now ready", with no files to compare.
 - A file set's folder has the same name in every release.
-- `--out` can't exist yet or be inside the last release, and its parent folder has to exist. If every configuration is blocked, `stage` writes nothing and exits with 2.
+- `--out` can't exist yet or be inside the last release, and its parent folder has to exist. It isn't checked against releases that `--last` doesn't name. If every configuration is blocked, `stage` writes nothing and exits with 2.
+- A name that can't be created, such as a slot's of over 255 bytes, passes the preview. `stage` then writes nothing, and exits with 2.
 - A run that's killed can leave a `.partial-tree-of-NAME` folder beside `--out`, which the next run to that name removes.

@@ -61,7 +61,7 @@ For example, `drive = left and heated_seats except market in (US, CA)`. As usual
 ## What's proved, and what isn't
 
 Proved of reading the source:
-- If a sheet is accepted, it gives as many configurations, or deliveries, as it has rows that aren't blank.
+- If a sheet is accepted, it gives as many configurations, or deliveries, as it has rows that aren't blank. Rows are counted as in CSV, where a quoted cell can span lines.
 - No two configurations have one name. Each has at least one slot, and none twice.
 - A delivery's name, supplier, slot, file, condition and `replaces` all come from one row, and its digest was taken from the file at that row's path.
 
@@ -74,7 +74,7 @@ Proved of every release that's previewed or staged, given the parsed sheets:
 
 Proved of what's written:
 - `preview` writes no file, and `stage` only writes by the library's call that creates a whole folder, which it never asks to replace one.
-- The release that's staged is one whose preview that run has printed.
+- The release that's staged is one whose preview that run has printed, and `stage` doesn't succeed without saving it.
 - Every group's files are added to the new folder as FOLDER/SLOT/FILE, and no other file but index.csv and release.json.
 - The text made for index.csv reads back as its header and one row for each staged configuration, with its own group's folder, whatever commas or quotes the names have.
 
@@ -84,8 +84,8 @@ Checked on every run: no two groups get the same folder name, each file that's c
 
 Only tested, which is where the proofs stop:
 - That valid input is accepted, and the exit codes.
-- The rest of reading the sheets: matching cells to columns, splitting lists of names, giving a configuration its row's name, options and slots, refusing two deliveries with one name, and turning a condition's text into its meaning.
-- That a digest covers all of a file's bytes.
+- The rest of reading the sheets: matching cells to columns, splitting lists of names, giving a configuration its row's name, options and slots, refusing two deliveries with one name, noticing stray quotes, deciding which spellings are one name, and turning a condition's text into its meaning.
+- That a digest covers all of a file's bytes, and that a preview shows just one version of a file that's rewritten meanwhile.
 - That the report's text shows all the folders, differences and faults that it's given, and its counts and descriptions.
 - Writing release.json and reading it back.
 - That the right bytes reach the disk, and that a release appears whole or not at all.
@@ -95,3 +95,5 @@ The tests compare staged releases, and the printed previews of two generated mon
 ## Size
 
 A preview of 200,000 configurations, with 50 slots and 2,000 deliveries, took 7 s and 730 MB. Staging 100,000 small files took 7 s. Files are streamed, so one of 1 GB was staged in 13 MB of memory.
+
+Two kinds of input are much slower. Each configuration is tested against all of its slots' deliveries, so 40,000 configurations with a delivery each took 25 s. And each gap, overlap or change is described by a search of the whole fleet, so 100,000 configurations with 95,000 different overlaps took a minute.
