@@ -1,15 +1,7 @@
 # Notes
 
 ## Open questions
-- **Does replacement carry along a chain?** The spec says "explicitly", so here it doesn't. If C replaces B, B replaces A and all three apply, the configuration is blocked until C names A too.
-- **What if two deliveries overlap, and a third replaces both?** The third is staged, though neither of the two replaces the other.
-- **Is a replaced delivery withdrawn everywhere?** Here it only gives way where its replacement applies, so that a fix for one market leaves the others alone.
-- **Should one blocked configuration hold back the release?** The spec blocks "that configuration", so the others are staged, and the exit code is 1.
-- **May a condition name a value that no configuration has?** It looks just like a typo, and `except market = JPN` would send a file to `JP`. So it's refused until the release team lists the value in unbuilt.csv.
-- **Should the values in configurations.csv be checked too?** Here that sheet says which values exist. So a car whose market is typed as `JPN`, or in wide letters as `ＪＰ`, is in a market of its own, and gets a file that's labeled `except market = JP`. The alternative is a list of each option's allowed values, which the release team would have to keep.
-- **Should every exception that can exclude nobody be refused?** Only the plain `market = JP and market = US` is. `market != JP or market != US` and `always except market = JP and (market = US or market = CA)` are taken as they're written, and hold for everyone.
-- **Should an empty delivered file be refused?** It may be a failed upload, or settings with nothing to set. Here it's staged like any other.
-- **Should overlaps be reported by pairs of deliveries?** Here each combination has its own paragraph. If 20 unrelated deliveries land in one slot, that's nearly one for each configuration, and slow (see Size in README.md).
+- **Do values that no configuration has count toward an option's 256?** Here those in options.csv do, like those in unbuilt.csv. So listing 300 markets keeps `market` out of every `when`, even if only three are built.
 
 ## Rules that must always hold
 1. A staged configuration has exactly one file in each slot that it needs, and no other file.
@@ -19,10 +11,13 @@
 5. No configuration goes missing: each is either staged or reported as blocked, and only a gap or an overlap blocks it.
 6. What's staged is what that run previewed, byte for byte, and the preview leaves out no difference from the last release.
 7. A release appears whole or not at all, and never overwrites anything. A preview writes nothing.
+8. Where options.csv names an option, no run accepts a configuration with a value of it that isn't listed there.
 
 ## Other rules
 - Two files are identical if they have the same slot, file name and bytes, whoever delivered them. Two deliveries of an identical file still overlap.
 - Two deliveries that replace each other still overlap. A delivery can only replace another listed delivery for the same slot.
+- Replacement doesn't carry along a chain. A delivery that replaces two overlapping ones is staged, and a replaced one only gives way where its replacement applies.
+- Each combination of overlapping deliveries has its own paragraph.
 - Keywords ignore case. Options and values also ignore invisible characters and repeated spaces, and two configurations' names have to differ by more than those. Slots and deliveries are matched exactly, and so are configurations between releases. Two slots of one configuration can't differ only by case.
 - Only `replaces` may be blank, and a cell with nothing visible counts as blank where something is required. Names in `slots` and `replaces` are separated by spaces, commas or semicolons. A slot's name has only ASCII letters, digits, `_`, `-` and inner dots.
 - Sheets are UTF-8, with commas. A mistake in one, an unknown column in deliveries.csv or a delivered file that can't be read stops the whole run.
@@ -30,7 +25,10 @@
 - Cells are trimmed, and any other kind of space inside one becomes a plain space, even in a configuration's name in index.csv. The exception is a file's path, which is taken as it's written and can't have a tab or a line break.
 - A delivered file's path can't leave the source folder or go through a symbolic link. Only its bytes are copied, and not its permissions or times.
 - `market = JP and market = US` is refused, and so is a second `except` without parentheses. Inside single quotes, `''` is one quote.
-- A delivery that fits no configuration is pointed out, and blocks nothing.
+- Two alternatives of one `or` can't each be just a `!=` or `not in` test of the same option, with no value in common. Parentheses around a single test make no difference.
+- options.csv may repeat a row, and can't name an option that configurations.csv lacks. Reports take the spelling and order of values from configurations.csv.
+- A condition may name both values of a yes-or-no option, even if the sheets list only one.
+- A delivery that fits no configuration is pointed out, and blocks nothing. So is each delivery whose file is empty, used or not, in the sheet's order, after the unused ones.
 - The `when` line is left out if no condition with up to four alternatives is found. It uses no option that has over 256 values.
 - The last release is the one that `--last` names, and only its release.json is read. A configuration that was blocked there is shown as "now ready", with no files to compare.
 - A file set's folder has the same name in every release.
