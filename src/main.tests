@@ -29,6 +29,12 @@ fn refusal(message: Str) -> CommandResult {
   CommandResult { exit_code: 2, stderr: "stager: {message}\n" }
 }
 
+fn expect_small_refused(message: Str) {
+  expect run_command("preview small") == refusal(message)
+  expect run_command("stage small --out r1") == refusal(message)
+  expect files_in("r1").is_empty()
+}
+
 test "a preview shows the folders, the gaps and the overlaps" with scenarios {
   with_example(() => {
     expect run_command("preview january") == CommandResult { exit_code: 1, stdout: january_preview }
@@ -68,6 +74,18 @@ test "ditto marks don't join two rows and hide their overlap" with scenarios {
     append("small/deliveries.csv", "b,\",x,f.bin,always,a\nc,\",x,f.bin,always,a")
     expect run_command("preview small") == refusal(
       "deliveries.csv:3: supplier has a line break and a comma, as if a stray quote had joined two rows"
+    )
+  })
+}
+
+test "ditto marks in slots don't lose a configuration" with scenarios {
+  with_example(() => {
+    write_file(
+      "small/configurations.csv",
+      "configuration,market,slots\nde-base,DE,x\nfr-base,FR,\"\njp-base,JP,\"\n",
+    )
+    expect_small_refused(
+      "configurations.csv:3: slots has a line break and a comma, as if a stray quote had joined two rows"
     )
   })
 }
