@@ -41,6 +41,11 @@ test "a configuration that's ambiguous or incomplete is refused" {
   ]
 }
 
+test "slots may have line breaks or commas" {
+  slots = each("x\ny", "x\r\ny", "x,y", "x, y")
+  expect Fleet.parse(header + "a,JP,no,\"{slots}\"\n").configurations[0].slots == ["x", "y"]
+}
+
 test "a slot can't name another folder" {
   slot = each("..", ".git", "a.", "a/b", `a\b`)
   expect mistakes("a,JP,no,{slot}\n")

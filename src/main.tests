@@ -90,9 +90,9 @@ test "ditto marks in slots don't lose a configuration" with scenarios {
   })
 }
 
-test "stray quotes in any column of any sheet don't go unnoticed" with scenarios {
+test "stray quotes in any column and rows of any sheet are refused" with scenarios {
   sound = [
-    ("configurations.csv", "configuration,market,slots\ncar,DE,x\nvan,US,y\n"),
+    ("configurations.csv", "configuration,market,slots,drive\ncar,DE,x,left\nvan,US,y,left\n"),
     (
       "deliveries.csv",
       "delivery,supplier,slot,file,condition,replaces\na,S,x,f.bin,always,\nb,T,y,f.bin,always,\n",
@@ -104,20 +104,18 @@ test "stray quotes in any column of any sheet don't go unnoticed" with scenarios
   var rows = text.lines().map(line => line.split(',').map(cell => "{cell}"))
   column = each(0..rows[0].size)
   is_ditto = each(false, true)
-  rows[1][column] = if is_ditto { "\"" } else { "\"{rows[1][column]}" }
-  rows[2][column] = if is_ditto { "\"" } else { "{rows[2][column]}\"" }
+  (first, last) = each((1, 2), (0, 1), (0, 2))  // Row 0 is the header.
+  line_end = each("\n", "\r\n")
+  rows[first][column] = if is_ditto { "\"" } else { "\"{rows[first][column]}" }
+  rows[last][column] = if is_ditto { "\"" } else { "{rows[last][column]}\"" }
   with_example(() => {
     for (file, contents) in sound { write_file("small/{file}", contents) }
     expect run_command("preview small").exit_code == 0
 
-    write_file("small/{damaged}", rows.map(row => row.join(",")).join("\n"))
+    write_file("small/{damaged}", rows.map(row => row.join(",")).join(line_end))
     outcome = run_command("preview small")
-    if rows[0][column] == "slots" {
-      // A list may have commas and line breaks, so the lost row's cells are taken for slots.
-      expect outcome.exit_code == 1 and outcome.stdout.contains("Gap in van")
-    } else {
-      expect outcome.exit_code == 2 and outcome.stderr.starts_with("stager: {damaged}:2: ")
-    }
+    expect outcome.exit_code == 2 and outcome.stdout == ""
+    expect outcome.stderr.starts_with("stager: {damaged}:{first + 1}: ")
   })
 }
 
