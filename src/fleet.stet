@@ -124,6 +124,7 @@ fn read_slots(row: Row) -> List<Text> {
     if row.names("slots") returns listed { is_permutation(result, listed) }
   }
 
+  row.check_not_joined("slots")
   slots = row.names("slots")
   if slots.is_empty() { fail BadRow { message: "slots is blank" } }
   var seen = Set<Text>()

@@ -60,6 +60,7 @@ fn read_header(cells: [Text], required_columns: [Text]) -> List<Text> {
     if not columns.has(column) { fail BadRow { message: "there's no column named {column}" } }
   }
 
+  for cell in cells { check_cell_not_joined(cell, "a column's name") }
   columns
 }
 
@@ -144,6 +145,16 @@ fn clean(cell: Str) -> Text {
   cleaned
 }
 
+// A quote that's typed in two rows, as ditto marks are, makes one cell of all that's between them,
+// which would lose a row.
+fn check_cell_not_joined(typed: Str, label: Str) {
+  if typed.has('\n') and typed.has(',') {
+    fail BadRow {
+      message: "{label} has a line break and a comma, as if a stray quote had joined two rows",
+    }
+  }
+}
+
 // Names that read the same have one key, whatever their case, spacing and invisible characters.
 // Otherwise a car whose market was typed as jp would escape `except market = JP`.
 pub fn name_key(name: Str) -> Text {
@@ -171,18 +182,15 @@ pub spec fn Row.says(self, column: Str, text: Str) -> Bool {
   any at, name in @columns { name == column and at < @cells.size and @cells[at] == text }
 }
 
-// Reads a cell that holds one name. A quote that's typed in two rows, as ditto marks are, makes one
-// cell of all that's between them, which would lose a row.
+pub fn Row.check_not_joined(self, column: Str) {
+  check_cell_not_joined(@typed[@position(column)], column)
+}
+
+// Reads a cell that holds one name.
 pub fn Row.name(self, column: Str) -> Text {
   claim if succeeds { @says(column, result) }
 
-  typed = @typed[@position(column)]
-  if typed.has('\n') and typed.has(',') {
-    fail BadRow {
-      message: "{column} has a line break and a comma, as if a stray quote had joined two rows",
-    }
-  }
-
+  @check_not_joined(column)
   @required(column)
 }
 
