@@ -40,6 +40,18 @@ test "a short condition is found again from its configurations" {
   expect described(text) == text
 }
 
+test "a plain gap in a fleet that lacks some combinations has no `or`" {
+  cars = Fleet.parse("""
+    configuration,market,engine,slots
+    fr-15,FR,P15,cal
+    jp-20,JP,P20,cal
+    us-15,US,P15,cal
+    jp-15,JP,P15,cal
+    """)
+  expect Describer(cars).exact_condition([0, 3], BitSet.of([0, 1, 2, 3]))
+    == "market in (FR, JP) and engine = P15"
+}
+
 test "a condition only has to tell the members from those they're among" {
   expect described("market = JP and heated", among: "heated") == "market = JP"
 }
