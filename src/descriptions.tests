@@ -93,3 +93,56 @@ test "a condition that's found picks exactly the members" (
     expect BitSet.of(members).count() > 4
   }
 }
+
+type Value = Size where it < 3
+
+data Car { values: [Value; 4], is_among: Bool }
+
+// Each option that isn't none is tested, and passes just the values that are marked.
+type Conjunction = [[Bool; 3]?; 4]
+
+// Unlike `all_combinations`, this has only some, as a real fleet does.
+fn fleet_of(drawn: [Car]) -> Fleet {
+  var sheet = "configuration,a,b,c,d,slots\n"
+  for at, car in drawn {
+    sheet.add("c{at},{car.values.map(value => "v{value}").join(",")},x\n")
+  }
+
+  Fleet.parse(sheet)
+}
+
+fn expect_plain_description(drawn: [Car], conjunction: Conjunction) {
+  var among = BitSet(), members = List<Size>()
+  for at, car in drawn {
+    if not car.is_among { continue }
+    among.add(at)
+    if [0, 1, 2, 3].all(n => conjunction[n].map(passes => passes[car.values[n]]) else true) {
+      members.push(at)
+    }
+  }
+
+  if members.is_empty() { return }
+  cars = fleet_of(drawn)
+  text = Describer(cars).exact_condition(members, among) else panic("it has no `when`")
+  expect meeting(cars, text).filter(at => among.has(at)) == members
+  expect not text.contains(" or ")
+  if text == "always" { return }
+
+  tests = text.split_text(" and ").map(test => "{test}")
+  var named = List<(Size, Size)>()
+  for at, test in tests {
+    :one_of(choices) = conditions.parse(test, cars) else panic("{text} isn't plain")
+    for choice in choices { named.push((choice.option, choice.value)) }
+    without = (["always"] + tests[..at] + tests[at + 1..]).join(" and ")
+    expect meeting(cars, without).filter(car => among.has(car)) != members
+  }
+
+  expect named.is_sorted()
+}
+
+test "what a conjunction picks out is described by one, in order and with no spare test" (
+  drawn: [Car; 16],
+  conjunctions: List<Conjunction>,
+) {
+  for conjunction in conjunctions { expect_plain_description(drawn, conjunction) }
+}
