@@ -12,6 +12,7 @@
 6. What's staged is what that run previewed, byte for byte, and the preview leaves out no difference from the last release.
 7. A release appears whole or not at all, and never overwrites anything. A preview writes nothing.
 8. Where options.csv names an option, no run accepts a configuration with a value of it that isn't listed there.
+9. Every `when` holds for just the configurations that it describes, among those that it picks from. It's never left out, or given an `or`, where `=` and `in` tests joined by `and` would do, and then it has no test that could be dropped.
 
 ## Other rules
 - Two files are identical if they have the same slot, file name and bytes, whoever delivered them. Two deliveries of an identical file still overlap.
@@ -29,7 +30,7 @@
 - options.csv may repeat a row, and can't name an option that configurations.csv lacks. Reports take the spelling and order of values from configurations.csv.
 - A condition may name both values of a yes-or-no option, even if the sheets list only one.
 - A delivery that fits no configuration is pointed out, and blocks nothing. So is each delivery whose file is empty, used or not, in the sheet's order, after the unused ones.
-- The `when` line is left out if no condition with up to four alternatives is found. It uses no option that has over 256 values.
+- A `when` that needs an `or` is left out if none with up to four alternatives is found. No `when` uses an option that has over 256 values. Its tests and values are in the order of configurations.csv.
 - The last release is the one that `--last` names, and only its release.json is read. A configuration that was blocked there is shown as "now ready", with no files to compare.
 - A file set's folder has the same name in every release.
 - `--out` can't exist yet or be inside the last release, and its parent folder has to exist. It isn't checked against releases that `--last` doesn't name. If every configuration is blocked, `stage` writes nothing and exits with 2.

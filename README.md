@@ -23,7 +23,7 @@ January's deliveries have two faults, which February's mend:
       shared options: drive = left, heated_seats = yes
       configurations: us-comfort, ca-comfort
 
-`when` picks out just these configurations from those that need the slot, so you can send it to a supplier as a condition. For a changed file, it picks them out from those that are ready in both releases.
+`when` picks out just these configurations from those that need the slot, so you can send it to a supplier as a condition. For a changed file, it picks them out from those that are ready in both releases. If `=` and `in` tests joined by `and` can do that, it's such a condition, with no test to spare. Options with over 256 values aren't used.
 
 ## The source folder
 

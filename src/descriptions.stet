@@ -45,27 +45,58 @@ fn shared_choices(cars: [Configuration], members: [Size]) -> List<Choice> {
   choices.filter(choice => members.all(member => cars[member].has(choice)))
 }
 
-// Looks for a short condition that holds for the members, and for no others of `among`. The search
-// is greedy, so it can miss one.
+// Looks for a short condition that holds for the members, and for no others of `among`.
 pub fn Describer.exact_condition(self, members: [Size], among: BitSet) -> Text? {
   require not members.is_empty()
 
-  var uncovered = BitSet.of(members), others = copy among, alternatives = List<Text>()
-  others.remove_all(uncovered)
-  if others.is_empty() { return "always" }
+  alternatives = (try @alternatives(members, among)).map(tests => @written_conjunction(tests))
+  if alternatives.size == 1 { return alternatives[0] }
+  alternatives.map(alternative => "({alternative})").join(" or ")
+}
+
+// Each alternative is a list of tests that all have to pass.
+fn Describer.alternatives(self, members: [Size], among: BitSet) -> List<List<Test>>? {
+  wanted = BitSet.of(members)
+  var others = copy among
+  others.remove_all(wanted)
+
+  // The greedy search goes first, since it favors the options that tell the most apart.
+  found = @search_greedily(wanted, others)
+  if found is not some([_]) and @conjunction(members, others) is some(tests) { return [tests] }
+  found
+}
+
+// Finds tests that all the members pass and none of `others` does, if there are any. No test can be
+// tighter than one for just the members' values, so those are the only ones to try.
+fn Describer.conjunction(self, members: [Size], others: BitSet) -> List<Test>? {
+  var tests = List<Test>(), left = copy others
+  for option, _ in @holders {
+    if left.is_empty() { break }
+    values = BitSet.of(members.map(member => @cars.configurations[member].values[option]))
+    test = Test { option, values: values.list() }
+    passed = @passing([test], left)
+    if not passed.has_all(left) { tests.push(test) }
+    left = passed
+  }
+
+  if not left.is_empty() { return none }
+  @drop_needless(edit tests, others)
+  tests
+}
+
+// This can miss a condition, or use more alternatives than it needs.
+fn Describer.search_greedily(self, wanted: BitSet, others: BitSet) -> List<List<Test>>? {
+  var uncovered = copy wanted, alternatives = List<List<Test>>()
   while uncovered.first_from(0) is some(seed) {
     if alternatives.size == max_alternatives { return none }
     var tests = try @separate(@cars.configurations[seed], copy uncovered, copy others)
     @drop_needless(edit tests, others)
     @widen(edit tests, uncovered, others)
     uncovered.remove_all(@passing(tests, uncovered))
-    alternatives.push(
-      tests.sorted_by(test => test.option).map(test => @written(test)).join(" and ")
-    )
+    alternatives.push(tests)
   }
 
-  if alternatives.size == 1 { return alternatives[0] }
-  alternatives.map(alternative => "({alternative})").join(" or ")
+  alternatives
 }
 
 // Picks values of the seed's until none of `others` has them all, and keeps as many of `wanted` as
@@ -132,6 +163,11 @@ fn Describer.passing(self, tests: [Test], candidates: BitSet) -> BitSet {
   }
 
   passed
+}
+
+fn Describer.written_conjunction(self, tests: [Test]) -> Text {
+  if tests.is_empty() { return "always" }
+  tests.sorted_by(test => test.option).map(test => @written(test)).join(" and ")
 }
 
 fn Describer.written(self, test: Test) -> Text {

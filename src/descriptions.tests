@@ -70,6 +70,14 @@ test "a condition has up to four alternatives, and is left out if it would need 
   expect described("{four} or (market = JP and drive = left and heated and 'not' = in)") is none
 }
 
+test "an option with over 256 values stays out of a condition" {
+  count = each(256, 257)
+  rows = List.filled_by(count, at => "c{at},v{at},x\n")
+  cars = Fleet.parse("configuration,code,slots\n" + rows.join(""))
+  text = Describer(cars).exact_condition([0, 1], BitSet().complement(count))
+  expect if count == 256 { text == "code in (v0, v1)" } else { text is none }
+}
+
 test "the shared options are those that every member has" {
   cars = all_combinations()
   describer = Describer(cars)
