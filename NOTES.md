@@ -27,7 +27,7 @@
 - A delivered file's path can't leave the source folder or go through a symbolic link. Only its bytes are copied, and not its permissions or times.
 - `market = JP and market = US` is refused, and so is a second `except` without parentheses. Inside single quotes, `''` is one quote.
 - Two alternatives of one `or` can't each be just a `!=` or `not in` test of the same option, with no value in common. Parentheses around a single test make no difference.
-- options.csv may repeat a row, and can't name an option that configurations.csv lacks. Reports take the spelling and order of values from configurations.csv.
+- options.csv may repeat a row, and can't name an option that configurations.csv lacks. Its other columns are ignored, as those of unbuilt.csv are, but none of its cells can have both a line break and a comma. Reports take the spelling and order of values from configurations.csv.
 - A condition may name both values of a yes-or-no option, even if the sheets list only one.
 - A delivery that fits no configuration is pointed out, and blocks nothing. So is each delivery whose file is empty, used or not, in the sheet's order, after the unused ones.
 - A `when` that needs an `or` is left out if none with up to four alternatives is found. No `when` uses an option that has over 256 values. Its tests and values are in the order of configurations.csv.

@@ -39,7 +39,13 @@ January's deliveries have two faults, which February's mend:
     lights-right,Lumen,lights,lumen/right.cfg,drive = right,
     lights-japan,Hikari,lights,hikari/japan.cfg,market = JP,lights-right
 
-**unbuilt.csv** is optional, and has the columns `option,value`. A condition may only name a value that no configuration has if it's listed here, so that a typo can't pass as a market that you don't build.
+**unbuilt.csv** is optional, and has the columns `option,value`. A condition may only name a value that no configuration has if it's listed here or in options.csv, so that a typo can't pass as a market that you don't build.
+
+**options.csv** is optional too, and has the same columns. For each option that it names, it lists all the allowed values, and any other in configurations.csv or unbuilt.csv is refused. Options that it doesn't name are unchecked, so without these rows a car typed as `JPN` would get a file labeled `always except market = JP`.
+
+    option,value
+    market,DE
+    market,JP
 
 | A condition | Holds for |
 |-|-|

@@ -2,10 +2,14 @@
 import ./sheets { BadRow, Row, Sheet, name_key }
 
 pub const configurations_file = "configurations.csv"
+pub const options_file = "options.csv"
 pub const unbuilt_file = "unbuilt.csv"
 
 // Every other column of the configurations is an option.
 const fixed_columns: List<Text> = ["configuration", "slots"]
+
+// The columns of options.csv and unbuilt.csv.
+const value_columns: List<Text> = ["option", "value"]
 
 // A slot becomes a folder, so its name has to be safe on any disk.
 const slot_bytes = ascii_set_where(c => c is 'a'..='z' | 'A'..='Z' | '0'..='9' | '_' | '-' | '.')
@@ -14,6 +18,7 @@ pub type Option {
   pub readonly name: Text,
   pub readonly values: List<Text> = [],
   positions: Map<Text, Size> = Map(),  // by each value's `name_key`
+  allowed: Map<Text, Text> = Map(),    // the values that options.csv lists, by the same keys
 }
   // `positions` indexes the values, so no two of them read the same.
   claim every at, value in @values { @positions.get(name_key(value)) == at }
@@ -61,6 +66,17 @@ pub spec fn Option.has_at(self, at: Int, value: Str) -> Bool {
 // Whether the option is only ever yes or no.
 pub fn Option.is_switch(self) -> Bool { @positions.all((key, _) => key is "yes" | "no") }
 
+// An option that options.csv doesn't name may have any value.
+fn Option.allows(self, value: Str) -> Bool { @allowed.is_empty() or @allowed.has(name_key(value)) }
+
+fn Option.admit(edit self, value: Str) -> Size {
+  if not @allows(value) {
+    fail BadRow { message: "{@name} = {value} isn't listed in {options_file}" }
+  }
+
+  @find_or_add(value)
+}
+
 fn Option.find_or_add(edit self, value: Str) -> Size {
   claim @has_at(result, value)
 
@@ -73,21 +89,26 @@ fn Option.find_or_add(edit self, value: Str) -> Size {
   @values.size - 1
 }
 
-pub fn Fleet.find_option(self, name: Str) -> Size? {
+pub fn Fleet.find_option(self, name: Str) -> Size? { find_named(@options, name) }
+
+fn find_named(options: [Option], name: Str) -> Size? {
   key = name_key(name)
-  @options.find_where(option => name_key(option.name) == key)
+  options.find_where(option => name_key(option.name) == key)
 }
 
-// `unbuilt` lists values that no configuration has, but that a condition may name.
-pub fn Fleet.parse(configurations: Str, unbuilt: Str? = none) -> Fleet {
+// `unbuilt` lists values that no configuration has, but that a condition may name. `allowed` lists
+// all the values of the options that it names.
+pub fn Fleet.parse(configurations: Str, unbuilt: Str? = none, allowed: Str? = none) -> Fleet {
   // No configuration goes missing on the way in.
   claim if succeeds {
     result.configurations.size == sheets.row_count(configurations)
   }
 
-  var fleet = parse_configurations(configurations)
+  var fleet = parse_configurations(configurations, allowed)
   if unbuilt is some(text) { fleet.add_unbuilt_values(text) }
   for edit option in fleet.options {
+    // These come after the built values, so that options.csv can't reorder or respell a report.
+    for value in option.allowed.values() { _ = option.find_or_add(value) }
     if option.is_switch() {
       for value in ["yes", "no"] { _ = option.find_or_add(value) }
     }
@@ -96,12 +117,13 @@ pub fn Fleet.parse(configurations: Str, unbuilt: Str? = none) -> Fleet {
   fleet
 }
 
-fn parse_configurations(text: Str) -> Fleet {
+fn parse_configurations(text: Str, allowed: Str?) -> Fleet {
   claim if succeeds { result.configurations.size == sheets.row_count(text) }
 
   sheet = Sheet(configurations_file, text, fixed_columns)
   var options =
     sheet.columns.filter(name => not fixed_columns.has(name)).map(name => Option { name })
+  if allowed is some(listed) { read_allowed_values(edit options, listed) }
   var configurations = List<Configuration>(), names = Set<Text>()
   sheet.read_into(edit configurations, row => {
     invariant every car in configurations { names.has(name_key(car.name)) }
@@ -109,7 +131,7 @@ fn parse_configurations(text: Str) -> Fleet {
     name = row.name("configuration")
     if not names.add(name_key(name)) { fail BadRow { message: "{name} is listed twice" } }
     var values = List<Size>()
-    for edit option in options { values.push(option.find_or_add(row.name(option.name))) }
+    for edit option in options { values.push(option.admit(row.name(option.name))) }
     Configuration { name, values, slots: read_slots(row) }
   })
 
@@ -147,11 +169,26 @@ pub fn check_slot_name(slot: Str) {
   }
 }
 
-fn Fleet.add_unbuilt_values(edit self, text: Str) {
-  sheet = Sheet(unbuilt_file, text, ["option", "value"])
+fn read_allowed_values(edit options: [Option], text: Str) {
+  sheet = Sheet(options_file, text, value_columns)
   sheet.each_row(row => {
-    name = row.name("option")
-    option = @find_option(name) else fail BadRow { message: "there's no option named {name}" }
-    _ = @options[option].find_or_add(row.name("value"))
+    // A row that's lost in a column of remarks could leave its option unchecked.
+    for column in sheet.columns { row.check_not_joined(column) }
+    option = read_option(row, options)
+    value = row.name("value")
+    options[option].allowed[name_key(value)] = value
   })
+}
+
+fn Fleet.add_unbuilt_values(edit self, text: Str) {
+  sheet = Sheet(unbuilt_file, text, value_columns)
+  sheet.each_row(row => {
+    option = read_option(row, @options)
+    _ = @options[option].admit(row.name("value"))
+  })
+}
+
+fn read_option(row: Row, options: [Option]) -> Size {
+  name = row.name("option")
+  find_named(options, name) else fail BadRow { message: "there's no option named {name}" }
 }

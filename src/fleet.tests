@@ -3,8 +3,8 @@ import ./helpers { mistakes_of }
 
 const header = "configuration,market,heated,slots\n"
 
-fn mistakes(rows: Str, unbuilt: Str? = none) -> List<Text> {
-  mistakes_of(() => { _ = Fleet.parse(header + rows, unbuilt) })
+fn mistakes(rows: Str, unbuilt: Str? = none, allowed: Str? = none) -> List<Text> {
+  mistakes_of(() => { _ = Fleet.parse(header + rows, unbuilt, allowed) })
 }
 
 test "options come from the columns, values ignore case, and slots are sorted" {
@@ -30,6 +30,62 @@ test "an option with a third value isn't a switch, so `not heated` can't sweep t
   expect not Fleet.parse(header + "a,JP,yes,x\nb,JP,front,x\n").options[1].is_switch()
   expect not Fleet.parse(header + "a,JP,yes,x\n", "option,value\nheated,front\n").options[1]
     .is_switch()
+}
+
+const markets = "option,value\nMarket,kr\nmarket,jp\nmarket,de\nmarket,de\n"
+
+test "a value that options.csv leaves out is refused, but only for an option that it names" {
+  expect mistakes("a,JP,front,x\nb,JPN,no,x\nc,JPN,no,x\n", allowed: markets) == [
+    "configurations.csv:3: market = JPN isn't listed in options.csv",
+    "configurations.csv:4: market = JPN isn't listed in options.csv",
+  ]
+
+  expect mistakes("a,JP,no,x\n", "option,value\nmarket,KR\nheated,rear\nmarket,US\n", markets)
+    == ["unbuilt.csv:4: market = US isn't listed in options.csv"]
+}
+
+test "listed values are known, and leave the order and spelling of the built ones alone" {
+  fleet = Fleet.parse(header + "a,DE,no,x\nb,JP,no,x\n", allowed: markets)
+  expect fleet.options[0].values == ["DE", "JP", "kr"]
+}
+
+test "options.csv can limit a switch to one value, or give it a third" {
+  just_no = "option,value\nheated,no\n"
+  expect mistakes("a,JP,yes,x\n", allowed: just_no)
+    == ["configurations.csv:2: heated = yes isn't listed in options.csv"]
+  expect Fleet.parse(header + "a,JP,no,x\n", allowed: just_no).options[1].values == ["no", "yes"]
+  with_front = Fleet.parse(header + "a,JP,no,x\n", allowed: just_no + "heated,front\n")
+  expect not with_front.options[1].is_switch()
+}
+
+test "each row of options.csv needs an option of the configurations, and a value" {
+  expect mistakes("a,JP,no,x\n", allowed: "option,value\nmarkt,JP\nslots,x\nmarket,\n") == [
+    "options.csv:2: there's no option named markt",
+    "options.csv:3: there's no option named slots",
+    "options.csv:4: value is blank",
+  ]
+}
+
+type Word = yes | no | jp
+type Column = market | heated
+
+fn values_sheet(rows: [(Column, Word)]) -> Text {
+  "option,value\n" + rows.map(((column, word)) => "{column.name},{word.name}\n").join("")
+}
+
+test "a fleet is accepted just when options.csv has its values of each option that it names" (
+  cars: List<(Word, Word)>,
+  unbuilt: List<(Column, Word)>,
+  listed: List<(Column, Word)>,
+) {
+  var rows = "", used = copy unbuilt
+  for at, (market, heated) in cars {
+    rows.add("c{at},{market.name},{heated.name},x\n")
+    used.extend([(:market, market), (:heated, heated)])
+  }
+
+  expect mistakes(rows, values_sheet(unbuilt), values_sheet(listed)).is_empty()
+    == used.all(value => listed.has(value) or listed.all(row => row.0 != value.0))
 }
 
 test "a configuration that's ambiguous or incomplete is refused" {
@@ -100,6 +156,12 @@ test "names that read the same are one name, wherever they're typed" (disguise: 
   expect fleet.options[0].values.size == 3 and fleet.options[0].find(name) == 0
   expect mistakes("{name},JP,no,x\n{twin},JP,no,x\n").count(m => m.ends_with("listed twice")) == 1
   expect Fleet.parse("configuration,{name},{twin},slots\n") fails sheets.Invalid { .. }
+}
+
+test "options.csv matches names that read the same, and no others" (disguise: Disguise) {
+  allowed = "option,value\n{disguise.cell("market")},{disguise.cell("La Réunion")}\n"
+  expect mistakes("a,La Réunion,no,x\nb,La Reunion,no,x\n", allowed: allowed)
+    == ["configurations.csv:3: market = La Reunion isn't listed in options.csv"]
 }
 
 test "a cell that looks blank is blank" (disguise: Disguise) {

@@ -25,6 +25,10 @@ fn append(path: Str, row: Str) {
   write_file(path, "{text}{row}\n")
 }
 
+fn write_deliveries(rows: [Str]) {
+  write_file("small/deliveries.csv", helpers.deliveries_header + rows.join("\n"))
+}
+
 fn refusal(message: Str) -> CommandResult {
   CommandResult { exit_code: 2, stderr: "stager: {message}\n" }
 }
@@ -69,6 +73,53 @@ test "a character that can't be seen doesn't get a vehicle past an exception" wi
   })
 }
 
+// Gives small/ one delivery of lights for Japan and one for the rest, and a list of the markets.
+fn write_listed_markets() {
+  write_file(
+    "small/configurations.csv",
+    "configuration,market,drive,slots\nde-base,DE,left,lights\njp-base,JP,right,lights\n",
+  )
+  write_file("small/options.csv", "option,value\nMarket,kr\nMarket,jp\nMarket,de\n")
+  write_deliveries([
+    `lights-world,Lumen,lights,world.cfg,"always except market in (JP, KR)",`,
+    "lights-japan,Hikari,lights,japan.cfg,market = JP,",
+  ])
+  write_file("small/world.cfg", "world\n")
+  write_file("small/japan.cfg", "japan\n")
+}
+
+test "a condition may name a value that only options.csv has" with scenarios {
+  with_example(() => {
+    write_listed_markets()
+    preview = """
+      Folder set-d052786bab4845cf: 1 configuration
+        files: lights/world.cfg
+        shared options: market = DE, drive = left
+        configurations: de-base
+
+      Folder set-8b9c2f4737b390bf: 1 configuration
+        files: lights/japan.cfg
+        shared options: market = JP, drive = right
+        configurations: jp-base
+
+      2 configurations: 2 ready in 2 folders, 0 blocked.
+      No --last release was given, so nothing was compared.
+
+      """
+    expect run_command("preview small") == CommandResult { stdout: preview }
+  })
+}
+
+test "a mistyped market doesn't get a vehicle past an exception" with scenarios {
+  with_example(() => {
+    write_listed_markets()
+    write_file("small/unbuilt.csv", "option,value\nmarket,JPN\n")
+    expect_small_refused("unbuilt.csv:2: market = JPN isn't listed in options.csv")
+    append("small/configurations.csv", "jp-comfort,JPN,right,lights")
+    expect_small_refused("configurations.csv:4: market = JPN isn't listed in options.csv")
+  })
+}
+
 test "ditto marks don't join two rows and hide their overlap" with scenarios {
   with_example(() => {
     append("small/deliveries.csv", "b,\",x,f.bin,always,a\nc,\",x,f.bin,always,a")
@@ -98,6 +149,7 @@ test "stray quotes in any column and rows of any sheet are refused" with scenari
       "delivery,supplier,slot,file,condition,replaces\na,S,x,f.bin,always,\nb,T,y,f.bin,always,\n",
     ),
     ("unbuilt.csv", "option,value\nmarket,JP\nmarket,KR\n"),
+    ("options.csv", "option,value,remark\ndrive,left,usual\ndrive,right,rare\n"),
   ]
 
   (damaged, text) = sound[each(0..sound.size)]
@@ -144,10 +196,11 @@ test "a missing input is an error, and not a gap" with scenarios {
   })
 }
 
-test "an unbuilt.csv that can't be read isn't taken for a missing one" with scenarios {
+test "an optional sheet that can't be read isn't taken for a missing one" with scenarios {
+  sheet = each("unbuilt.csv", "options.csv")
   with_example(() => {
-    write_file("small/unbuilt.csv", concat(["option,value\n", [u8(0xff)]]))
-    expect run_command("preview small") == refusal("small/unbuilt.csv: it isn't UTF-8 text")
+    write_file("small/{sheet}", concat(["option,value\n", [u8(0xff)]]))
+    expect run_command("preview small") == refusal("small/{sheet}: it isn't UTF-8 text")
   })
 }
 

@@ -31,7 +31,11 @@ pub fn Source.open(path: Path) -> Source {
   }
 
   folder = io.Folder.open_to_read(path)
-  cars = Fleet.parse(folder.read_text(fleet.configurations_file), read_unbuilt(folder))
+  cars = Fleet.parse(
+    folder.read_text(fleet.configurations_file),
+    unbuilt: read_optional(folder, fleet.unbuilt_file),
+    allowed: read_optional(folder, fleet.options_file),
+  )
   if cars.configurations.is_empty() {
     message = "no configuration is listed"
     fail Invalid { mistakes: [Mistake { file: fleet.configurations_file, line: 1, message }] }
@@ -61,8 +65,8 @@ pub fn Source.read_file<E>(self, file: File, add: fn([u8]) fails E) {
   if digest_file(@folder, path, add) != file.sha256 { fail @folder.error(path, :changed) }
 }
 
-fn read_unbuilt(folder: io.Folder) -> Text? {
-  folder.read_text(fleet.unbuilt_file) catch io.Error { reason: :missing, .. } { return none }
+fn read_optional(folder: io.Folder, file: Str) -> Text? {
+  folder.read_text(file) catch io.Error { reason: :missing, .. } { return none }
 }
 
 fn digest_file<E>(folder: io.Folder, path: Str, add: fn([u8]) fails E) -> Digest {
