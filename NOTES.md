@@ -26,7 +26,7 @@
 - Cells are trimmed, and any other kind of space inside one becomes a plain space, even in a configuration's name in index.csv. The exception is a file's path, which is taken as it's written and can't have a tab or a line break.
 - A delivered file's path can't leave the source folder or go through a symbolic link. Only its bytes are copied, and not its permissions or times.
 - `market = JP and market = US` is refused, and so is a second `except` without parentheses. Inside single quotes, `''` is one quote.
-- Two alternatives of one `or` can't each be just a `!=` or `not in` test of the same option, with no value in common. Parentheses around a single test make no difference.
+- `(market != JP) or (market != US)` is refused, as it is without the parentheses. `market != JP or (heated or market != US)` has two `or`s, and is taken as it's written.
 - options.csv may repeat a row, and can't name an option that configurations.csv lacks. Its other columns are ignored, as those of unbuilt.csv are, but none of its cells can have both a line break and a comma. Reports take the spelling and order of values from configurations.csv.
 - A condition may name both values of a yes-or-no option, even if the sheets list only one.
 - A delivery that fits no configuration is pointed out, and blocks nothing. So is each delivery whose file is empty, used or not, in the sheet's order, after the unused ones.

@@ -57,6 +57,8 @@ January's deliveries have two faults, which February's mend:
 
 For example, `drive = left and heated_seats except market in (US, CA)`. As usual in CSV, a cell with a comma goes in double quotes.
 
+Two slips that make an exception exclude nobody are refused. One is `market = JP and market = US`, for which write `market in (JP, US)`. The other is `market != JP or market != US`, for which write `market not in (JP, US)`. That's only caught where two alternatives of one `or` are each just a `!=` or `not in` test of the same option, with no value in common. Other exceptions that exclude nobody, such as `not market = JP or not market = US`, are taken as they're written.
+
 ## A release
 
     set-2a9b747bbb45878c/engine/engine-1.hex    a folder for each group, with SLOT/FILE inside

@@ -10,6 +10,7 @@ import ./fleet { Choice, Configuration, Fleet }
 
 pub type Condition =
   | one_of(List<Choice>)
+  | none_of(List<Choice>)  // written with `!=` or `not in`
   | unless(Condition)
   | all_of(List<Condition>)
   | any_of(List<Condition>)
@@ -19,6 +20,9 @@ pub spec fn Condition.is_met_by(self, values: [Size]) -> Bool {
   match self {
     :one_of(choices) => any choice in choices {
       choice.option < values.size and values[choice.option] == choice.value
+    }
+    :none_of(choices) => every choice in choices {
+      choice.option >= values.size or values[choice.option] != choice.value
     }
     :unless(inner) => not inner.is_met_by(values)
     :all_of(parts) => every part in parts { part.is_met_by(values) }
@@ -31,6 +35,7 @@ pub fn Condition.holds(self, configuration: Configuration) -> Bool {
 
   match self {
     :one_of(choices) => choices.any(choice => configuration.has(choice))
+    :none_of(choices) => not choices.any(choice => configuration.has(choice))
     :unless(inner) => not inner.holds(configuration)
     :all_of(parts) => parts.all(part => part.holds(configuration))
     :any_of(parts) => parts.any(part => part.holds(configuration))
@@ -58,7 +63,19 @@ fn parse_condition(edit input: Scanner, cars: Fleet) -> Condition {
 
 fn parse_any(edit input: Scanner, cars: Fleet) -> Condition {
   var parts: List<Condition> = [parse_all(edit input, cars)]
-  while eat_keyword(edit input, "or") { parts.push(parse_all(edit input, cars)) }
+  while eat_keyword(edit input, "or") {
+    start = token_start(edit input)
+    part = parse_all(edit input, cars)
+
+    // `market != JP or market != US` reads as "neither", but would hold for everyone.
+    if part is :none_of(these)
+        and parts.any(earlier => earlier is :none_of(those) and are_exclusive(these, those)) {
+      fail input.error_at(start, "this `or` excludes nobody, so list the values in one `not in`")
+    }
+
+    parts.push(part)
+  }
+
   if parts.size == 1 { parts.remove(0) } else { :any_of(parts) }
 }
 
@@ -82,6 +99,11 @@ fn parse_all(edit input: Scanner, cars: Fleet) -> Condition {
 fn contradict(first: Condition, second: Condition) -> Bool {
   :one_of(these) = first else return false
   :one_of(those) = second else return false
+  are_exclusive(these, those)
+}
+
+// Whether the two lists are of one option, and have no value in common.
+fn are_exclusive(these: [Choice], those: [Choice]) -> Bool {
   these.all(this => those.all(that => this.option == that.option and this.value != that.value))
 }
 
@@ -101,14 +123,11 @@ fn parse_comparison(edit input: Scanner, cars: Fleet) -> Condition {
   name = parse_name(edit input, "an option")
   option = cars.find_option(name) else fail input.error_at(start, "there's no option named {name}")
   if input.eat_token("=") { return :one_of([parse_value(edit input, cars, option)]) }
-  if input.eat_token("!=") {
-    return :unless(:one_of([parse_value(edit input, cars, option)]))
-  }
-
+  if input.eat_token("!=") { return :none_of([parse_value(edit input, cars, option)]) }
   if eat_keyword(edit input, "in") { return :one_of(parse_values(edit input, cars, option)) }
   if eat_keyword(edit input, "not") {
     if not eat_keyword(edit input, "in") { fail input.error("expected `in`") }
-    return :unless(:one_of(parse_values(edit input, cars, option)))
+    return :none_of(parse_values(edit input, cars, option))
   }
 
   if not cars.options[option].is_switch() {

@@ -57,6 +57,52 @@ test "a contradiction is found across other terms, and lists that share a value 
   expect matching("market in (DE, JP) and market in (JP, US)") == "jp"
 }
 
+const excludes_nobody = "this `or` excludes nobody, so list the values in one `not in`"
+
+test "an `or` of two exceptions with no value in common is refused, wherever it is" {
+  expect matching("market != JP or market != US") == "column 17: {excludes_nobody}"
+  text = each(
+    "market != JP or heated or MARKET not in (US, BR)",
+    "(market != JP) or (market != US)",
+    "heated and (market != JP or market != US)",
+    "always except market != JP or market != US",
+    "market != JP or market not in (JP, US) or market != US",
+    "heated != yes or heated != no",
+  )
+
+  expect matching(text).ends_with(excludes_nobody)
+}
+
+test "any other `or` of exceptions is taken as it's written" {
+  expect matching("market != JP or market != jp") == "de us kr in"
+  expect matching("market != JP or market != US and drive = left") == "de us kr in"
+  text = each(
+    "market != JP or drive != left",
+    "not market = JP or not market = US",
+    "not market in (JP) or market != US",
+    "not heated or heated != no",
+    "market != JP or market = JP",
+    "market != JP or (heated or market != US)",
+    "market not in (JP, US) or market not in (US, DE) or market not in (DE, JP)",
+  )
+
+  expect matching(text) == "de us kr in jp"
+}
+
+type Market = de | us | jp
+type Markets = List<Market> where 1 <= it.size <= 3
+
+test "an `or` of two `not in` tests is refused just when it excludes nobody" (lists: [Markets; 2]) {
+  tests = lists.map(list => "market not in ({list.map(market => market.name).join(", ")})")
+  excluded = lists[0].filter(market => lists[1].has(market)).map(market => market.name)
+  outcome = matching(tests.join(" or "))
+  if excluded.is_empty() {
+    expect outcome.ends_with(excludes_nobody)
+  } else {
+    expect outcome == ["de", "us", "kr", "in", "jp"].filter(car => not excluded.has(car)).join(" ")
+  }
+}
+
 test "bad syntax is refused" {
   expect matching("heated and") == "column 11: expected an option"
   expect matching("market in ()") == "column 12: expected a value"

@@ -120,6 +120,52 @@ test "a mistyped market doesn't get a vehicle past an exception" with scenarios 
   })
 }
 
+test "an `or` that undoes two exceptions doesn't send a file to everyone" with scenarios {
+  with_example(() => {
+    write_file(
+      "small/configurations.csv",
+      "configuration,market,slots\nde,DE,x\njp,JP,x\nus,US,x\n",
+    )
+    write_deliveries(["a,S,x,f.bin,market != JP or market != US,"])
+    expect_small_refused(
+      "deliveries.csv:2: condition, at character 17: this `or` excludes nobody, so list the values in one `not in`"
+    )
+  })
+}
+
+test "slots and conditions that only resemble the refused ones are accepted" with scenarios {
+  with_example(() => {
+    write_file("small/configurations.csv", "configuration,market,drive,slots\n")
+    append("small/configurations.csv", "de-base,DE,left,\"engine\nlights\"")
+    append("small/configurations.csv", `jp-base,JP,right,"engine, lights"`)
+    append("small/configurations.csv", "us-base,US,left,engine lights")
+    write_deliveries([
+      "engine-1,Motorix,engine,engine.hex,market != JP or drive != left,",
+      `lights-world,Lumen,lights,world.cfg,"market not in (JP, US) or market != JP",`,
+      "lights-japan,Hikari,lights,japan.cfg,market = JP,",
+    ])
+    write_file("small/engine.hex", "one\n")
+    write_file("small/world.cfg", "world\n")
+    write_file("small/japan.cfg", "japan\n")
+    preview = """
+      Folder set-64a80e5b94414cd8: 2 configurations
+        files: engine/engine.hex, lights/world.cfg
+        shared options: drive = left
+        configurations: de-base, us-base
+
+      Folder set-e26d5266fb147cbd: 1 configuration
+        files: engine/engine.hex, lights/japan.cfg
+        shared options: market = JP, drive = right
+        configurations: jp-base
+
+      3 configurations: 3 ready in 2 folders, 0 blocked.
+      No --last release was given, so nothing was compared.
+
+      """
+    expect run_command("preview small") == CommandResult { stdout: preview }
+  })
+}
+
 test "ditto marks don't join two rows and hide their overlap" with scenarios {
   with_example(() => {
     append("small/deliveries.csv", "b,\",x,f.bin,always,a\nc,\",x,f.bin,always,a")
