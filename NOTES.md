@@ -29,7 +29,7 @@
 - `(market != JP) or (market != US)` is refused, as it is without the parentheses. `market != JP or (heated or market != US)` has two `or`s, and is taken as it's written.
 - options.csv may repeat a row, and can't name an option that configurations.csv lacks. Its other columns are ignored, as those of unbuilt.csv are, but none of its cells can have both a line break and a comma. Reports take the spelling and order of values from configurations.csv.
 - A condition may name both values of a yes-or-no option, even if the sheets list only one.
-- A delivery that fits no configuration is pointed out, and blocks nothing. So is each delivery whose file is empty, used or not, in the sheet's order, after the unused ones.
+- A delivery that fits no configuration is pointed out, and blocks nothing. The empty deliveries, used or not, come after these and before the gaps and overlaps, in the sheet's order.
 - A `when` that needs an `or` is left out if none with up to four alternatives is found. No `when` uses an option that has over 256 values. Its tests and values are in the order of configurations.csv.
 - The last release is the one that `--last` names, and only its release.json is read. A configuration that was blocked there is shown as "now ready", with no files to compare.
 - A file set's folder has the same name in every release.

@@ -33,7 +33,7 @@ January's deliveries have two faults, which February's mend:
     de-base,DE,left,no,engine lights
     jp-comfort,JP,right,yes,engine lights seats
 
-**deliveries.csv** lists the suppliers' files, by their paths inside the folder. Where several apply to a slot, one has to name all the others in `replaces`, or the configuration is blocked.
+**deliveries.csv** lists the suppliers' files, by their paths inside the folder. Where several apply to a slot, one has to name all the others in `replaces`, or the configuration is blocked. The preview points out each delivery whose file has no bytes, since its upload may have failed, but it's staged like any other.
 
     delivery,supplier,slot,file,condition,replaces
     lights-right,Lumen,lights,lumen/right.cfg,drive = right,

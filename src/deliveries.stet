@@ -1,5 +1,7 @@
 // The files that suppliers deliver, each with its slot, its condition and what it replaces.
+import codec
 import json { Json }
+import sha256
 import ./conditions { Condition }
 import ./fleet { Fleet }
 import ./sheets { BadRow, Row, Sheet }
@@ -14,6 +16,10 @@ pub type Digest = Text where it.size == 64, "must be a SHA-256 in hex"
 pub data File { slot: Text, name: Text, sha256: Digest }
 
 pub File is Json
+
+const digest_of_nothing: Text = codec.hex(sha256.sha256(""))
+
+pub fn File.is_empty(self) -> Bool { @sha256 == digest_of_nothing }
 
 pub data Delivery {
   name: Text,

@@ -66,6 +66,63 @@ test "a delivery that fits nobody is pointed out" with scenarios {
   })
 }
 
+test "each empty delivery is pointed out, between the unused ones and the gaps" with scenarios {
+  with_example(() => {
+    write_file(
+      "small/configurations.csv",
+      "configuration,market,slots\nde-base,DE,lights\njp-base,JP,lights\nus-base,US,lights\n",
+    )
+    write_deliveries([
+      "lights-de,Lumen,lights,lumen/de.cfg,market = DE,",
+      "lights-japan,Hikari,lights,japan.cfg,market = JP,",
+      "seats-1,Sedia,seats,seats.cfg,always,",
+    ])
+    write_file("small/lumen/de.cfg", "")
+    write_file("small/japan.cfg", "japan\n")
+    write_file("small/seats.cfg", "")
+    preview = """
+      Folder set-c7e98e6256ed99d0: 1 configuration
+        files: lights/de.cfg
+        shared options: market = DE
+        configurations: de-base
+
+      Folder set-8b9c2f4737b390bf: 1 configuration
+        files: lights/japan.cfg
+        shared options: market = JP
+        configurations: jp-base
+
+      Unused delivery seats-1 (Sedia): no configuration needs seats
+
+      Empty delivery lights-de (Lumen): lumen/de.cfg has no bytes
+
+      Empty delivery seats-1 (Sedia): seats.cfg has no bytes
+
+      Gap in lights: 1 configuration blocked
+        when: market = US
+        shared options: market = US
+        configurations: us-base
+
+      3 configurations: 2 ready in 2 folders, 1 blocked.
+      No --last release was given, so nothing was compared.
+
+      """
+    expect run_command("preview small") == CommandResult { exit_code: 1, stdout: preview }
+  })
+}
+
+test "an empty file is staged, and pointed out for each row that names it" with scenarios {
+  with_example(() => {
+    write_deliveries(["c,S,x,f.bin,always,a b", "b,S,x,blank.bin,always,", "a,T,x,f.bin,always,"])
+    write_file("small/f.bin", "")
+    write_file("small/blank.bin", "\n")
+    outcome = run_command("stage small --out r1")
+    expect outcome.exit_code == 0
+    expect outcome.stdout.lines().filter(line => line.starts_with("Empty"))
+      == ["Empty delivery c (S): f.bin has no bytes", "Empty delivery a (T): f.bin has no bytes"]
+    expect files_in("r1/{only_group("r1").folder}") == [("x/f.bin", "")]
+  })
+}
+
 test "a character that can't be seen doesn't get a vehicle past an exception" with scenarios {
   with_example(() => {
     append("january/configurations.csv", "us-pasted,US\u{200b},left,yes,seats")

@@ -32,6 +32,7 @@ pub fn preview(
   paragraphs = report.groups(plan, release)
     + (comparison.map(found => report.changes(found)) else [])
     + report.unused()
+    + report.empty_deliveries()
     + report.faults(plan)
     + [summary(cars, release) + summary_of_changes(comparison)]
   paragraphs.join("\n")
@@ -106,6 +107,13 @@ fn Report.why_unused(self, delivery: Delivery) -> Text? {
   members = @needing.get(slot) else return "no configuration needs {slot}"
   if members.iter().any(at => delivery.condition.holds(@cars.configurations[at])) { return none }
   "no configuration that needs {slot} meets its condition"
+}
+
+// It may be a failed upload, or settings with nothing to set, so it's only pointed out.
+fn Report.empty_deliveries(self) -> List<Text> {
+  @offers.deliveries.filter(delivery => delivery.file.is_empty()).map(delivery => {
+    paragraph("Empty delivery {label(delivery)}: {delivery.path} has no bytes", [])
+  })
 }
 
 fn Report.faults(self, plan: Plan) -> List<Text> {
