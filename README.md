@@ -71,6 +71,7 @@ Two slips that make an exception exclude nobody are refused. One is `market = JP
 Proved of reading the source:
 - If a sheet is accepted, it gives as many configurations, or deliveries, as it has rows that aren't blank. Rows are counted as in CSV, where a quoted cell can span lines.
 - No two configurations have one name. Each has at least one slot, and none twice.
+- Where allowed values were read for an option, every configuration has one of them. Reading them from options.csv is only tested, and so is checking unbuilt.csv against them.
 - A delivery's name, supplier, slot, file, condition and `replaces` all come from one row, and its digest was taken from the file at that row's path.
 
 Proved of every release that's previewed or staged, given the parsed sheets:

@@ -43,6 +43,16 @@ pub type Fleet {
 }
   // A release knows a configuration only by its name.
   claim @configurations.all_distinct(car => car.name)
+  // No configuration has a value that options.csv leaves out.
+  claim every car in @configurations { are_allowed(car.values, @options) }
+
+spec fn are_allowed(values: [Size], options: [Option]) -> Bool {
+  values.size == options.size and every at, option in options { option.allows_at(values[at]) }
+}
+
+spec fn Option.allows_at(self, at: Int) -> Bool {
+  0 <= at < @values.size and (@allowed.size == 0 or @allowed.has(name_key(@values[at])))
+}
 
 pub spec fn is_ascending(slots: [Text]) -> Bool { slots.strictly_sorted((a, b) => a < b) }
 
@@ -69,7 +79,17 @@ pub fn Option.is_switch(self) -> Bool { @positions.all((key, _) => key is "yes" 
 // An option that options.csv doesn't name may have any value.
 fn Option.allows(self, value: Str) -> Bool { @allowed.is_empty() or @allowed.has(name_key(value)) }
 
+// It's the same option, with any new values at the end.
+spec fn Option.extends(self, earlier: Option) -> Bool {
+  @name == earlier.name
+    and identical(@allowed, earlier.allowed)
+    and earlier.values.is_prefix_of(@values)
+}
+
 fn Option.admit(edit self, value: Str) -> Size {
+  claim if succeeds { @has_at(result, value) and @allows_at(result) }
+  claim @extends(old self)
+
   if not @allows(value) {
     fail BadRow { message: "{@name} = {value} isn't listed in {options_file}" }
   }
@@ -127,15 +147,29 @@ fn parse_configurations(text: Str, allowed: Str?) -> Fleet {
   var configurations = List<Configuration>(), names = Set<Text>()
   sheet.read_into(edit configurations, row => {
     invariant every car in configurations { names.has(name_key(car.name)) }
+    invariant every car in configurations { are_allowed(car.values, options) }
 
     name = row.name("configuration")
     if not names.add(name_key(name)) { fail BadRow { message: "{name} is listed twice" } }
-    var values = List<Size>()
-    for edit option in options { values.push(option.admit(row.name(option.name))) }
-    Configuration { name, values, slots: read_slots(row) }
+    Configuration { name, values: read_values(row, edit options), slots: read_slots(row) }
   })
 
   Fleet { options, configurations }
+}
+
+fn read_values(row: Row, edit options: [Option]) -> List<Size> {
+  claim if succeeds { are_allowed(result, options) }
+
+  // Each value is the one in its option's column, and not just any that's allowed.
+  claim if succeeds {
+    every at, option in options { option.has_at(result[at], row.name(option.name)) }
+  }
+
+  claim every at, option in options { option.extends((old options)[at]) }
+
+  var values = List<Size>()
+  for edit option in options { values.push(option.admit(row.name(option.name))) }
+  values
 }
 
 fn read_slots(row: Row) -> List<Text> {
