@@ -81,6 +81,10 @@ Proved of every release that's previewed or staged, given the parsed sheets:
 - Configurations share a folder exactly when their files have the same slots, names and SHA-256 digests, in whatever order they listed their slots.
 - With `--last`, the report is given every difference from that release's record, and no false one. A difference is a move between not listed, blocked and ready, or for a configuration that's ready in both, a file that's added, removed or changed. So no configuration gains or loses a file without a change being found for it.
 
+Proved of the search for a `when`, given the configurations to describe and those to pick them from:
+- The tests that it finds pick out just those configurations.
+- If `=` and `in` tests joined by `and` can do that, on options with up to 256 values, it finds a condition with no `or`.
+
 Proved of what's written:
 - `preview` writes no file, and `stage` only writes by the library's call that creates a whole folder, which it never asks to replace one.
 - The release that's staged is one whose preview that run has printed, and `stage` doesn't succeed without saving it.
@@ -93,9 +97,10 @@ Checked on every run: no two groups get the same folder name, each file that's c
 
 Only tested, which is where the proofs stop:
 - That valid input is accepted, and the exit codes.
-- The rest of reading the sheets: matching cells to columns, splitting lists of names, giving a configuration its row's name, options and slots, refusing two deliveries with one name, noticing stray quotes, deciding which spellings are one name, and turning a condition's text into its meaning.
+- The rest of reading the sheets: matching cells to columns, splitting lists of names, giving a configuration its row's name, options and slots, refusing two deliveries with one name, noticing stray quotes, deciding which spellings are one name, refusing exceptions that exclude nobody, and turning a condition's text into its meaning.
 - That a digest covers all of a file's bytes, and that a preview shows just one version of a file that's rewritten meanwhile.
-- That the report's text shows all the folders, differences and faults that it's given, and its counts and descriptions.
+- That the report's text shows all the folders, differences and faults that it's given, and its counts, shared options, and unused and empty deliveries.
+- The rest of `when`: which configurations the search is given, writing its tests as text, leaving out options with over 256 values, and that no test could be dropped.
 - Writing release.json and reading it back.
 - That the right bytes reach the disk, and that a release appears whole or not at all.
 

@@ -14,20 +14,81 @@ pub type Describer {
   cars: read Fleet,
   holders: Map<Size, List<BitSet>>,  // for each option that isn't a label, who has each value
 }
+  claim every option, by_value in @holders { are_holders(by_value, option, @cars.configurations) }
+  // This limit is spelled out, so that a slip in `max_values` would show.
+  claim every option: Size {
+    @holders.has(option)
+      == (option < @cars.options.size and @cars.options[option].values.size <= 256)
+  }
 
 // The option has one of these values.
 data Test { option: Size, values: List<Size> }
 
+spec fn has_value(cars: [Configuration], car: Size, option: Size, value: Int) -> Bool {
+  car < cars.size and option < cars[car].values.size and cars[car].values[option] == value
+}
+
+spec fn are_holders(by_value: [BitSet], option: Size, cars: [Configuration]) -> Bool {
+  every value, holders in by_value {
+    every car: Size { holders.has(car) == has_value(cars, car, option, value) }
+  }
+}
+
+spec fn Describer.passes(self, car: Size, test: Test) -> Bool {
+  any value in test.values { has_value(@cars.configurations, car, test.option, value) }
+}
+
+spec fn Describer.passes_all(self, car: Size, tests: [Test]) -> Bool {
+  every test in tests { @passes(car, test) }
+}
+
+spec fn Describer.keeps_out(self, others: BitSet, tests: [Test]) -> Bool {
+  every car: Size { not (others.has(car) and @passes_all(car, tests)) }
+}
+
+// The test isn't of a label, and all the members pass it.
+spec fn Describer.suits(self, members: [Size], test: Test) -> Bool {
+  @holders.has(test.option) and every member in members { @passes(member, test) }
+}
+
+spec fn Describer.tells_apart(self, members: [Size], others: BitSet, tests: [Test]) -> Bool {
+  every test in tests { @suits(members, test) } and @keeps_out(others, tests)
+}
+
+// Of `among`, just the members pass all the tests of some alternative.
+spec fn Describer.picks_out(
+  self,
+  members: [Size],
+  among: BitSet,
+  alternatives: [List<Test>],
+) -> Bool {
+  every car: Size {
+    if among.has(car) or members.has(car) {
+      members.has(car) == any tests in alternatives { @passes_all(car, tests) }
+    }
+  }
+}
+
 pub fn Describer.new(cars: Fleet) -> Describer {
   var holders = Map<Size, List<BitSet>>()
   for position, option in cars.options {
-    if option.values.size > max_values { continue }
-    var by_value = List.filled(option.values.size, BitSet())
-    for at, car in cars.configurations { by_value[car.values[position]].add(at) }
-    holders[position] = by_value
+    if option.values.size <= max_values { holders[position] = holders_of(position, cars) }
   }
 
   Describer { cars, holders }
+}
+
+fn holders_of(option: Size, cars: Fleet) -> List<BitSet> {
+  claim are_holders(result, option, cars.configurations)
+
+  var by_value = List.filled(cars.options[option].values.size, BitSet())
+  for at, car in cars.configurations {
+    invariant are_holders(by_value, option, cars.configurations[..at])
+
+    by_value[car.values[option]].add(at)
+  }
+
+  by_value
 }
 
 // Lists the option values that all the members have.
@@ -56,6 +117,15 @@ pub fn Describer.exact_condition(self, members: [Size], among: BitSet) -> Text? 
 
 // Each alternative is a list of tests that all have to pass.
 fn Describer.alternatives(self, members: [Size], among: BitSet) -> List<List<Test>>? {
+  claim if result is some(described) { @picks_out(members, among, described) }
+
+  // It's never left out, or given an `or`, where one list of tests would do.
+  claim every rival: List<Test> {
+    if every test in rival { @holders.has(test.option) } and @picks_out(members, among, [rival]) {
+      result is some([_])
+    }
+  }
+
   wanted = BitSet.of(members)
   var others = copy among
   others.remove_all(wanted)
@@ -69,11 +139,28 @@ fn Describer.alternatives(self, members: [Size], among: BitSet) -> List<List<Tes
 // Finds tests that all the members pass and none of `others` does, if there are any. No test can be
 // tighter than one for just the members' values, so those are the only ones to try.
 fn Describer.conjunction(self, members: [Size], others: BitSet) -> List<Test>? {
+  claim if result is some(found) { @tells_apart(members, others, found) }
+  claim if result is none {
+    every rival: List<Test> { not @tells_apart(members, others, rival) }
+  }
+
   var tests = List<Test>(), left = copy others
   for option, _ in @holders {
+    invariant every kept in tests { @suits(members, kept) }
+    invariant every car: Size {
+      left.has(car) == (others.has(car) and @passes_all(car, tests))
+    }
+
+    invariant every rival: Test {
+      if not _rest.has(rival.option) and @suits(members, rival) {
+        every car: Size {
+          if left.has(car) { @passes(car, rival) }
+        }
+      }
+    }
+
     if left.is_empty() { break }
-    values = BitSet.of(members.map(member => @cars.configurations[member].values[option]))
-    test = Test { option, values: values.list() }
+    test = @tightest_test(members, option)
     passed = @passing([test], left)
     if not passed.has_all(left) { tests.push(test) }
     left = passed
@@ -84,10 +171,35 @@ fn Describer.conjunction(self, members: [Size], others: BitSet) -> List<Test>? {
   tests
 }
 
+fn Describer.tightest_test(self, members: [Size], option: Size) -> Test {
+  claim result.option == option and every member in members { @passes(member, result) }
+  claim every value in result.values {
+    any member in members { has_value(@cars.configurations, member, option, value) }
+  }
+
+  values = BitSet.of(members.map(member => @cars.configurations[member].values[option]))
+  Test { option, values: values.list() }
+}
+
 // This can miss a condition, or use more alternatives than it needs.
 fn Describer.search_greedily(self, wanted: BitSet, others: BitSet) -> List<List<Test>>? {
+  claim if result is some(found) {
+    every tests in found { @keeps_out(others, tests) } and every car: Size {
+      if wanted.has(car) {
+        any tests in found { @passes_all(car, tests) }
+      }
+    }
+  }
+
   var uncovered = copy wanted, alternatives = List<List<Test>>()
   while uncovered.first_from(0) is some(seed) {
+    invariant every found in alternatives { @keeps_out(others, found) }
+    invariant every car: Size {
+      if wanted.has(car) and not uncovered.has(car) {
+        any found in alternatives { @passes_all(car, found) }
+      }
+    }
+
     if alternatives.size == max_alternatives { return none }
     var tests = try @separate(@cars.configurations[seed], copy uncovered, copy others)
     @drop_needless(edit tests, others)
@@ -107,8 +219,14 @@ fn Describer.separate(
   take wanted: BitSet,
   take others: BitSet,
 ) -> List<Test>? {
+  claim if result is some(found) { @keeps_out(old others, found) }
+
   var tests = List<Test>()
   while not others.is_empty() {
+    invariant every car: Size {
+      if (old others).has(car) and @passes_all(car, tests) { others.has(car) }
+    }
+
     wanted_count = wanted.count()
     others_count = others.count()
     var scores = List<(Size, F64)>()
@@ -133,6 +251,9 @@ fn Describer.separate(
 }
 
 fn Describer.drop_needless(self, edit tests: List<Test>, others: BitSet) {
+  claim every test in tests { (old tests).has(test) }
+  claim if @keeps_out(others, old tests) { @keeps_out(others, tests) }
+
   for at in reverse 0..tests.size {
     removed = tests.remove(at)
     if not @passing(tests, others).is_empty() { tests.insert(at, removed) }
@@ -141,12 +262,22 @@ fn Describer.drop_needless(self, edit tests: List<Test>, others: BitSet) {
 
 // Lets each test accept every value that brings in some of `wanted` and none of `others`.
 fn Describer.widen(self, edit tests: List<Test>, wanted: BitSet, others: BitSet) {
+  claim if @keeps_out(others, old tests) { @keeps_out(others, tests) }
+
   for at in 0..tests.size {
+    invariant if @keeps_out(others, old tests) { @keeps_out(others, tests) }
+
     option = tests.remove(at).option
     near_wanted = @passing(tests, wanted)
     near_others = @passing(tests, others)
     var values = List<Size>()
     for value, holders in @holders[option] {
+      invariant every kept in values {
+        every car: Size {
+          not (near_others.has(car) and has_value(@cars.configurations, car, option, kept))
+        }
+      }
+
       if holders.has_any(near_wanted) and not holders.has_any(near_others) { values.push(value) }
     }
 
@@ -155,14 +286,37 @@ fn Describer.widen(self, edit tests: List<Test>, wanted: BitSet, others: BitSet)
 }
 
 fn Describer.passing(self, tests: [Test], candidates: BitSet) -> BitSet {
+  claim every car: Size {
+    result.has(car) == (candidates.has(car) and @passes_all(car, tests))
+  }
+
   var passed = copy candidates
-  for test in tests {
-    var accepted = BitSet()
-    for value in test.values { accepted.add_all(@holders[test.option][value]) }
-    passed.retain_all(accepted)
+  for at, test in tests {
+    invariant every car: Size {
+      passed.has(car) == (candidates.has(car) and @passes_all(car, tests[..at]))
+    }
+
+    passed.retain_all(@accepted(test))
   }
 
   passed
+}
+
+fn Describer.accepted(self, test: Test) -> BitSet {
+  claim every car: Size { result.has(car) == @passes(car, test) }
+
+  var accepted = BitSet()
+  for at, value in test.values {
+    invariant every car: Size {
+      accepted.has(car) == any earlier in test.values[..at] {
+        has_value(@cars.configurations, car, test.option, earlier)
+      }
+    }
+
+    accepted.add_all(@holders[test.option][value])
+  }
+
+  accepted
 }
 
 fn Describer.written_conjunction(self, tests: [Test]) -> Text {
