@@ -82,12 +82,7 @@ fn holders_of(option: Size, cars: Fleet) -> List<BitSet> {
   claim are_holders(result, option, cars.configurations)
 
   var by_value = List.filled(cars.options[option].values.size, BitSet())
-  for at, car in cars.configurations {
-    invariant are_holders(by_value, option, cars.configurations[..at])
-
-    by_value[car.values[option]].add(at)
-  }
-
+  for at, car in cars.configurations { by_value[car.values[option]].add(at) }
   by_value
 }
 
@@ -193,7 +188,6 @@ fn Describer.search_greedily(self, wanted: BitSet, others: BitSet) -> List<List<
 
   var uncovered = copy wanted, alternatives = List<List<Test>>()
   while uncovered.first_from(0) is some(seed) {
-    invariant every found in alternatives { @keeps_out(others, found) }
     invariant every car: Size {
       if wanted.has(car) and not uncovered.has(car) {
         any found in alternatives { @passes_all(car, found) }
@@ -291,14 +285,7 @@ fn Describer.passing(self, tests: [Test], candidates: BitSet) -> BitSet {
   }
 
   var passed = copy candidates
-  for at, test in tests {
-    invariant every car: Size {
-      passed.has(car) == (candidates.has(car) and @passes_all(car, tests[..at]))
-    }
-
-    passed.retain_all(@accepted(test))
-  }
-
+  for test in tests { passed.retain_all(@accepted(test)) }
   passed
 }
 

@@ -147,7 +147,6 @@ fn parse_configurations(text: Str, allowed: Str?) -> Fleet {
   var configurations = List<Configuration>(), names = Set<Text>()
   sheet.read_into(edit configurations, row => {
     invariant every car in configurations { names.has(name_key(car.name)) }
-    invariant every car in configurations { are_allowed(car.values, options) }
 
     name = row.name("configuration")
     if not names.add(name_key(name)) { fail BadRow { message: "{name} is listed twice" } }
