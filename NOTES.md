@@ -1,26 +1,30 @@
 # Notes
 
 ## Open questions
-- **Do values that no configuration has count toward an option's 256?** Here those in options.csv do, like those in unbuilt.csv. So listing 300 markets keeps `market` out of every `when`, even if only three are built.
+None.
 
 ## Rules that must always hold
 1. A staged configuration has exactly one file in each slot that it needs, and no other file.
 2. No vehicle gets a file whose condition it doesn't meet.
 3. Overlapping deliveries block a configuration, unless one explicitly replaces the others.
-4. Configurations share a folder exactly when their complete file sets are identical.
-5. No configuration goes missing: each is either staged or reported as blocked, and only a gap or an overlap blocks it.
+4. Staged configurations share a folder exactly when their complete file sets are identical.
+5. No configuration goes missing: each is either staged or reported as blocked. It's blocked exactly when it has a gap, an overlap or a mismatch, and the preview shows each one that it has.
 6. What's staged is what that run previewed, byte for byte, and the preview leaves out no difference from the last release.
 7. A release appears whole or not at all, and never overwrites anything. A preview writes nothing.
 8. Where options.csv names an option, no run accepts a configuration with a value of it that isn't listed there.
 9. Every `when` holds for just the configurations that it describes, among those that it picks from. It's never left out, or given an `or`, where `=` and `in` tests joined by `and` would do, and then it has no test that could be dropped.
+10. No staged configuration has a delivery whose `works_with` names deliveries for another of its slots, unless one of those fills that slot.
+11. `works_with` only ever blocks. A configuration that's still ready gets the same files, in a folder of the same name, as it would without the column.
 
 ## Other rules
 - Two files are identical if they have the same slot, file name and bytes, whoever delivered them. Two deliveries of an identical file still overlap.
 - Two deliveries that replace each other still overlap. A delivery can only replace another listed delivery for the same slot.
 - Replacement doesn't carry along a chain. A delivery that replaces two overlapping ones is staged, and a replaced one only gives way where its replacement applies.
 - Each combination of overlapping deliveries has its own paragraph.
+- A configuration with a mismatch is blocked even if its files are identical to those of a folder that's staged for others.
+- A delivery that's named in `works_with` needn't fit any configuration. It still rules out the unnamed deliveries for its slot, and is listed under `works with`.
 - Keywords ignore case. Options and values also ignore invisible characters and repeated spaces, and two configurations' names have to differ by more than those. Slots and deliveries are matched exactly, and so are configurations between releases. Two slots of one configuration can't differ only by case.
-- Only `replaces` may be blank, and a cell with nothing visible counts as blank where something is required. Names in `slots` and `replaces` are separated by spaces, commas or semicolons. A slot's name has only ASCII letters, digits, `_`, `-` and inner dots.
+- Only `replaces` and `works_with` may be blank, and a cell with nothing visible counts as blank where something is required. Names in `slots`, `replaces` and `works_with` are separated by spaces, commas or semicolons. A slot's name has only ASCII letters, digits, `_`, `-` and inner dots.
 - Sheets are UTF-8, with commas. A mistake in one, an unknown column in deliveries.csv or a delivered file that can't be read stops the whole run.
 - A name, a value, a column's name or a `slots` cell can't have both a line break and a comma, since that's how two rows look when stray quotes join them. It's refused on the line where its row starts.
 - Cells are trimmed, and any other kind of space inside one becomes a plain space, even in a configuration's name in index.csv. The exception is a file's path, which is taken as it's written and can't have a tab or a line break.
@@ -30,7 +34,7 @@
 - options.csv may repeat a row, and can't name an option that configurations.csv lacks. Its other columns are ignored, as those of unbuilt.csv are, but none of its cells can have both a line break and a comma. Reports take the spelling and order of values from configurations.csv.
 - A condition may name both values of a yes-or-no option, even if the sheets list only one.
 - A delivery that fits no configuration is pointed out, and blocks nothing. The empty deliveries, used or not, come after these and before the gaps and overlaps, in the sheet's order.
-- A `when` that needs an `or` is left out if none with up to four alternatives is found. No `when` uses an option that has over 256 values. Its tests and values are in the order of configurations.csv.
+- A `when` that needs an `or` is left out if none with up to four alternatives is found. No `when` uses an option that has over 256 values in configurations.csv, counted over all of its rows. Its tests and values are in the order of configurations.csv.
 - The last release is the one that `--last` names, and only its release.json is read. A configuration that was blocked there is shown as "now ready", with no files to compare.
 - A file set's folder has the same name in every release.
 - `--out` can't exist yet or be inside the last release, and its parent folder has to exist. It isn't checked against releases that `--last` doesn't name. If every configuration is blocked, `stage` writes nothing and exits with 2.
