@@ -6,7 +6,8 @@ import ./fleet { Choice, Configuration, Fleet }
 // A condition with more alternatives than this explains less than a list of names does.
 const max_alternatives = 4
 
-// An option with more values than this is a label, such as an order code, and explains nothing.
+// An option with more built values than this is a label, such as an order code, and explains
+// nothing.
 const max_values = 256
 
 // Configurations are given by their positions in the fleet.
@@ -17,8 +18,7 @@ pub type Describer {
   claim every option, by_value in @holders { are_holders(by_value, option, @cars.configurations) }
   // This limit is spelled out, so that a slip in `max_values` would show.
   claim every option: Size {
-    @holders.has(option)
-      == (option < @cars.options.size and @cars.options[option].values.size <= 256)
+    @holders.has(option) == (option < @cars.options.size and @cars.built_value_count(option) <= 256)
   }
 
 // The option has one of these values.
@@ -71,17 +71,19 @@ spec fn Describer.picks_out(
 
 pub fn Describer.new(cars: Fleet) -> Describer {
   var holders = Map<Size, List<BitSet>>()
-  for position, option in cars.options {
-    if option.values.size <= max_values { holders[position] = holders_of(position, cars) }
+  for option in 0..cars.options.size {
+    count = cars.built_value_count(option)
+    if count <= max_values { holders[option] = holders_of(option, count, cars) }
   }
 
   Describer { cars, holders }
 }
 
-fn holders_of(option: Size, cars: Fleet) -> List<BitSet> {
+// An option's built values come first, so the others need no room.
+fn holders_of(option: Size, built_count: Size, cars: Fleet) -> List<BitSet> {
   claim are_holders(result, option, cars.configurations)
 
-  var by_value = List.filled(cars.options[option].values.size, BitSet())
+  var by_value = List.filled(built_count, BitSet())
   for at, car in cars.configurations { by_value[car.values[option]].add(at) }
   by_value
 }

@@ -78,6 +78,16 @@ test "an option with over 256 values stays out of a condition" {
   expect if count == 256 { text == "code in (v0, v1)" } else { text is none }
 }
 
+test "only the values that are built count toward an option's 256" {
+  count = each(256, 257)
+  rows = List.filled_by(2 * count, at => "c{at},v{at / 2},x\n")
+  sheet = "configuration,code,slots\n" + rows.join("")
+  listed = "option,value\n" + List.filled_by(300, at => "code,v{299 - at}\n").join("")
+  cars = each(Fleet.parse(sheet, unbuilt: listed), Fleet.parse(sheet, allowed: listed))
+  text = Describer(cars).exact_condition([0, 1, 510, 511], BitSet().complement(rows.size))
+  expect if count == 256 { text == "code in (v0, v255)" } else { text is none }
+}
+
 test "the shared options are those that every member has" {
   cars = all_combinations()
   describer = Describer(cars)

@@ -109,6 +109,11 @@ fn Option.find_or_add(edit self, value: Str) -> Size {
   @values.size - 1
 }
 
+// How many of the option's values some configuration has.
+pub fn Fleet.built_value_count(self, option: Size) -> Size {
+  Set.of(@configurations.map(car => car.values[option])).size
+}
+
 pub fn Fleet.find_option(self, name: Str) -> Size? { find_named(@options, name) }
 
 fn find_named(options: [Option], name: Str) -> Size? {

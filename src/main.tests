@@ -167,6 +167,36 @@ test "a condition may name a value that only options.csv has" with scenarios {
   })
 }
 
+test "300 listed markets don't keep three built ones out of a `when`" with scenarios {
+  sheet = each("options.csv", "unbuilt.csv")
+  with_example(() => {
+    write_file(
+      "small/configurations.csv",
+      "configuration,market,slots\nde,DE,lights\njp,JP,lights\nus,US,lights\n",
+    )
+    unbuilt = List.filled_by(297, at => "market,M{at + 1}\n").join("")
+    write_file("small/{sheet}", "option,value\nmarket,DE\nmarket,JP\nmarket,US\n{unbuilt}")
+    write_deliveries(["lights-1,Lumen,lights,lights.cfg,always except market = JP,"])
+    write_file("small/lights.cfg", "lights.cfg\n")
+    preview = """
+      Folder set-e4fccb115dd81a24: 2 configurations
+        files: lights/lights.cfg
+        shared options: none
+        configurations: de, us
+
+      Gap in lights: 1 configuration blocked
+        when: market = JP
+        shared options: market = JP
+        configurations: jp
+
+      3 configurations: 2 ready in 1 folder, 1 blocked.
+      No --last release was given, so nothing was compared.
+
+      """
+    expect run_command("preview small") == CommandResult { exit_code: 1, stdout: preview }
+  })
+}
+
 test "a mistyped market doesn't get a vehicle past an exception" with scenarios {
   with_example(() => {
     write_listed_markets()
