@@ -1,4 +1,5 @@
-// The files that suppliers deliver, each with its slot, its condition and what it replaces.
+// The files that suppliers deliver, each with its slot, its condition, what it replaces and what
+// it works with.
 import codec
 import json { Json }
 import sha256
@@ -9,6 +10,7 @@ import ./sheets { BadRow, Row, Sheet }
 pub const deliveries_file = "deliveries.csv"
 
 const columns: List<Text> = ["delivery", "supplier", "slot", "file", "condition", "replaces"]
+const known_columns: List<Text> = columns + ["works_with"]
 
 pub type Digest = Text where it.size == 64, "must be a SHA-256 in hex"
 
@@ -28,6 +30,7 @@ pub data Delivery {
   file: File,
   condition: Condition,
   replaces: Set<Text>,
+  works_with: Set<Text>,
 }
 
 // `digest_of` is given the path of each delivered file.
@@ -46,7 +49,7 @@ pub fn parse(text: Str, cars: Fleet, digest_of: fn(Str) -> Digest fails BadRow) 
   sheet = Sheet(deliveries_file, text, columns)
 
   // A column such as "except in" would look as if it narrowed the conditions.
-  if sheet.columns.first_where(column => not columns.has(column)) is some(unknown) {
+  if sheet.columns.first_where(column => not known_columns.has(column)) is some(unknown) {
     fail sheet.bad_header("unknown column {unknown}")
   }
 
@@ -71,23 +74,25 @@ fn read_delivery(
       and is_last_part(result.file.name, result.path)
       and result.condition == conditions.parse(row.required("condition"), cars)
       and result.replaces == Set.of(row.names("replaces"))
+      and result.works_with == Set.of(row.optional_names("works_with"))
   }
 
   condition = read_condition(row, cars)
   replaces = read_replaces(row, slots)
+  works_with = read_works_with(row, slots)
   path = row.path("file")
   (_, file_name) = path.cut_last('/')
   file = File { slot: row.name("slot"), name: file_name else path, sha256: digest_of(path) }
   name = row.name("delivery")
   supplier = row.name("supplier")
-  Delivery { name, supplier, path, file, condition, replaces }
+  Delivery { name, supplier, path, file, condition, replaces, works_with }
 }
 
 spec fn is_last_part(name: [u8], path: [u8]) -> Bool {
   not name.has('/') and (path == name or path.ends_with(['/'] + name))
 }
 
-// This is a pass of its own, since a delivery may replace one in a later row.
+// This is a pass of its own, since a delivery may name one in a later row.
 fn slots_by_delivery(sheet: Sheet) -> Map<Text, Text> {
   var slots = Map<Text, Text>()
   sheet.each_row(row => {
@@ -120,6 +125,18 @@ fn read_replaces(row: Row, slots: Map<Text, Text>) -> Set<Text> {
     if name == row.name("delivery") { fail BadRow { message: "it replaces itself" } }
     if slot != row.name("slot") {
       fail BadRow { message: "it replaces {name}, which is for another slot ({slot})" }
+    }
+  }
+
+  Set.of(names)
+}
+
+fn read_works_with(row: Row, slots: Map<Text, Text>) -> Set<Text> {
+  names = row.optional_names("works_with")
+  for name in names {
+    slot = slots.get(name) else fail BadRow { message: "it works with {name}, which isn't listed" }
+    if slot == row.name("slot") {
+      fail BadRow { message: "it works with {name}, which is for its own slot ({slot})" }
     }
   }
 

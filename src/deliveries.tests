@@ -1,11 +1,11 @@
-import ./helpers { deliveries_header, digest, mistakes_of }
+import ./helpers { deliveries_header, digest, mistakes_of, works_with_header }
 
 fn parse_text(text: Str) -> List<Delivery> {
   parse(text, Fleet.parse("configuration,heated,slots\na,yes,seats\n"), path => digest(path))
 }
 
-fn mistakes(rows: Str) -> List<Text> {
-  mistakes_of(() => { _ = parse_text(deliveries_header + rows) })
+fn mistakes(rows: Str, header: Str = deliveries_header) -> List<Text> {
+  mistakes_of(() => { _ = parse_text(header + rows) })
 }
 
 test "a delivery may replace several, in any row" {
@@ -24,6 +24,7 @@ test "a delivery may replace several, in any row" {
     file: File { slot: "seats", name: "seat.bin", sha256: digest("acme/3/seat.bin") },
     condition: :all_of([]),
     replaces: Set.of(["v1", "v2"]),
+    works_with: Set(),
   }
 }
 
@@ -63,6 +64,28 @@ test "a replacement has to name another delivery for the same slot" {
     "deliveries.csv:3: it replaces z, which isn't listed",
     "deliveries.csv:4: it replaces a, which is for another slot (x)",
   ]
+}
+
+test "a delivery may work with several, in any row, and may repeat one" {
+  cell = each("a c", "c;a;", `" a, c,a"`, "\"a,\nc\"")
+  rows = "a,S,x,f,always,,\nb,S,y,f,always,,{cell}\nc,S,z,f,always,, "
+  expect parse_text(works_with_header + rows).map(delivery => delivery.works_with.keys().sorted())
+    == [[], ["a", "c"], []]
+}
+
+test "a delivery can only work with listed ones for other slots" {
+  rows = "a,S,x,f,always,,a\nb,S,x,f,always,,c a\nc,S,y,f,always,,b A"
+  expect mistakes(rows, works_with_header) == [
+    "deliveries.csv:2: it works with a, which is for its own slot (x)",
+    "deliveries.csv:3: it works with a, which is for its own slot (x)",
+    "deliveries.csv:4: it works with A, which isn't listed",
+  ]
+}
+
+test "a misspelled works_with isn't taken for a missing one" {
+  column = each("Works_With", "works with", "works_with\u{200b}")
+  expect mistakes("", "{column},{deliveries_header}")
+    == ["deliveries.csv:1: unknown column {column}"]
 }
 
 test "a condition has to be given and valid" {

@@ -275,12 +275,13 @@ test "ditto marks in slots don't lose a configuration" with scenarios {
 }
 
 test "stray quotes in any column and rows of any sheet are refused" with scenarios {
-  sound = [
+  sound: List<(Text, Text)> = [
     ("configurations.csv", "configuration,market,slots,drive\ncar,DE,x,left\nvan,US,y,left\n"),
     (
       "deliveries.csv",
       "delivery,supplier,slot,file,condition,replaces\na,S,x,f.bin,always,\nb,T,y,f.bin,always,\n",
     ),
+    ("deliveries.csv", "{helpers.works_with_header}a,S,x,f.bin,always,,b\nb,T,y,f.bin,always,,\n"),
     ("unbuilt.csv", "option,value\nmarket,JP\nmarket,KR\n"),
     ("options.csv", "option,value,remark\ndrive,left,usual\ndrive,right,rare\n"),
   ]
@@ -567,6 +568,34 @@ test "a release isn't staged inside the last one" with scenarios {
     expect run_command("stage small --out r1").exit_code == 0
     expect run_command("stage small --last r1 --out r1/r2")
       == refusal("r1/r2 is inside the last release")
+  })
+}
+
+// Writes a source whose deliveries have `works_with`. Each delivered file holds its own name.
+fn write_source(folder: Str, configurations: Str, rows: [Str]) {
+  write_file("{folder}/configurations.csv", configurations)
+  write_file("{folder}/deliveries.csv", helpers.works_with_header + rows.join("\n"))
+  for row in rows {
+    file = row.split(',').list()[3]
+    write_file("{folder}/{file}", "{file}\n")
+  }
+}
+
+test "a wrong name in works_with is refused, even in a row that's unused" with scenarios {
+  configurations = "configuration,market,slots\nde,DE,sw cal\n"
+  with_example(() => {
+    write_source("small", configurations, [
+      "sw-1,Motorix,sw,sw.hex,always,,Cal-1",
+      "cal-1,Motorix,cal,one.cal,always,,",
+    ])
+    expect_small_refused("deliveries.csv:2: it works with Cal-1, which isn't listed")
+
+    write_source("small", configurations, [
+      "sw-1,Motorix,sw,sw-1.hex,always,,",
+      "cal-1,Motorix,cal,one.cal,always,,",
+      "sw-2,Motorix,sw,sw-2.hex,market != DE,,cal-1;sw-1",
+    ])
+    expect_small_refused("deliveries.csv:4: it works with sw-1, which is for its own slot (sw)")
   })
 }
 

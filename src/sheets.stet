@@ -231,3 +231,8 @@ pub fn Row.names(self, column: Str) -> List<Text> {
 
   names
 }
+
+// As `names`, for a column that the sheet may leave out.
+pub fn Row.optional_names(self, column: Str) -> List<Text> {
+  if @columns.has(column) { @names(column) } else { [] }
+}
