@@ -1,12 +1,20 @@
-// Decides which delivery fills one slot of one configuration.
+// Decides which delivery fills one slot of one configuration, and whether those that are chosen
+// work together.
 import ./deliveries { Delivery }
 import ./fleet { Configuration }
 
-pub type Catalog { pub readonly deliveries: List<Delivery>, by_slot: Map<Text, List<Size>> }
+pub type Catalog {
+  pub readonly deliveries: List<Delivery>,
+  by_slot: Map<Text, List<Size>>,
+  partners: List<Map<Text, List<Size>>>,  // for each delivery, those that it works with, by slot
+}
   claim indexes(@by_slot, @deliveries, @deliveries.size)
 
 // Each number is a position in `Catalog.deliveries`.
 pub type Selection = chosen(Size) | gap | overlap(List<Size>)
+
+// `delivery` would be staged with `other`, though it only works with others for that slot.
+pub data Mismatch { delivery: Size, other: Size }
 
 // Whether `by_slot` lists the first `count` deliveries, each under its own slot.
 spec fn indexes(by_slot: Map<Text, List<Size>>, listed: [Delivery], count: Int) -> Bool {
@@ -46,7 +54,18 @@ pub fn Catalog.new(take listed: List<Delivery>) -> Catalog {
     by_slot.get_or_insert(delivery.file.slot, []).push(id)
   }
 
-  Catalog { deliveries: listed, by_slot }
+  by_name = List.filled_by(listed.size, id => Size(id)).group_by(id => listed[id].name)
+  partners = listed.map(delivery => partners_of(delivery, listed, by_name))
+  Catalog { deliveries: listed, by_slot, partners }
+}
+
+fn partners_of(
+  delivery: Delivery,
+  listed: [Delivery],
+  by_name: Map<Text, List<Size>>,
+) -> Map<Text, List<Size>> {
+  ids = delivery.works_with.keys().flat_map(name => by_name[name])
+  ids.sorted().group_by(id => listed[id].file.slot)
 }
 
 pub fn Catalog.select(self, car: Configuration, slot: Str) -> Selection {
@@ -100,4 +119,26 @@ fn Catalog.candidates(self, car: Configuration, slot: Str) -> List<Size> {
 // If two deliveries each claim to replace the other, neither does.
 fn supersedes(newer: Delivery, older: Delivery) -> Bool {
   newer.replaces.has(older.name) and not older.replaces.has(newer.name)
+}
+
+// `chosen` has the delivery for each slot of one configuration that could be filled.
+pub fn Catalog.mismatches(self, chosen: [Size]) -> List<Mismatch> {
+  if chosen.all(id => @partners[id].is_empty()) { return [] }  // Only for speed.
+  filled = Map.of(chosen, id => (@deliveries[id].file.slot, id))
+  var found = List<Mismatch>()
+  for id in chosen {
+    for slot, _ in @partners[id] {
+      other = filled.get(slot) else continue
+      if not @deliveries[id].works_with.has(@deliveries[other].name) {
+        found.push(Mismatch { delivery: id, other })
+      }
+    }
+  }
+
+  found
+}
+
+// The deliveries that would do in place of `mismatch.other`, in the sheet's order.
+pub fn Catalog.alternatives(self, mismatch: Mismatch) -> [Size] {
+  @partners[mismatch.delivery][@deliveries[mismatch.other].file.slot]
 }

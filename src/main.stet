@@ -29,8 +29,8 @@ const some_blocked: u8 = 1
 const failed: u8 = 2
 
 // Stages suppliers' files for every vehicle configuration. SOURCE is a folder with
-// configurations.csv, deliveries.csv and the delivered files. Exits with 1 if a gap or an overlap
-// blocks any configuration, and with 2 if the command fails.
+// configurations.csv, deliveries.csv and the delivered files. Exits with 1 if a gap, an overlap or
+// a mismatch blocks any configuration, and with 2 if the command fails.
 data Options {
   last: cli.File?,  // the folder of the last release, to compare with
   all: Bool,        // don't shorten long lists
@@ -38,7 +38,7 @@ data Options {
 }
 
 type Command =
-  | preview(source: cli.File)  // show the folders, changes, gaps and overlaps, and write nothing
+  | preview(source: cli.File)  // show the folders, changes and what's blocked, and write nothing
   | stage(source: cli.File, Stage)  // show that preview, and then write the release
 
 data Stage {

@@ -599,6 +599,110 @@ test "a wrong name in works_with is refused, even in a row that's unused" with s
   })
 }
 
+test "new software isn't staged with the old calibration" with scenarios {
+  with_example(() => {
+    configurations = """
+      configuration,market,engine,slots
+      de-15,DE,P15,sw cal
+      us-15,US,P15,sw cal
+      de-20,DE,P20,sw cal
+      us-20,US,P20,sw cal
+      ca-20,CA,P20,sw cal
+      jp-20,JP,P20,sw cal
+      """
+    write_source("s", configurations, [
+      "sw-1,Motorix,sw,sw-1.hex,always,,cal-1",
+      "sw-2,Motorix,sw,sw-2.hex,engine = P20,sw-1,cal-3 cal-2 cal-3",
+      "cal-1,Motorix,cal,cal-1.cal,always,,",
+      "cal-2,Motorix,cal,cal-2.cal,engine = P20 and market = DE,cal-1,",
+      "cal-3,Tarato,cal,cal-3.cal,engine = P20 and market = JP,cal-1,",
+    ])
+    preview = """
+      Folder set-f1adfbc3fb02f69d: 2 configurations
+        files: cal/cal-1.cal, sw/sw-1.hex
+        shared options: engine = P15
+        configurations: de-15, us-15
+
+      Folder set-da1e7c4f02eb005e: 1 configuration
+        files: cal/cal-2.cal, sw/sw-2.hex
+        shared options: market = DE, engine = P20
+        configurations: de-20
+
+      Folder set-3041a3e2e6a4d637: 1 configuration
+        files: cal/cal-3.cal, sw/sw-2.hex
+        shared options: market = JP, engine = P20
+        configurations: jp-20
+
+      Mismatch between sw and cal: 2 configurations blocked
+        delivery: sw-2 (Motorix)
+        works with: cal-2 (Motorix), cal-3 (Tarato)
+        would get: cal-1 (Motorix)
+        when: market in (US, CA) and engine = P20
+        shared options: engine = P20
+        configurations: us-20, ca-20
+
+      6 configurations: 4 ready in 3 folders, 2 blocked.
+      No --last release was given, so nothing was compared.
+
+      """
+    expect run_command("preview s") == CommandResult { exit_code: 1, stdout: preview }
+  })
+}
+
+test "a gap or an overlap only hides a mismatch in its own slot" with scenarios {
+  with_example(() => {
+    configurations = """
+      configuration,market,slots
+      de,DE,sw cal nav
+      fr,FR,sw cal nav
+      us,US,sw cal nav
+      jp,JP,sw cal nav
+      """
+    write_source("s", configurations, [
+      `sw-1,Motorix,sw,sw.hex,always,,"nav-1, cal-eu"`,
+      `cal-eu,Motorix,cal,eu.cal,"market in (DE, FR)",,`,
+      "cal-fr,Tarato,cal,fr.cal,market = FR,,",
+      "cal-jp,Tarato,cal,eu.cal,market = JP,,",
+      "nav-1,Carta,nav,nav.bin,market != JP,,",
+    ])
+    preview = """
+      Folder set-f923153782064063: 1 configuration
+        files: cal/eu.cal, nav/nav.bin, sw/sw.hex
+        shared options: market = DE
+        configurations: de
+
+      Overlap in cal: 1 configuration blocked
+        deliveries: cal-eu (Motorix), cal-fr (Tarato)
+        when: market = FR
+        shared options: market = FR
+        configurations: fr
+
+      Gap in cal: 1 configuration blocked
+        when: market = US
+        shared options: market = US
+        configurations: us
+
+      Gap in nav: 1 configuration blocked
+        when: market = JP
+        shared options: market = JP
+        configurations: jp
+
+      Mismatch between sw and cal: 1 configuration blocked
+        delivery: sw-1 (Motorix)
+        works with: cal-eu (Motorix)
+        would get: cal-jp (Tarato)
+        when: market = JP
+        shared options: market = JP
+        configurations: jp
+
+      4 configurations: 1 ready in 1 folder, 3 blocked.
+      No --last release was given, so nothing was compared.
+
+      """
+    expect run_command("preview s") == CommandResult { exit_code: 1, stdout: preview }
+  })
+}
+
 // Stages the model's source in `out`, checks the exit code and the folders, and returns the
 // preview.
 fn stage_model(

@@ -1,5 +1,5 @@
 // Sorts the configurations into groups that get the same files, and those that are blocked.
-import ./catalog { Catalog }
+import ./catalog { Catalog, Mismatch }
 import ./deliveries { File }
 import ./fleet { Configuration }
 
@@ -12,10 +12,13 @@ pub fn Fault.slot(self) -> Str {
   }
 }
 
-type Outcome = ready(List<File>) | blocked(List<Fault>)
+// Why a configuration is blocked.
+pub data Obstacles { faults: List<Fault>, mismatches: List<Mismatch> }
+
+type Outcome = ready(List<File>) | blocked(Obstacles)
 
 // Each number is a position in the list of configurations.
-pub data Plan { groups: Map<List<File>, List<Size>>, blocked: Map<Size, List<Fault>> }
+pub data Plan { groups: Map<List<File>, List<Size>>, blocked: Map<Size, Obstacles> }
 
 // There's one file for each slot, and it's from the delivery that prevails there.
 pub spec fn is_file_set(files: [File], car: Configuration, offers: Catalog) -> Bool {
@@ -82,11 +85,11 @@ pub fn Plan.new(cars: [Configuration], offers: Catalog) -> Plan {
   }
 
   // A blocked configuration is listed with all of its faults, and no others.
-  claim every at, faults in result.blocked {
-    at < cars.size and are_faults_of(faults, cars[at], offers)
+  claim every at, obstacles in result.blocked {
+    at < cars.size and are_faults_of(obstacles.faults, cars[at], offers)
   }
 
-  var groups = Map<List<File>, List<Size>>(), blocked = Map<Size, List<Fault>>()
+  var groups = Map<List<File>, List<Size>>(), blocked = Map<Size, Obstacles>()
   for at, car in cars {
     invariant every _, members in groups { not members.is_empty() }
     invariant every _, members in groups {
@@ -97,7 +100,7 @@ pub fn Plan.new(cars: [Configuration], offers: Catalog) -> Plan {
 
     match outcome_for(car, offers) {
       :ready(files) => groups.get_or_insert(files, []).push(at)
-      :blocked(faults) => blocked[at] = faults
+      :blocked(obstacles) => blocked[at] = obstacles
     }
   }
 
@@ -106,19 +109,24 @@ pub fn Plan.new(cars: [Configuration], offers: Catalog) -> Plan {
 
 fn outcome_for(car: Configuration, offers: Catalog) -> Outcome {
   claim if result is :ready(files) { is_file_set(files, car, offers) }
-  claim if result is :blocked(faults) { are_faults_of(faults, car, offers) }
+  claim if result is :blocked(obstacles) { are_faults_of(obstacles.faults, car, offers) }
   claim (result is :blocked(_)) == has_fault(car, offers)
 
-  var files = List<File>(), faults = List<Fault>()
+  var chosen = List<Size>(), faults = List<Fault>()
   for slot in car.slots {
     match offers.select(car, slot) {
-      :chosen(id) => files.push(offers.deliveries[id].file)
+      :chosen(id) => chosen.push(id)
       :gap => faults.push(:gap(slot))
       :overlap(ids) => faults.push(:overlap(slot, ids))
     }
   }
 
-  if faults.is_empty() { :ready(files) } else { :blocked(faults) }
+  mismatches = offers.mismatches(chosen)
+  if faults.is_empty() and mismatches.is_empty() {
+    :ready(chosen.map(id => offers.deliveries[id].file))
+  } else {
+    :blocked(Obstacles { faults, mismatches })
+  }
 }
 
 // No vehicle gets a file that wasn't delivered for it, or gets one in the wrong slot.

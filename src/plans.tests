@@ -1,11 +1,10 @@
 import ./fleet { Fleet }
-import ./helpers { deliveries_header, digest }
+import ./helpers { deliveries_header, digest, works_with_header }
 
 // A file's contents are the name of its top folder.
-fn plan_of(configurations: [Text], rows: [Text]) -> Plan {
+fn plan_of(configurations: [Text], rows: [Text], header: Str = deliveries_header) -> Plan {
   cars = Fleet.parse("configuration,market,slots\n" + configurations.join("\n"))
-  listed =
-    deliveries.parse(deliveries_header + rows.join("\n"), cars, path => digest(path.cut('/').0))
+  listed = deliveries.parse(header + rows.join("\n"), cars, path => digest(path.cut('/').0))
   Plan(cars.configurations, Catalog(listed))
 }
 
@@ -31,5 +30,54 @@ test "every fault is found, and only blocks those that need the slot" {
     plan_of(["a,DE,x y z", "b,DE,z"], ["a,S,x,f,always,", "b,S,x,f,always,", "c,S,z,f,always,"])
   expect plan.groups.values() == [[1]]
   expect plan.blocked.keys() == [0]
-  expect plan.blocked[0] == [:overlap("x", [0, 1]), :gap("y")]
+  expect plan.blocked[0] == Obstacles { faults: [:overlap("x", [0, 1]), :gap("y")], mismatches: [] }
+}
+
+// Returns the mismatches of a German car, each as its two deliveries' positions.
+fn mismatches_given(slots: Str, rows: [Text]) -> List<(Size, Size)> {
+  plan = plan_of(["de,DE,{slots}"], rows, works_with_header)
+  obstacles = plan.blocked.get(0) else return []
+  obstacles.mismatches.map(mismatch => (mismatch.delivery, mismatch.other))
+}
+
+test "a delivery needs one of those that it names in each slot that the configuration lists" {
+  rows: List<Text> = [
+    "sw,S,x,f,always,,cal-2 cal-3 gearbox-2",
+    "cal-2,S,y,f,market != DE,,",
+    "cal-3,S,y,f,always,,",
+    "gearbox-1,S,z,f,always,,",
+    "gearbox-2,S,z,f,market != DE,,",
+  ]
+
+  expect mismatches_given("x y", rows) == []
+  expect mismatches_given("x y z", rows) == [(0, 3)]
+}
+
+test "a replacement of the named delivery won't do, and doesn't give way to it" {
+  expect mismatches_given("x y", ["a,S,x,f,always,,b", "b,S,y,f,always,,", "c,S,y,f,always,b,a"])
+    == [(0, 2)]
+}
+
+test "a replaced delivery asks for nothing, and its replacement doesn't inherit its list" {
+  rows: List<Text> = [
+    "a,S,x,f,always,,c", "b,S,x,f,always,a,", "c,S,y,f,always,,", "d,S,y,f,always,c,",
+  ]
+  expect plan_of(["de,DE,x y"], rows, works_with_header).groups.values() == [[0]]
+}
+
+test "works_with doesn't settle an overlap, and overlapping deliveries ask for nothing" {
+  rows: List<Text> = [
+    "a,S,x,f,always,,b",
+    "b,S,y,f,always,,a",
+    "c,S,y,f,always,,d",
+    "d,S,x,f,market != DE,,",
+  ]
+  expect plan_of(["de,DE,x y"], rows, works_with_header).blocked[0]
+    == Obstacles { faults: [:overlap("y", [1, 2])], mismatches: [] }
+}
+
+test "a mismatch blocks a configuration whose files are the same as a ready one's" {
+  rows: List<Text> = ["a,S,x,f,always,,b", "b,S,y,f,market = DE,,", "c,S,y,f,market = JP,,"]
+  plan = plan_of(["de,DE,x y", "jp,JP,x y"], rows, works_with_header)
+  expect plan.groups.values() == [[0]] and plan.blocked.keys() == [1]
 }

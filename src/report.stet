@@ -1,7 +1,7 @@
 // Writes the preview of a release.
 import bitset { BitSet }
 import printf
-import ./catalog { Catalog }
+import ./catalog { Catalog, Mismatch }
 import ./changes { Change, Comparison, Standing }
 import ./deliveries { Delivery, File }
 import ./descriptions { Describer }
@@ -34,6 +34,7 @@ pub fn preview(
     + report.unused()
     + report.empty_deliveries()
     + report.faults(plan)
+    + report.mismatches(plan)
     + [summary(cars, release) + summary_of_changes(comparison)]
   paragraphs.join("\n")
 }
@@ -118,8 +119,8 @@ fn Report.empty_deliveries(self) -> List<Text> {
 
 fn Report.faults(self, plan: Plan) -> List<Text> {
   var by_fault = Map<Fault, List<Size>>()
-  for at, faults in plan.blocked {
-    for fault in faults { by_fault.get_or_insert(fault, []).push(at) }
+  for at, obstacles in plan.blocked {
+    for fault in obstacles.faults { by_fault.get_or_insert(fault, []).push(at) }
   }
 
   by_fault.keys().sorted_by(fault => fault.slot()).map(fault => @fault(fault, by_fault[fault]))
@@ -135,6 +136,35 @@ fn Report.fault(self, fault: Fault, members: [Size]) -> Text {
       paragraph("Overlap {extent}", ["deliveries: {@list(rivals)}"] + description)
     }
   }
+}
+
+fn Report.mismatches(self, plan: Plan) -> List<Text> {
+  var by_mismatch = Map<Mismatch, List<Size>>()
+  for at, obstacles in plan.blocked {
+    for mismatch in obstacles.mismatches { by_mismatch.get_or_insert(mismatch, []).push(at) }
+  }
+
+  in_order = by_mismatch.keys().sorted_by(mismatch => (mismatch.delivery, mismatch.other))
+  in_order.map(mismatch => @mismatch(mismatch, by_mismatch[mismatch]))
+}
+
+fn Report.mismatch(self, mismatch: Mismatch, members: [Size]) -> Text {
+  delivery = @offers.deliveries[mismatch.delivery]
+  other = @offers.deliveries[mismatch.other]
+  alternatives = @offers.alternatives(mismatch).map(id => label(@offers.deliveries[id]))
+  var needing_both = copy @needing[delivery.file.slot]
+  needing_both.retain_all(@needing[other.file.slot])
+  slots = "{delivery.file.slot} and {other.file.slot}"
+  lines: List<Text> = [
+    "delivery: {label(delivery)}",
+    "works with: {@list(alternatives)}",
+    "would get: {label(other)}",
+  ]
+
+  paragraph(
+    "Mismatch between {slots}: {configurations(members.size)} blocked",
+    lines + @describe(members, needing_both),
+  )
 }
 
 fn summary(cars: Fleet, release: Release) -> Text {
