@@ -9,6 +9,9 @@ import ./model
 const example = embed "../example/"
 const january_preview: Str = embed "../test/january.out"
 const february_preview: Str = embed "../test/february.out"
+const trailer_january_preview: Str = embed "../test/trailer-january.out"
+const trailer_february_preview: Str = embed "../test/trailer-february.out"
+const trailer_march_preview: Str = embed "../test/trailer-march.out"
 
 // The machine starts with the example's folders, and with small/, which has just one delivery.
 fn with_example(scene: fn()) {
@@ -700,6 +703,69 @@ test "a gap or an overlap only hides a mismatch in its own slot" with scenarios 
 
       """
     expect run_command("preview s") == CommandResult { exit_code: 1, stdout: preview }
+  })
+}
+
+test "a mismatch keeps a configuration out of one release, until it's mended" with scenarios {
+  configurations = """
+    configuration,market,tow,slots
+    de-base,DE,no,body
+    de-tow,DE,yes,body trailer
+    us-base,US,no,body
+    us-tow,US,yes,body trailer
+    """
+  with_example(() => {
+    write_source("jan", configurations, [
+      "trailer-1,Remora,trailer,trailer-1.hex,tow,,body-1",
+      "body-1,Corpo,body,body-1.hex,always,,trailer-1",
+    ])
+    expect run_command("stage jan --out r1") == CommandResult {
+      stdout: trailer_january_preview,
+      stderr: "stager: staged 2 folders in r1\n",
+    }
+
+    write_source("feb", configurations, [
+      "trailer-1,Remora,trailer,trailer-1.hex,tow,,body-1",
+      "trailer-2,Remora,trailer,trailer-2.hex,tow and market = US,trailer-1,body-2",
+      "body-1,Corpo,body,body-1.hex,always,,trailer-1",
+      "body-2,Corpo,body,body-2.hex,market = US and not tow,body-1,trailer-2",
+    ])
+    expect run_command("stage feb --last r1 --out r2") == CommandResult {
+      exit_code: 1,
+      stdout: trailer_february_preview,
+      stderr: "stager: staged 3 folders in r2\n",
+    }
+
+    expect read_file("r2/index.csv") == """
+      configuration,folder
+      de-base,set-a0a693ec3c5a877c
+      de-tow,set-bfe60b3c9df229cc
+      us-base,set-0be13cbb2f1465a2
+
+      """
+    expect Release.decode(read_file("r2/release.json") else panic("it was staged")).blocked
+      == ["us-tow"]
+
+    write_source("mar", configurations, [
+      "trailer-1,Remora,trailer,trailer-1.hex,tow,,body-1",
+      "trailer-2,Remora,trailer,trailer-2.hex,tow and market = US,trailer-1,body-2",
+      "body-1,Corpo,body,body-1.hex,always,,trailer-1",
+      "body-2,Corpo,body,body-2.hex,market = US,body-1,trailer-2",
+    ])
+    expect run_command("preview mar --last r2") == CommandResult { stdout: trailer_march_preview }
+  })
+}
+
+test "a long list of what a delivery works with is shortened too" with scenarios {
+  with_example(() => {
+    write_source("s", "configuration,slots\ncar,x y\n", [
+      "a,S,x,f,always,,v9 v8 v7 v6 v5 v4 v3 v2 v1",
+      "b,S,y,f,always,,",
+    ])
+    for n in 1..=9 { append("s/deliveries.csv", "\nv{n},S,y,f,not always,,") }
+    first = "works with: v1 (S), v2 (S), v3 (S), v4 (S), v5 (S), v6 (S), v7 (S), v8 (S)"
+    expect run_command("preview s").stdout.contains("{first} and 1 more (see --all)\n")
+    expect run_command("preview s --all").stdout.contains("{first}, v9 (S)\n")
   })
 }
 
