@@ -805,6 +805,12 @@ test "what's staged matches the model" (cars: model.Cars, offers: model.Offers) 
 // A paragraph of a preview that lists configurations. `details` has its indented lines by label.
 data Paragraph { title: Text, names: List<Text>, details: Map<Text, Text> }
 
+// Returns the lines that name deliveries.
+fn Paragraph.deliveries(self) -> List<Text> {
+  labels = ["deliveries", "delivery", "works with", "would get"]
+  labels.filter_map(label => "{label}: {try @details.get(label)}")
+}
+
 fn paragraphs_of(preview: Str) -> List<Paragraph> {
   var paragraphs = List<Paragraph>()
   for text in preview.split_text("\n\n") {
@@ -837,8 +843,7 @@ fn expect_findings(shown: [Paragraph], expected: Map<model.Finding, List<Text>>,
     == expected.map((finding, _) => finding.title).sorted()
   for finding, names in expected {
     matching = shown.filter(
-      paragraph => paragraph.title == finding.title
-        and paragraph.details.get("deliveries") == finding.deliveries
+      paragraph => paragraph.title == finding.title and paragraph.deliveries() == finding.deliveries
     )
     expect matching.map(paragraph => paragraph.names) == [names]
     if matching[0].details.get("when") is some(text) {
@@ -869,5 +874,46 @@ test "a preview shows the staged folders, and just the model's changes, gaps and
     )
 
     expect preview.ends_with(model.summary_of_changes(last, next))
+  })
+}
+
+test "a preview shows just the model's mismatches, last and in the sheet's order" (
+  fussy: model.FussyMonth,
+) with scenarios {
+  (cars, offers) = (fussy.month.cars(), fussy.offers())
+  scenarios.run(main, autostart: false, () => {
+    shown = paragraphs_of(stage_model(cars, offers, "r"))
+    expect_findings(
+      shown.filter(paragraph => not paragraph.details.has("files")),
+      model.obstacles(cars, offers),
+      Fleet.parse(model.configurations_sheet(cars)),
+    )
+
+    first = shown.find_where(paragraph => paragraph.title.starts_with("Mismatch")) else return
+    pairs = shown[first..].map(
+      paragraph => (paragraph.details["delivery"], paragraph.details["would get"])
+    )
+    expect pairs.is_sorted()
+  })
+}
+
+test "works_with only takes rows out of the index, and folders out of the release" (
+  fussy: model.FussyMonth,
+) with scenarios {
+  (cars, offers) = (fussy.month.cars(), fussy.offers())
+  scenarios.run(main, autostart: false, () => {
+    _ = stage_model(cars, offers, "with")
+    _ = stage_model(
+      cars,
+      offers.map(offer => model.Offer { ..offer, works_with: [false; 9] }),
+      "without",
+    )
+    index = read_file("with/index.csv") else return
+    full_index = read_file("without/index.csv") else panic("it wasn't staged")
+    for row in index.lines()[1..] {
+      folder = row.cut(',').1 else panic("a row has two cells")
+      expect full_index.lines().has(row)
+      expect files_in("with/{folder}") == files_in("without/{folder}")
+    }
   })
 }

@@ -3,12 +3,13 @@
 import ./helpers
 
 pub type Market = de | jp | us
-pub type Slot = x | y
+pub type Slot = x | y | z
 
 pub table Needs | cell: Str {
   just_x        | "x"
   just_y        | "y"
   both          | "y x"
+  all_three     | "z x y"
 }
 
 pub table Upload | path: Str | file_name: Str | contents: Str {
@@ -26,8 +27,19 @@ pub table Label | condition: Str {
 }
 
 pub data Car { market: Market, is_heated: Bool, needs: Needs }
-pub data Offer { slot: Slot, upload: Upload, label: Label, replaces: [Bool; 6] }
-pub type Offers = List<Offer> where it.size <= 6
+
+// Picks some of the offers, by their positions.
+type Picks = [Bool; 9]
+
+pub data Offer {
+  slot: Slot,
+  upload: Upload,
+  label: Label,
+  replaces: Picks = [false; 9],
+  works_with: Picks = [false; 9],
+}
+
+pub type Offers = List<Offer> where it.size <= 9
 pub type Cars = List<Car> where 1 <= it.size <= 8
 
 fn meets(car: Car, label: Label) -> Bool {
@@ -43,6 +55,13 @@ fn names_as_replaced(offers: [Offer], newer: Int, older: Int) -> Bool {
   newer != older and offers[newer].slot == offers[older].slot and offers[newer].replaces[older]
 }
 
+fn works_with(offers: [Offer], at: Int, slot: Slot) -> List<Int> {
+  if slot == offers[at].slot { return [] }
+  List
+    .filled_by(offers.size, other => other)
+    .filter(other => offers[other].slot == slot and offers[at].works_with[other])
+}
+
 fn needs(car: Car, slot: Slot) -> Bool { car.needs.cell.contains(slot.name) }
 
 fn fitting(car: Car, slot: Slot, offers: [Offer]) -> List<Int> {
@@ -52,7 +71,7 @@ fn fitting(car: Car, slot: Slot, offers: [Offer]) -> List<Int> {
 }
 
 // Returns none if the car doesn't need the slot, or has a gap or an overlap there.
-fn upload_for(car: Car, slot: Slot, offers: [Offer]) -> Upload? {
+fn chosen(car: Car, slot: Slot, offers: [Offer]) -> Int? {
   if not needs(car, slot) { return none }
   rivals = fitting(car, slot, offers)
   [winner] = rivals.filter(at => {
@@ -60,11 +79,30 @@ fn upload_for(car: Car, slot: Slot, offers: [Offer]) -> Upload? {
       and not rivals.any(other => names_as_replaced(offers, other, at))
   }) else return none
 
-  offers[winner].upload
+  winner
+}
+
+fn upload_for(car: Car, slot: Slot, offers: [Offer]) -> Upload? {
+  offers[try chosen(car, slot, offers)].upload
+}
+
+// Returns each chosen offer with each one that it would wrongly be staged with.
+fn wrong_pairs(car: Car, offers: [Offer]) -> List<(Int, Int)> {
+  winners = Slot.all.filter_map(slot => chosen(car, slot, offers))
+  var pairs = List<(Int, Int)>()
+  for at in winners {
+    for other in winners {
+      named = works_with(offers, at, offers[other].slot)
+      if named.size > 0 and not named.has(other) { pairs.push((at, other)) }
+    }
+  }
+
+  pairs
 }
 
 // Returns the paths and contents of the car's folder, or none if it's blocked.
 pub fn folder(car: Car, offers: [Offer]) -> List<(Text, Text)>? {
+  if not wrong_pairs(car, offers).is_empty() { return none }
   var files = List<(Text, Text)>()
   for slot in Slot.all {
     if not needs(car, slot) { continue }
@@ -87,14 +125,15 @@ pub fn configurations_sheet(cars: Map<Text, Car>) -> Text {
 
 // Returns the paths and contents of the source folder.
 pub fn source(cars: Map<Text, Car>, offers: [Offer]) -> List<(Text, Text)> {
-  var deliveries: Text = "{helpers.deliveries_header}"
+  var deliveries: Text = "{helpers.works_with_header}"
   for at, offer in offers {
     deliveries.add("d{at},S,{offer.slot.name},{offer.upload.path},{offer.label.condition},")
     for older in 0..offers.size {
       if names_as_replaced(offers, at, older) { deliveries.add(" d{older}") }
     }
 
-    deliveries.add("\n")
+    named = Slot.all.flat_map(slot => works_with(offers, at, slot))
+    deliveries.add(",{named.reversed().map(other => "d{other}").join(" ")}\n")
   }
 
   var files: List<(Text, Text)> = [
@@ -112,18 +151,33 @@ type Lineup = List<(Name, Car)> where 1 <= it.size <= 8
 type Extras = List<Offer> where it.size <= 3
 
 // The usual deliveries cover most cars, so that two months have files to compare.
-pub data Month { lineup: Lineup, usual: [Upload; 3], extras: Extras }
+pub data Month { lineup: Lineup, usual: [Upload; 4], extras: Extras }
 
 pub fn Month.cars(self) -> Map<Text, Car> { Map.of(@lineup, ((name, car)) => ("{name.name}", car)) }
 
 pub fn Month.offers(self) -> List<Offer> {
   usual: List<Offer> = [
-    Offer { slot: :x, upload: @usual[0], label: :everyone, replaces: [false; 6] },
-    Offer { slot: :y, upload: @usual[1], label: :unheated, replaces: [false; 6] },
-    Offer { slot: :y, upload: @usual[2], label: :heated_abroad, replaces: [false; 6] },
+    Offer { slot: :x, upload: @usual[0], label: :everyone },
+    Offer { slot: :y, upload: @usual[1], label: :unheated },
+    Offer { slot: :y, upload: @usual[2], label: :heated_abroad },
+    Offer { slot: :z, upload: @usual[3], label: :everyone },
   ]
 
   usual + @extras
+}
+
+// A month in which every offer may have a `works_with`, and each extra replaces the usual ones, so
+// that mismatches are common.
+pub data FussyMonth { month: Month, works_with: [Picks; 4] }
+
+pub fn FussyMonth.offers(self) -> List<Offer> {
+  var offers = @month.offers()
+  for at, picks in @works_with {
+    offers[at].works_with = picks
+    for edit extra in offers[@works_with.size..] { extra.replaces[at] = true }
+  }
+
+  offers
 }
 
 fn Month.standing(self, name: Str) -> Text {
@@ -133,16 +187,43 @@ fn Month.standing(self, name: Str) -> Text {
 }
 
 // Something that a preview has to say of a car. Its `when` line picks the cars out from `among`.
-pub data Finding { title: Text, deliveries: Text? = none, among: List<Text> }
+pub data Finding { title: Text, deliveries: List<Text> = [], among: List<Text> }
 
-fn faults(car: Car, month: Month) -> List<Finding> {
-  offers = month.offers()
+fn faults(car: Car, cars: Map<Text, Car>, offers: [Offer]) -> List<Finding> {
   Slot.all.filter(slot => needs(car, slot) and upload_for(car, slot, offers) is none).map(slot => {
-    among = month.cars().keys().filter(name => needs(month.cars()[name], slot))
+    among = cars.keys().filter(name => needs(cars[name], slot))
     rivals = fitting(car, slot, offers).map(at => "d{at} (S)")
     if rivals.is_empty() { return Finding { title: "Gap in {slot.name}", among } }
-    Finding { title: "Overlap in {slot.name}", deliveries: rivals.join(", "), among }
+    Finding {
+      title: "Overlap in {slot.name}",
+      deliveries: ["deliveries: {rivals.join(", ")}"],
+      among,
+    }
   })
+}
+
+fn mismatches(car: Car, cars: Map<Text, Car>, offers: [Offer]) -> List<Finding> {
+  wrong_pairs(car, offers).map(((at, other)) => {
+    (own_slot, slot) = (offers[at].slot, offers[other].slot)
+    named = works_with(offers, at, slot).map(each => "d{each} (S)").join(", ")
+    Finding {
+      title: "Mismatch between {own_slot.name} and {slot.name}",
+      deliveries: ["delivery: d{at} (S)", "works with: {named}", "would get: d{other} (S)"],
+      among: cars.keys().filter(name => needs(cars[name], own_slot) and needs(cars[name], slot)),
+    }
+  })
+}
+
+// Returns each gap, overlap and mismatch, with the names of its cars in sorted order.
+pub fn obstacles(cars: Map<Text, Car>, offers: [Offer]) -> Map<Finding, List<Text>> {
+  var found = Map<Finding, List<Text>>()
+  for name in cars.keys().sorted() {
+    for finding in faults(cars[name], cars, offers) + mismatches(cars[name], cars, offers) {
+      found.get_or_insert(finding, []).push(name)
+    }
+  }
+
+  found
 }
 
 fn differences(name: Str, last: Month, next: Month) -> List<Finding> {
@@ -176,17 +257,13 @@ fn version(upload: Upload) -> Text {
   "{upload.file_name} ({helpers.digest(upload.contents)[..8]})"
 }
 
-// Returns each change, gap and overlap, with the names of its cars in sorted order.
+// As `obstacles`, with each change too.
 pub fn findings(last: Month, next: Month) -> Map<Finding, List<Text>> {
-  var found = Map<Finding, List<Text>>()
+  var found = obstacles(next.cars(), next.offers())
   for name in Name.all {
     for change in differences(name.name, last, next) {
       found.get_or_insert(change, []).push(name.name)
     }
-  }
-
-  for name in next.cars().keys().sorted() {
-    for fault in faults(next.cars()[name], next) { found.get_or_insert(fault, []).push(name) }
   }
 
   found
