@@ -756,6 +756,22 @@ test "a mismatch keeps a configuration out of one release, until it's mended" wi
   })
 }
 
+test "a delivery's mismatches are in the sheet's order, and pick from those with both slots"
+    with scenarios {
+  with_example(() => {
+    configurations = "configuration,market,slots\nus,US,x y\njp,JP,x y\nus-x,US,x\njp-y,JP,y\n"
+    write_source("s", configurations, [
+      "japan,S,y,f,market = JP,,",
+      "america,S,y,f,market = US,,",
+      "unused,S,y,f,not always,,",
+      "a,S,x,f,always,,unused",
+    ])
+    shown = paragraphs_of(run_command("preview s").stdout)
+    expect shown.filter_map(each => "{try each.details.get("would get")}: {each.details["when"]}")
+      == ["japan (S): market = JP", "america (S): market = US"]
+  })
+}
+
 test "a long list of what a delivery works with is shortened too" with scenarios {
   with_example(() => {
     write_source("s", "configuration,slots\ncar,x y\n", [
