@@ -18,7 +18,8 @@ pub type Describer {
   claim every option, by_value in @holders { are_holders(by_value, option, @cars.configurations) }
   // This limit is spelled out, so that a slip in `max_values` would show.
   claim every option: Size {
-    @holders.has(option) == (option < @cars.options.size and @cars.built_value_count(option) <= 256)
+    @holders.has(option)
+      == (option < @cars.options.size and Set.of(@cars.column(option)).size <= 256)
   }
 
 // The option has one of these values.
@@ -72,19 +73,24 @@ spec fn Describer.picks_out(
 pub fn Describer.new(cars: Fleet) -> Describer {
   var holders = Map<Size, List<BitSet>>()
   for option in 0..cars.options.size {
-    count = cars.built_value_count(option)
-    if count <= max_values { holders[option] = holders_of(option, count, cars) }
+    column = cars.column(option)
+    count = Set.of(column).size
+    if count <= max_values { holders[option] = holders_of(column, count) }
   }
 
   Describer { cars, holders }
 }
 
 // An option's built values come first, so the others need no room.
-fn holders_of(option: Size, built_count: Size, cars: Fleet) -> List<BitSet> {
-  claim are_holders(result, option, cars.configurations)
+fn holders_of(column: [Size], built_count: Size) -> List<BitSet> {
+  claim every value, holders in result {
+    every car: Size {
+      holders.has(car) == (car < column.size and column[car] == value)
+    }
+  }
 
   var by_value = List.filled(built_count, BitSet())
-  for at, car in cars.configurations { by_value[car.values[option]].add(at) }
+  for at, value in column { by_value[value].add(at) }
   by_value
 }
 

@@ -109,9 +109,9 @@ fn Option.find_or_add(edit self, value: Str) -> Size {
   @values.size - 1
 }
 
-// How many of the option's values some configuration has.
-pub fn Fleet.built_value_count(self, option: Size) -> Size {
-  Set.of(@configurations.map(car => car.values[option])).size
+// Each configuration's value of the option.
+pub fn Fleet.column(self, option: Size) -> List<Size> {
+  @configurations.map(car => car.values[option])
 }
 
 pub fn Fleet.find_option(self, name: Str) -> Size? { find_named(@options, name) }
