@@ -9,6 +9,8 @@ pub type Catalog {
   partners: List<Map<Text, List<Size>>>,  // for each delivery, those that it works with, by slot
 }
   claim indexes(@by_slot, @deliveries, @deliveries.size)
+  claim @partners.size == @deliveries.size
+    and every id, delivery in @deliveries { are_partners(@partners[id], delivery, @deliveries) }
 
 // Each number is a position in `Catalog.deliveries`.
 pub type Selection = chosen(Size) | gap | overlap(List<Size>)
@@ -27,6 +29,21 @@ spec fn indexes(by_slot: Map<Text, List<Size>>, listed: [Delivery], count: Int) 
     }
 }
 
+// Whether `partners` has just the slots for which the delivery names others.
+spec fn are_partners(
+  partners: Map<Text, List<Size>>,
+  delivery: Delivery,
+  listed: [Delivery],
+) -> Bool {
+  every slot: Text { partners.has(slot) == names_any_for(delivery, slot, listed) }
+}
+
+spec fn names_any_for(delivery: Delivery, slot: Str, listed: [Delivery]) -> Bool {
+  any named in listed {
+    named.file.slot == slot and delivery.works_with.has(named.name)
+  }
+}
+
 // The delivery is for this slot, and the configuration meets its condition.
 pub spec fn Catalog.applies(self, id: Int, car: Configuration, slot: Str) -> Bool {
   0 <= id < @deliveries.size
@@ -42,6 +59,19 @@ pub spec fn Catalog.prevails(self, id: Int, car: Configuration, slot: Str) -> Bo
         and not @deliveries[rival].replaces.has(@deliveries[id].name)
     }
   }
+}
+
+// The delivery fills one of the configuration's slots.
+pub spec fn Catalog.is_chosen(self, id: Int, car: Configuration) -> Bool {
+  any slot in car.slots { @prevails(id, car, slot) }
+}
+
+// The delivery's `works_with` names deliveries for the other's slot, but not the other.
+pub spec fn Catalog.rules_out(self, id: Int, other: Int) -> Bool {
+  0 <= id < @deliveries.size
+    and 0 <= other < @deliveries.size
+    and names_any_for(@deliveries[id], @deliveries[other].file.slot, @deliveries)
+    and not @deliveries[id].works_with.has(@deliveries[other].name)
 }
 
 pub fn Catalog.new(take listed: List<Delivery>) -> Catalog {
@@ -64,6 +94,13 @@ fn partners_of(
   listed: [Delivery],
   by_name: Map<Text, List<Size>>,
 ) -> Map<Text, List<Size>> {
+  proved require every name, ids in by_name {
+    every id in ids { id < listed.size and listed[id].name == name }
+  }
+
+  proved require every id, other in listed { by_name.get(other.name) is some(ids) and ids.has(id) }
+  claim are_partners(result, delivery, listed)
+
   ids = delivery.works_with.keys().flat_map(name => by_name[name])
   ids.sorted().group_by(id => listed[id].file.slot)
 }
@@ -123,15 +160,65 @@ fn supersedes(newer: Delivery, older: Delivery) -> Bool {
 
 // `chosen` has the delivery for each slot of one configuration that could be filled.
 pub fn Catalog.mismatches(self, chosen: [Size]) -> List<Mismatch> {
+  proved require every id in chosen { id < @deliveries.size }
+  proved require every id in chosen {
+    every other in chosen {
+      id == other or @deliveries[id].file.slot != @deliveries[other].file.slot
+    }
+  }
+
+  claim every pair: Mismatch {
+    result.has(pair)
+      == (chosen.has(pair.delivery)
+        and chosen.has(pair.other)
+        and @rules_out(pair.delivery, pair.other))
+  }
+
   if chosen.all(id => @partners[id].is_empty()) { return [] }  // Only for speed.
   filled = Map.of(chosen, id => (@deliveries[id].file.slot, id))
+  prove every id in chosen { filled.get(@deliveries[id].file.slot) == id }
+  prove every _, id in filled { chosen.has(id) }
   var found = List<Mismatch>()
-  for id in chosen {
-    for slot, _ in @partners[id] {
-      other = filled.get(slot) else continue
-      if not @deliveries[id].works_with.has(@deliveries[other].name) {
-        found.push(Mismatch { delivery: id, other })
+  for at, id in chosen {
+    invariant every pair: Mismatch {
+      found.has(pair)
+        == (chosen[..at].has(pair.delivery)
+          and chosen.has(pair.other)
+          and @rules_out(pair.delivery, pair.other))
+    }
+
+    found.append(@mismatches_of(id, filled))
+  }
+
+  found
+}
+
+fn Catalog.mismatches_of(self, id: Size, filled: Map<Text, Size>) -> List<Mismatch> {
+  proved require every slot, other in filled {
+    other < @deliveries.size and @deliveries[other].file.slot == slot
+  }
+
+  claim every pair: Mismatch {
+    result.has(pair)
+      == (pair.delivery == id
+        and @rules_out(id, pair.other)
+        and filled.get(@deliveries[pair.other].file.slot) == pair.other)
+  }
+
+  var found = List<Mismatch>()
+  partners = @partners[id]
+  for slot, _ in partners {
+    invariant every pair in found { @rules_out(id, pair.other) }
+    invariant every done, other in filled {
+      if not _rest.has(done) and @rules_out(id, other) {
+        found.has(Mismatch { delivery: id, other })
       }
+    }
+
+    other = filled.get(slot) else continue
+    prove partners.has(slot) and names_any_for(@deliveries[id], slot, @deliveries)
+    if not @deliveries[id].works_with.has(@deliveries[other].name) {
+      found.push(Mismatch { delivery: id, other })
     }
   }
 

@@ -40,6 +40,20 @@ pub spec fn has_fault(car: Configuration, offers: Catalog) -> Bool {
   any slot in car.slots { is_unfilled(slot, car, offers) }
 }
 
+pub spec fn is_mismatch(pair: Mismatch, car: Configuration, offers: Catalog) -> Bool {
+  offers.is_chosen(pair.delivery, car)
+    and offers.is_chosen(pair.other, car)
+    and offers.rules_out(pair.delivery, pair.other)
+}
+
+pub spec fn has_mismatch(car: Configuration, offers: Catalog) -> Bool {
+  any pair: Mismatch { is_mismatch(pair, car, offers) }
+}
+
+pub spec fn has_obstacle(car: Configuration, offers: Catalog) -> Bool {
+  has_fault(car, offers) or has_mismatch(car, offers)
+}
+
 // Nothing applies in a gap. An overlap lists just the deliveries that apply, and none prevails.
 pub spec fn Fault.is_true(self, car: Configuration, offers: Catalog) -> Bool {
   match self {
@@ -65,6 +79,12 @@ pub spec fn are_faults_of(faults: [Fault], car: Configuration, offers: Catalog) 
     }
 }
 
+pub spec fn are_obstacles_of(obstacles: Obstacles, car: Configuration, offers: Catalog) -> Bool {
+  are_faults_of(obstacles.faults, car, offers) and every pair: Mismatch {
+    obstacles.mismatches.has(pair) == is_mismatch(pair, car, offers)
+  }
+}
+
 pub fn Plan.new(cars: [Configuration], offers: Catalog) -> Plan {
   // A group's files are the complete set of each of its members. They're also its key, so no two
   // groups have the same.
@@ -75,18 +95,22 @@ pub fn Plan.new(cars: [Configuration], offers: Catalog) -> Plan {
   }
 
   claim every _, members in result.groups {
+    every member in members { not result.blocked.has(member) }
+  }
+
+  claim every _, members in result.groups {
     not members.is_empty() and members.all_distinct(member => member)
   }
 
-  // Just the configurations with a gap or an overlap are blocked, and each other one has a group.
-  claim every at in 0..cars.size { result.blocked.has(at) == has_fault(cars[at], offers) }
+  // Just those with a gap, an overlap or a mismatch are blocked, and each other one has a group.
+  claim every at in 0..cars.size { result.blocked.has(at) == has_obstacle(cars[at], offers) }
   claim every at in 0..cars.size {
     result.blocked.has(at) or any _, members in result.groups { members.has(at) }
   }
 
-  // A blocked configuration is listed with all of its faults, and no others.
+  // A blocked configuration is listed with all of its faults and mismatches, and no others.
   claim every at, obstacles in result.blocked {
-    at < cars.size and are_faults_of(obstacles.faults, cars[at], offers)
+    at < cars.size and are_obstacles_of(obstacles, cars[at], offers)
   }
 
   var groups = Map<List<File>, List<Size>>(), blocked = Map<Size, Obstacles>()
@@ -109,11 +133,36 @@ pub fn Plan.new(cars: [Configuration], offers: Catalog) -> Plan {
 
 fn outcome_for(car: Configuration, offers: Catalog) -> Outcome {
   claim if result is :ready(files) { is_file_set(files, car, offers) }
-  claim if result is :blocked(obstacles) { are_faults_of(obstacles.faults, car, offers) }
-  claim (result is :blocked(_)) == has_fault(car, offers)
+  claim if result is :blocked(obstacles) { are_obstacles_of(obstacles, car, offers) }
+  claim (result is :blocked(_)) == has_obstacle(car, offers)
+
+  (chosen, faults) = fill_slots(car, offers)
+  mismatches = offers.mismatches(chosen)
+  prove every pair: Mismatch { mismatches.has(pair) == is_mismatch(pair, car, offers) }
+  prove if mismatches.first() is some(pair) { is_mismatch(pair, car, offers) }
+  if faults.is_empty() and mismatches.is_empty() {
+    :ready(chosen.map(id => offers.deliveries[id].file))
+  } else {
+    :blocked(Obstacles { faults, mismatches })
+  }
+}
+
+// Returns the delivery for each slot that can be filled, and a fault for each other one.
+fn fill_slots(car: Configuration, offers: Catalog) -> (List<Size>, List<Fault>) {
+  claim every id: Size { result.0.has(id) == offers.is_chosen(id, car) }
+  claim are_faults_of(result.1, car, offers)
+  claim result.1.is_empty() == not has_fault(car, offers)
+  claim if result.1.is_empty() {
+    result.0.size == car.slots.size
+      and every at, id in result.0 { offers.prevails(id, car, car.slots[at]) }
+  }
 
   var chosen = List<Size>(), faults = List<Fault>()
-  for slot in car.slots {
+  for done, slot in car.slots {
+    invariant if faults.is_empty() {
+      chosen.size == done and every at, id in chosen { offers.prevails(id, car, car.slots[at]) }
+    }
+
     match offers.select(car, slot) {
       :chosen(id) => chosen.push(id)
       :gap => faults.push(:gap(slot))
@@ -121,12 +170,7 @@ fn outcome_for(car: Configuration, offers: Catalog) -> Outcome {
     }
   }
 
-  mismatches = offers.mismatches(chosen)
-  if faults.is_empty() and mismatches.is_empty() {
-    :ready(chosen.map(id => offers.deliveries[id].file))
-  } else {
-    :blocked(Obstacles { faults, mismatches })
-  }
+  (chosen, faults)
 }
 
 // No vehicle gets a file that wasn't delivered for it, or gets one in the wrong slot.

@@ -1,7 +1,8 @@
 // The spec's rules, said of a finished release, which knows each configuration only by its name.
 import ./catalog { Catalog }
-import ./fleet { Fleet }
-import ./plans { Plan, has_fault, is_file_set }
+import ./deliveries { File }
+import ./fleet { Configuration, Fleet }
+import ./plans { Plan, has_mismatch, has_obstacle, is_file_set }
 import ./releases { Release }
 
 pub spec fn are_kept(release: Release, cars: Fleet, offers: Catalog) -> Bool {
@@ -29,7 +30,12 @@ spec fn are_built(names: [Text], cars: Fleet) -> Bool {
 }
 
 spec fn blocks_just_the_faulty(release: Release, cars: Fleet, offers: Catalog) -> Bool {
-  every car in cars.configurations { release.blocked.has(car.name) == has_fault(car, offers) }
+  every car in cars.configurations { release.blocked.has(car.name) == has_obstacle(car, offers) }
+}
+
+// A mismatch is between deliveries, so a group may have the same files from others that do match.
+spec fn should_get(files: [File], car: Configuration, offers: Catalog) -> Bool {
+  is_file_set(files, car, offers) and not has_mismatch(car, offers)
 }
 
 // Each file set has a folder of its own, for exactly the configurations that should get that set.
@@ -38,7 +44,7 @@ spec fn groups_by_file_set(release: Release, cars: Fleet, offers: Catalog) -> Bo
     and release.groups.all_distinct(group => group.files)
     and every group in release.groups {
       every car in cars.configurations {
-        group.configurations.has(car.name) == is_file_set(group.files, car, offers)
+        group.configurations.has(car.name) == should_get(group.files, car, offers)
       }
     }
 }
@@ -61,7 +67,7 @@ pub proof fn planning_keeps_them(cars: Fleet, offers: Catalog, plan: Plan, relea
 spec fn members_get_their_files(release: Release, cars: Fleet, offers: Catalog) -> Bool {
   every group in release.groups {
     every car in cars.configurations {
-      if group.configurations.has(car.name) { is_file_set(group.files, car, offers) }
+      if group.configurations.has(car.name) { should_get(group.files, car, offers) }
     }
   }
 }
@@ -73,7 +79,7 @@ proof fn nobody_else_gets_them(release: Release, cars: Fleet, offers: Catalog) {
   require release.groups.all_distinct(group => group.files)
   claim every group in release.groups {
     every car in cars.configurations {
-      if is_file_set(group.files, car, offers) { group.configurations.has(car.name) }
+      if should_get(group.files, car, offers) { group.configurations.has(car.name) }
     }
   }
 }
