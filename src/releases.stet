@@ -27,6 +27,13 @@ pub spec fn Release.is_unambiguous(self) -> Bool {
   }
 }
 
+// A folder's name depends on nothing but its files.
+pub spec fn Release.is_named_by_files(self) -> Bool {
+  every group in @groups {
+    folder_for(group.files) returns _ and group.folder == folder_for(group.files)
+  }
+}
+
 pub fn Release.new(plan: Plan, cars: [Configuration]) -> Release {
   // The release has the plan's groups, and no two of them share a folder.
   claim result.groups.size == plan.groups.size
@@ -39,6 +46,7 @@ pub fn Release.new(plan: Plan, cars: [Configuration]) -> Release {
     every earlier in 0..at { result.groups[earlier].folder != group.folder }
   }
 
+  claim result.is_named_by_files()
   claim are_names_of(result.blocked, plan.blocked.keys(), cars)
 
   groups = plan.groups.map((files, members) => Group {

@@ -1,14 +1,15 @@
 // The spec's rules, said of a finished release, which knows each configuration only by its name.
-import ./catalog { Catalog }
-import ./deliveries { File }
+import ./catalog { Catalog, Mismatch }
+import ./deliveries { Delivery, File }
 import ./fleet { Configuration, Fleet }
 import ./plans { Plan, has_mismatch, has_obstacle, is_file_set }
-import ./releases { Release }
+import ./releases { Group, Release }
 
 pub spec fn are_kept(release: Release, cars: Fleet, offers: Catalog) -> Bool {
   lists_the_fleet(release, cars)
     and blocks_just_the_faulty(release, cars, offers)
     and groups_by_file_set(release, cars, offers)
+    and release.is_named_by_files()
 }
 
 // No configuration goes missing, and none is made up.
@@ -89,4 +90,88 @@ pub proof fn keeping_them_is_unambiguous(release: Release, cars: Fleet, offers: 
   claim release.is_unambiguous()
 
   prove every group in release.groups { group.files.all_distinct(file => file.slot) }
+}
+
+// If a staged delivery names any for another of the vehicle's slots, one of those fills that slot.
+pub proof fn partners_are_staged_together(
+  release: Release,
+  cars: Fleet,
+  offers: Catalog,
+  group: Group,
+  car: Configuration,
+  id: Size,
+  named: Size,
+) {
+  require are_kept(release, cars, offers)
+  require release.groups.has(group),
+    cars.configurations.has(car),
+    group.configurations.has(car.name)
+  require offers.is_chosen(id, car), named < offers.deliveries.size
+  require offers.deliveries[id].works_with.has(offers.deliveries[named].name)
+  require car.slots.has(offers.deliveries[named].file.slot)
+  claim any other, partner in offers.deliveries {
+    offers.deliveries[id].works_with.has(partner.name)
+      and offers.prevails(other, car, offers.deliveries[named].file.slot)
+      and group.files.has(partner.file)
+  }
+
+  prove should_get(group.files, car, offers)
+  prove every other: Size {
+    not plans.is_mismatch(Mismatch { delivery: id, other }, car, offers)
+  }
+}
+
+// `plain` has the same deliveries, as if the sheet had no `works_with`.
+spec fn is_without_the_column(plain: Catalog, offers: Catalog) -> Bool {
+  plain.deliveries.size == offers.deliveries.size and every id, delivery in plain.deliveries {
+    delivery.works_with.is_empty()
+      and identical(delivery, Delivery { ..offers.deliveries[id], works_with: delivery.works_with })
+  }
+}
+
+// Whoever is staged would get the same files, in a folder of the same name, without the column.
+pub proof fn works_with_only_blocks(
+  release: Release,
+  offers: Catalog,
+  plain_release: Release,
+  plain: Catalog,
+  cars: Fleet,
+  group: Group,
+  car: Configuration,
+) {
+  require are_kept(release, cars, offers), are_kept(plain_release, cars, plain)
+  require is_without_the_column(plain, offers)
+  require release.groups.has(group),
+    cars.configurations.has(car),
+    group.configurations.has(car.name)
+  claim any same in plain_release.groups {
+    same.configurations.has(car.name) and same.files == group.files and same.folder == group.folder
+  }
+
+  prove should_get(group.files, car, offers)
+
+  choice_ignores_the_column(group.files, car, offers, plain)
+  plans.outcome_is_unambiguous(group.files, group.files, car, plain)
+  prove not plain_release.blocked.has(car.name)
+  prove every same in plain_release.groups {
+    if same.configurations.has(car.name) { same.files == group.files }
+  } by {
+    plans.outcome_is_unambiguous(group.files, same.files, car, plain)
+  }
+}
+
+proof fn choice_ignores_the_column(
+  files: [File],
+  car: Configuration,
+  offers: Catalog,
+  plain: Catalog,
+) {
+  require is_without_the_column(plain, offers), is_file_set(files, car, offers)
+  claim should_get(files, car, plain)
+
+  prove every slot in car.slots {
+    every id in 0..offers.deliveries.size {
+      if offers.prevails(id, car, slot) { plain.prevails(id, car, slot) }
+    }
+  }
 }
