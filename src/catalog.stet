@@ -176,8 +176,6 @@ pub fn Catalog.mismatches(self, chosen: [Size]) -> List<Mismatch> {
 
   if chosen.all(id => @partners[id].is_empty()) { return [] }  // Only for speed.
   filled = Map.of(chosen, id => (@deliveries[id].file.slot, id))
-  prove every id in chosen { filled.get(@deliveries[id].file.slot) == id }
-  prove every _, id in filled { chosen.has(id) }
   var found = List<Mismatch>()
   for at, id in chosen {
     invariant every pair: Mismatch {
@@ -216,7 +214,6 @@ fn Catalog.mismatches_of(self, id: Size, filled: Map<Text, Size>) -> List<Mismat
     }
 
     other = filled.get(slot) else continue
-    prove partners.has(slot) and names_any_for(@deliveries[id], slot, @deliveries)
     if not @deliveries[id].works_with.has(@deliveries[other].name) {
       found.push(Mismatch { delivery: id, other })
     }

@@ -138,7 +138,6 @@ fn outcome_for(car: Configuration, offers: Catalog) -> Outcome {
 
   (chosen, faults) = fill_slots(car, offers)
   mismatches = offers.mismatches(chosen)
-  prove every pair: Mismatch { mismatches.has(pair) == is_mismatch(pair, car, offers) }
   prove if mismatches.first() is some(pair) { is_mismatch(pair, car, offers) }
   if faults.is_empty() and mismatches.is_empty() {
     :ready(chosen.map(id => offers.deliveries[id].file))

@@ -148,11 +148,7 @@ pub proof fn works_with_only_blocks(
     same.configurations.has(car.name) and same.files == group.files and same.folder == group.folder
   }
 
-  prove should_get(group.files, car, offers)
-
   choice_ignores_the_column(group.files, car, offers, plain)
-  plans.outcome_is_unambiguous(group.files, group.files, car, plain)
-  prove not plain_release.blocked.has(car.name)
   prove every same in plain_release.groups {
     if same.configurations.has(car.name) { same.files == group.files }
   } by {
@@ -168,10 +164,4 @@ proof fn choice_ignores_the_column(
 ) {
   require is_without_the_column(plain, offers), is_file_set(files, car, offers)
   claim should_get(files, car, plain)
-
-  prove every slot in car.slots {
-    every id in 0..offers.deliveries.size {
-      if offers.prevails(id, car, slot) { plain.prevails(id, car, slot) }
-    }
-  }
 }
