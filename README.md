@@ -1,6 +1,6 @@
 # stager
 
-Stages suppliers' software and settings files for every vehicle configuration that you build. It evaluates the suppliers' conditions, describes their gaps and overlaps, previews the differences from the last release, and writes one folder for each distinct set of files.
+Stages suppliers' software and settings files for every vehicle configuration that you build. It evaluates the suppliers' conditions, describes their gaps, overlaps and mismatches, previews the differences from the last release, and writes one folder for each distinct set of files.
 
     stet build
     tmp/main preview example/january
@@ -23,7 +23,7 @@ January's deliveries have two faults, which February's mend:
       shared options: drive = left, heated_seats = yes
       configurations: us-comfort, ca-comfort
 
-`when` picks out just these configurations from those that need the slot, so you can send it to a supplier as a condition. For a changed file, it picks them out from those that are ready in both releases. If `=` and `in` tests joined by `and` can do that, it's such a condition, with no test to spare. Options with over 256 values aren't used.
+`when` picks out just these configurations from those that need the slot, so you can send it to a supplier as a condition. For a mismatch, it picks them out from those that need both slots, and for a changed file, from those that are ready in both releases. If `=` and `in` tests joined by `and` can do that, it's such a condition, with no test to spare. An option isn't used if your configurations have over 256 values of it. Values that only options.csv or unbuilt.csv lists don't count.
 
 ## The source folder
 
@@ -38,6 +38,30 @@ January's deliveries have two faults, which February's mend:
     delivery,supplier,slot,file,condition,replaces
     lights-right,Lumen,lights,lumen/right.cfg,drive = right,
     lights-japan,Hikari,lights,hikari/japan.cfg,market = JP,lights-right
+
+deliveries.csv may also have a column **works_with**, for files that only work together. A cell is blank, or names deliveries for other slots, from any row. A name that isn't listed, or that's for the row's own slot, is refused.
+
+    delivery,supplier,slot,file,condition,replaces,works_with
+    sw-1,Motorix,sw,sw-1.hex,always,,cal-1
+    sw-2,Motorix,sw,sw-2.hex,engine = P20,sw-1,cal-2 cal-3
+    cal-1,Motorix,cal,cal-1.cal,always,,
+    cal-2,Motorix,cal,cal-2.cal,engine = P20 and market = DE,cal-1,
+    cal-3,Tarato,cal,cal-3.cal,engine = P20 and market = JP,cal-1,
+
+Each slot's delivery is chosen first, and `works_with` never changes that choice. Then, in each slot for which a chosen delivery names any, the configuration has to get one of those. So `cal-2 cal-3 gearbox-2` means cal-2 or cal-3, and also gearbox-2. Anything else is a mismatch, which blocks the configuration as a gap or an overlap does. Here the new calibrations miss two markets:
+
+    Mismatch between sw and cal: 2 configurations blocked
+      delivery: sw-2 (Motorix)
+      works with: cal-2 (Motorix), cal-3 (Tarato)
+      would get: cal-1 (Motorix)
+      when: market in (US, CA) and engine = P20
+      shared options: engine = P20
+      configurations: us-20, ca-20
+
+- Only a named delivery will do, and not one that replaces it or has an identical file.
+- A list only counts where its own delivery is chosen, and a replacement doesn't inherit it.
+- It goes one way. To keep cal-2 from going out with other software, name sw-2 in its row too.
+- A slot that the configuration doesn't need is no obstacle. Where the other slot has a gap or an overlap, only that is reported.
 
 **unbuilt.csv** is optional, and has the columns `option,value`. A condition may only name a value that no configuration has if it's listed here or in options.csv, so that a typo can't pass as a market that you don't build.
 
@@ -72,18 +96,21 @@ Proved of reading the source:
 - If a sheet is accepted, it gives as many configurations, or deliveries, as it has rows that aren't blank. Rows are counted as in CSV, where a quoted cell can span lines.
 - No two configurations have one name. Each has at least one slot, and none twice.
 - Where allowed values were read for an option, every configuration has one of them. Reading them from options.csv is only tested, and so is checking unbuilt.csv against them.
-- A delivery's name, supplier, slot, file, condition and `replaces` all come from one row, and its digest was taken from the file at that row's path.
+- A delivery's name, supplier, slot, file, condition, `replaces` and `works_with` all come from one row, and its digest was taken from the file at that row's path.
 
 Proved of every release that's previewed or staged, given the parsed sheets:
 - A configuration's group has exactly one file for each slot that it needs, and no others. Each is from a delivery for that slot whose condition holds, and which names as replaced every other delivery that applies, while none of those names it.
-- A configuration is listed as blocked exactly when one of its slots has no such delivery. Every other one is in exactly one group, and no other name is listed.
-- Each such slot is found as one fault, and nothing else is. Nothing applies in a gap, and an overlap names just the deliveries that apply.
-- Configurations share a folder exactly when their files have the same slots, names and SHA-256 digests, in whatever order they listed their slots.
+- A configuration is listed as blocked exactly when one of its slots has no such delivery, or it has a mismatch. Every other one is in exactly one group, and no other name is listed.
+- Each slot with no such delivery is found as one gap or overlap, and no other slot is. Nothing applies in a gap, and an overlap names just the deliveries that apply.
+- The mismatches that are found for a configuration are just the pairs of its chosen deliveries where the first names deliveries for the second's slot, but not the second. That holds even if a third slot has a gap or an overlap.
+- If a staged configuration's delivery names any in `works_with` for another of its slots, one of those fills that slot.
+- Without `works_with`, each staged configuration would still be staged, with the same files in a folder of the same name.
+- Staged configurations share a folder exactly when their files have the same slots, names and SHA-256 digests, in whatever order they listed their slots.
 - With `--last`, the report is given every difference from that release's record, and no false one. A difference is a move between not listed, blocked and ready, or for a configuration that's ready in both, a file that's added, removed or changed. So no configuration gains or loses a file without a change being found for it.
 
 Proved of the search for a `when`, given the configurations to describe and those to pick them from:
 - The tests that it finds pick out just those configurations.
-- If `=` and `in` tests joined by `and` can do that, on options with up to 256 values, it finds a condition with no `or`.
+- If `=` and `in` tests joined by `and` can do that, on options of which the configurations have up to 256 values, it finds a condition with no `or`.
 
 Proved of what's written:
 - `preview` writes no file, and `stage` only writes by the library's call that creates a whole folder, which it never asks to replace one.
@@ -97,9 +124,9 @@ Checked on every run: no two groups get the same folder name, each file that's c
 
 Only tested, which is where the proofs stop:
 - That valid input is accepted, and the exit codes.
-- The rest of reading the sheets: matching cells to columns, splitting lists of names, giving a configuration its row's name, options and slots, refusing two deliveries with one name, noticing stray quotes, deciding which spellings are one name, refusing exceptions that exclude nobody, and turning a condition's text into its meaning.
+- The rest of reading the sheets: matching cells to columns, splitting lists of names, giving a configuration its row's name, options and slots, refusing two deliveries with one name or a wrong name in `replaces` or `works_with`, noticing stray quotes, deciding which spellings are one name, refusing exceptions that exclude nobody, and turning a condition's text into its meaning.
 - That a digest covers all of a file's bytes, and that a preview shows just one version of a file that's rewritten meanwhile.
-- That the report's text shows all the folders, differences and faults that it's given, and its counts, shared options, and unused and empty deliveries.
+- That the report's text shows all the folders, differences, gaps, overlaps and mismatches that it's given, and its order, counts, `works with` lists, shared options, and unused and empty deliveries.
 - The rest of `when`: which configurations the search is given, writing its tests as text, leaving out options with over 256 values, and that no test could be dropped.
 - Writing release.json and reading it back.
 - That the right bytes reach the disk, and that a release appears whole or not at all.
@@ -108,6 +135,6 @@ The tests compare staged releases, and the printed previews of two generated mon
 
 ## Size
 
-A preview of 200,000 configurations, with 50 slots and 2,000 deliveries, took 7 s and 730 MB. Staging 100,000 small files took 7 s. Files are streamed, so one of 1 GB was staged in 13 MB of memory.
+A preview of 200,000 configurations, with 50 slots and 2,000 deliveries, took 7 s and 730 MB, and one where every delivery has a `works_with` took 5 to 10 s. Staging 100,000 small files took 7 s. Files are streamed, so one of 1 GB was staged in 13 MB of memory.
 
-Two kinds of input are much slower. Each configuration is tested against all of its slots' deliveries, so 40,000 configurations with a delivery each took 25 s. And each gap, overlap or change is described by a search of the whole fleet, so 100,000 configurations with 95,000 different overlaps took a minute.
+Two kinds of input are much slower. Each configuration is tested against all of its slots' deliveries, so 40,000 configurations with a delivery each took 25 s. And each gap, overlap, mismatch or change is described by a search of the whole fleet, so 100,000 configurations with 95,000 different overlaps took a minute, and with 62,000 different mismatches 14 s. Every mismatch of every configuration is kept in memory, so 20,000 configurations whose 50 deliveries all rule each other out took 1.9 GB.
