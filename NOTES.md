@@ -1,7 +1,9 @@
 # Notes
 
 ## Open questions
-None.
+- What should `--flat` do where two slots of one set have files of the same name, such as engine/app.hex and lights/app.hex? The ticket gives both one path, which would break rule 1. For now the run is refused. Renaming a file or blocking the configuration would go against the ticket, and the station wouldn't load a file that was left in its slot's folder.
+- That's refused even if the two have the same bytes. Would a station load one file for both slots? If so, it could be staged once.
+- Does a station's disk ignore case? `--flat` stages App.hex beside app.hex, and copying their folder to such a disk would lose one.
 
 ## Rules that must always hold
 1. A staged configuration has exactly one file in each slot that it needs, and no other file.
@@ -15,6 +17,8 @@ None.
 9. Every `when` holds for just the configurations that it describes, among those that it picks from. It's never left out, or given an `or`, where `=` and `in` tests joined by `and` would do, and then it has no test that could be dropped.
 10. No staged configuration has a delivery whose `works_with` names deliveries for another of its slots, unless one of those fills that slot.
 11. `works_with` only ever blocks. A configuration that's still ready gets the same files, in a folder of the same name, as it would without the column.
+12. With `--flat`, a folder's `files` line gives the paths at which its files are staged.
+13. `--flat` only changes where files lie in their set's folder, and the `files` line. Without it, each is staged and shown as SLOT/FILE.
 
 ## Other rules
 - Two files are identical if they have the same slot, file name and bytes, whoever delivered them. Two deliveries of an identical file still overlap.
@@ -38,5 +42,6 @@ None.
 - The last release is the one that `--last` names, and only its release.json is read. A configuration that was blocked there is shown as "now ready", with no files to compare.
 - A file set's folder has the same name in every release.
 - `--out` can't exist yet or be inside the last release, and its parent folder has to exist. It isn't checked against releases that `--last` doesn't name. If every configuration is blocked, `stage` writes nothing and exits with 2.
+- With `--flat`, if a set that would be staged has two files of exactly the same name, both commands print no preview, write nothing and exit with 2. Each such name and pair of slots is reported once, with one configuration that has it. Blocked configurations and replaced deliveries don't count.
 - A name that can't be created, such as a slot's of over 255 bytes, passes the preview. `stage` then writes nothing, and exits with 2.
 - A run that's killed can leave a `.partial-tree-of-NAME` folder beside `--out`, which the next run to that name removes.
