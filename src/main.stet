@@ -5,6 +5,7 @@ import file_trees
 import io
 import system
 import ./changes
+import ./layouts { Layout }
 import ./plans { Plan }
 import ./releases { Release }
 import ./report
@@ -23,7 +24,7 @@ claim never uses files except [
 claim before file_trees.save_tree_with(_, options, _) { not options.replace_target }
 
 // Whatever is staged was previewed first.
-claim before staging.stage(release, _, _) { show_preview returned release }
+claim before staging.stage(release, _, _, _) { show_preview returned release }
 
 const some_blocked: u8 = 1
 const failed: u8 = 2
@@ -34,6 +35,7 @@ const failed: u8 = 2
 data Options {
   last: cli.File?,  // the folder of the last release, to compare with
   all: Bool,        // don't shorten long lists
+  flat: Bool,       // stage each file as FOLDER/FILE, in place of FOLDER/SLOT/FILE
   command: Command,
 }
 
@@ -47,6 +49,10 @@ data Stage {
 
 Options is cli.Cli { last as "--last FOLDER", command as "COMMAND" }
 Stage is cli.Cli { out as "--out FOLDER" }
+
+fn Options.layout(self) -> Layout {
+  if @flat { :flat } else { :by_slot }
+}
 
 data Refused { message: Text }
 
@@ -65,13 +71,13 @@ fn show_preview(source: Source, options: Options) -> Release {
 
   // The report is printed, and it's the one of the release that's returned.
   claim if succeeds {
-    any report.preview(_, _, _, shown, _, _) returned text {
+    any report.preview(_, _, _, shown, _, _, _) returned text {
       shown == result and io.printed() == text.bytes
     }
   }
 
   // With --last, the report is given exactly the differences from the release in that folder.
-  claim before report.preview(_, _, _, shown, compared, _) {
+  claim before report.preview(_, _, _, shown, compared, _, _) {
     if options.last is some(named) {
       compared is some(found) and any read_release(folder) returned last {
         folder == named.path() and changes.are_the_differences(found.affected, last, shown)
@@ -86,7 +92,15 @@ fn show_preview(source: Source, options: Options) -> Release {
   proof rules.keeping_them_is_unambiguous(release, source.cars, source.offers)
   comparison = options.last.map(last => changes.compare(read_release(last.path()), release))
   io.write_stdout(
-    report.preview(source.cars, source.offers, plan, release, comparison, options.all)
+    report.preview(
+      source.cars,
+      source.offers,
+      plan,
+      release,
+      comparison,
+      options.layout(),
+      options.all,
+    )
   )
   release
 }
@@ -106,7 +120,7 @@ fn stage(folder: Path, out: Path, options: Options) -> Release {
     fail Refused { message: "every configuration is blocked, so nothing was staged" }
   }
 
-  staging.stage(release, source, out)
+  staging.stage(release, source, options.layout(), out)
   say("staged {release.groups.size.with_noun("folder", "folders")} in {out.display()}")
   release
 }

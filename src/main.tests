@@ -12,6 +12,8 @@ const february_preview: Str = embed "../test/february.out"
 const trailer_january_preview: Str = embed "../test/trailer-january.out"
 const trailer_february_preview: Str = embed "../test/trailer-february.out"
 const trailer_march_preview: Str = embed "../test/trailer-march.out"
+const flat_january_preview: Str = embed "../test/flat-january.out"
+const flat_february_preview: Str = embed "../test/flat-february.out"
 
 // The machine starts with the example's folders, and with small/, which has just one delivery.
 fn with_example(scene: fn()) {
@@ -782,6 +784,108 @@ test "a long list of what a delivery works with is shortened too" with scenarios
     first = "works with: v1 (S), v2 (S), v3 (S), v4 (S), v5 (S), v6 (S), v7 (S), v8 (S)"
     expect run_command("preview s").stdout.contains("{first} and 1 more (see --all)\n")
     expect run_command("preview s --all").stdout.contains("{first}, v9 (S)\n")
+  })
+}
+
+// Writes the sources jan/ and feb/. In February, America gets a new engine file, and Japan has a
+// gap.
+fn write_two_months() {
+  configurations = """
+    configuration,market,drive,heated_seats,slots
+    de-base,DE,left,no,engine lights
+    us-base,US,left,no,engine lights
+    de-comfort,DE,left,yes,engine lights seats
+    jp-comfort,JP,right,yes,engine lights seats
+    """
+  write_source("jan", configurations, [
+    "engine-1,Motorix,engine,motorix/engine-1.hex,always,,",
+    "lights-left,Lumen,lights,lumen/left.cfg,drive = left,,",
+    "lights-right,Lumen,lights,lumen/right.cfg,drive = right,,",
+    "seats-1,Sedia,seats,sedia/heat.cfg,heated_seats,,",
+  ])
+  write_source("feb", configurations, [
+    "engine-1,Motorix,engine,motorix/engine-1.hex,always,,",
+    "lights-left,Lumen,lights,lumen/left.cfg,drive = left,,",
+    "lights-right,Lumen,lights,lumen/right.cfg,drive = right,,",
+    "seats-1,Sedia,seats,sedia/heat.cfg,heated_seats except market = JP,,",
+    "engine-2,Motorix,engine,motorix/engine-2.hex,market = US,engine-1,",
+  ])
+}
+
+test "--flat previews and stages each file directly in its set's folder" with scenarios {
+  with_example(() => {
+    write_two_months()
+    expect run_command("preview jan --flat") == CommandResult { stdout: flat_january_preview }
+    expect run_command("stage jan --flat --out r1")
+      == CommandResult { stdout: flat_january_preview, stderr: "stager: staged 3 folders in r1\n" }
+
+    expect files_in("r1/set-cc81241faae69df3") == [
+      ("engine-1.hex", "motorix/engine-1.hex\n"),
+      ("heat.cfg", "sedia/heat.cfg\n"),
+      ("right.cfg", "lumen/right.cfg\n"),
+    ]
+    expect files_in("r1").size == 10
+    expect run_command("stage feb --flat --out r1")
+      == refusal("r1 already exists, and a release is never overwritten")
+  })
+}
+
+test "a flat release can be the last one, for a run with either layout" with scenarios {
+  with_example(() => {
+    write_two_months()
+    expect run_command("stage jan --flat --out r1").exit_code == 0
+    outcome = run_command("preview jan --last r1")
+    expect outcome.exit_code == 0
+    expect outcome.stdout
+      == flat_january_preview
+        .replace("engine-1.hex, ", "engine/engine-1.hex, lights/")
+        .replace("heat.cfg", "seats/heat.cfg")
+        .replace(
+          "No --last release was given, so nothing was compared.",
+          "Since the last release: 0 changed, 4 unchanged.",
+        )
+    expect run_command("stage feb --last r1 --out r2 --flat") == CommandResult {
+      exit_code: 1,
+      stdout: flat_february_preview,
+      stderr: "stager: staged 3 folders in r2\n",
+    }
+  })
+}
+
+test "--flat keeps the files in their slots' order, and isn't a change" with scenarios {
+  with_example(() => {
+    write_source("s", "configuration,market,slots\nde,DE,sw cal\nfr,FR,cal sw\nus,US,sw cal\n", [
+      "sw-1,Motorix,sw,drop/2027/app v1.hex,always,,cal-eu",
+      "cal-eu,Motorix,cal,zone-eu.cal,market != US,,",
+      "cal-us,Tarato,cal,zone-us.cal,market = US,,",
+    ])
+    rest = """
+        shared options: none
+        configurations: de, fr
+
+      Mismatch between sw and cal: 1 configuration blocked
+        delivery: sw-1 (Motorix)
+        works with: cal-eu (Motorix)
+        would get: cal-us (Tarato)
+        when: market = US
+        shared options: market = US
+        configurations: us
+
+      3 configurations: 2 ready in 1 folder, 1 blocked.
+      """
+    heading = "Folder set-7fa416f970f8e46b: 2 configurations"
+    expect run_command("stage s --out r1") == CommandResult {
+      exit_code: 1,
+      stdout: "{heading}\n  files: cal/zone-eu.cal, sw/app v1.hex\n{rest}\n"
+        + "No --last release was given, so nothing was compared.\n",
+      stderr: "stager: staged 1 folder in r1\n",
+    }
+
+    expect run_command("preview s --flat --last r1") == CommandResult {
+      exit_code: 1,
+      stdout: "{heading}\n  files: zone-eu.cal, app v1.hex\n{rest}\n"
+        + "Since the last release: 0 changed, 3 unchanged.\n",
+    }
   })
 }
 

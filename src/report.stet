@@ -6,6 +6,7 @@ import ./changes { Change, Comparison, Standing }
 import ./deliveries { Delivery, File }
 import ./descriptions { Describer }
 import ./fleet { Fleet }
+import ./layouts { Layout }
 import ./plans { Fault, Plan }
 import ./releases { Release }
 
@@ -26,10 +27,11 @@ pub fn preview(
   plan: Plan,
   release: Release,
   comparison: Comparison?,
+  layout: Layout,
   lists_all: Bool,
 ) -> Text {
   report = Report { cars, offers, describer: Describer(cars), needing: needing(cars), lists_all }
-  paragraphs = report.groups(plan, release)
+  paragraphs = report.groups(plan, release, layout)
     + (comparison.map(found => report.changes(found)) else [])
     + report.unused()
     + report.empty_deliveries()
@@ -48,11 +50,11 @@ fn needing(cars: Fleet) -> Map<Text, BitSet> {
   by_slot
 }
 
-fn Report.groups(self, plan: Plan, release: Release) -> List<Text> {
+fn Report.groups(self, plan: Plan, release: Release, layout: Layout) -> List<Text> {
   release.groups.map(group => {
     members = plan.groups[group.files]
     paragraph("Folder {group.folder}: {configurations(members.size)}", [
-      "files: {@list(group.files.map(file => "{file.slot}/{file.name}"))}",
+      "files: {@list(group.files.map(file => layout.path_of(file)))}",
       "shared options: {@describer.shared_options(members)}",
       "configurations: {@list(group.configurations)}",
     ])

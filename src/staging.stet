@@ -3,6 +3,7 @@ import csv
 import file_trees { TreeWriter }
 import system
 import ./deliveries { File }
+import ./layouts { Layout }
 import ./releases { Release }
 import ./rules
 import ./sources { Source }
@@ -14,27 +15,29 @@ fn tree_options() -> system.TreeOptions {
   system.TreeOptions { max_total_bytes: Size.largest(), max_entries: Size.largest(), mode: 0o666 }
 }
 
-pub fn stage(release: Release, source: Source, out: Path) {
+pub fn stage(release: Release, source: Source, layout: Layout, out: Path) {
   proved require rules.are_kept(release, source.cars, source.offers)
 
-  // Nothing is added but the two lists, and the groups' files in their folders and slots.
+  // Nothing is added but the two lists, and the groups' files where the layout puts them.
   claim before TreeWriter.add_file(_, path, _, _) {
     path == index_file or path == releases.record_file or any group in release.groups {
-      any file in group.files { path == "{group.folder}/{file.slot}/{file.name}" }
+      any file in group.files { path == "{group.folder}/{layout.path_of(file)}" }
     }
   }
 
   claim if succeeds {
-    fill(release: release) returned _ and file_trees.save_tree_with(out) returned _
+    fill(release: release, layout: layout) returned _ and file_trees.save_tree_with(out) returned _
   }
 
-  file_trees.save_tree_with(out, tree_options(), tree => fill(edit tree, release, source))
+  file_trees.save_tree_with(out, tree_options(), tree => fill(edit tree, release, source, layout))
 }
 
-fn fill(edit tree: TreeWriter, release: Release, source: Source) {
+fn fill(edit tree: TreeWriter, release: Release, source: Source, layout: Layout) {
   claim if succeeds {
     every group in release.groups {
-      every file in group.files { add_delivered(folder: group.folder, file: file) returned _ }
+      every file in group.files {
+        add_delivered(folder: group.folder, file: file, layout: layout) returned _
+      }
     }
   }
 
@@ -46,16 +49,16 @@ fn fill(edit tree: TreeWriter, release: Release, source: Source) {
   claim if succeeds { add_text(path: index_file) returned _ }
 
   for group in release.groups {
-    for file in group.files { add_delivered(edit tree, group.folder, file, source) }
+    for file in group.files { add_delivered(edit tree, group.folder, file, source, layout) }
   }
 
   add_text(edit tree, index_file, to_csv(index(release)))
   add_text(edit tree, releases.record_file, release.encode())
 }
 
-fn add_delivered(edit tree: TreeWriter, folder: Str, file: File, source: Source) {
+fn add_delivered(edit tree: TreeWriter, folder: Str, file: File, source: Source, layout: Layout) {
   claim if succeeds {
-    TreeWriter.add_file(name: "{folder}/{file.slot}/{file.name}") returned _
+    TreeWriter.add_file(name: "{folder}/{layout.path_of(file)}") returned _
   }
 
   claim before Source.read_file(_, copied, _) { copied == file }
@@ -63,7 +66,7 @@ fn add_delivered(edit tree: TreeWriter, folder: Str, file: File, source: Source)
   // So a file whose digest no longer matches can't be kept.
   claim if succeeds { Source.read_file returned _ }
 
-  tree.add_file("{folder}/{file.slot}/{file.name}", add => source.read_file(file, add))
+  tree.add_file("{folder}/{layout.path_of(file)}", add => source.read_file(file, add))
 }
 
 fn add_text(edit tree: TreeWriter, path: Str, text: Str) {

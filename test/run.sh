@@ -46,6 +46,13 @@ expect_exit 0 "$PROGRAM" stage source --out second --last first
 expect_text out 'Since the last release: 2 changed, 0 unchanged.'
 cmp source/v2.bin second/set-*/engine/v2.bin
 
+# A flat set has no slot folder, not even an empty one.
+expect_exit 0 "$PROGRAM" stage source --flat --out flat
+[ "$(ls -A flat/set-*)" = v2.bin ]
+cmp source/v2.bin flat/set-*/v2.bin
+cmp second/index.csv flat/index.csv
+cmp second/release.json flat/release.json
+
 # One byte is a change, wherever it is in a file that's read in many pieces.
 head -c 3000000 /dev/zero > source/v2.bin
 expect_exit 0 "$PROGRAM" stage source --out zeros
@@ -65,3 +72,4 @@ expect_text err 'a release is never overwritten'
 
 expect_exit 0 "$PROGRAM" --help
 expect_text out usage
+expect_text out --flat
