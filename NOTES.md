@@ -42,6 +42,6 @@
 - The last release is the one that `--last` names, and only its release.json is read. A configuration that was blocked there is shown as "now ready", with no files to compare.
 - A file set's folder has the same name in every release.
 - `--out` can't exist yet or be inside the last release, and its parent folder has to exist. It isn't checked against releases that `--last` doesn't name. If every configuration is blocked, `stage` writes nothing and exits with 2.
-- With `--flat`, if a set that would be staged has two files of exactly the same name, both commands print no preview, write nothing and exit with 2. Each such name and pair of slots is reported once, with one configuration that has it. Blocked configurations and replaced deliveries don't count.
+- With `--flat`, if a set that would be staged has two files of exactly the same name, both commands print no preview, write nothing and exit with 2. Each slot that repeats a name is reported with the first slot that has it, and with one configuration, however many sets have that clash. Blocked configurations and replaced deliveries don't count.
 - A name that can't be created, such as a slot's of over 255 bytes, passes the preview. `stage` then writes nothing, and exits with 2.
 - A run that's killed can leave a `.partial-tree-of-NAME` folder beside `--out`, which the next run to that name removes.

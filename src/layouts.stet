@@ -1,5 +1,6 @@
 // Where a set's files lie inside its folder.
 import ./deliveries { File }
+import ./releases { Release }
 
 pub type Layout = by_slot | flat
 
@@ -12,4 +13,30 @@ pub fn Layout.path_of(self, file: File) -> Text {
     :by_slot => "{file.slot}/{file.name}"
     :flat => file.name
   }
+}
+
+// Two slots of one set have files of this name, and a flat folder could only hold one of them.
+pub data Clash { name: Text, slot: Text, other_slot: Text }
+
+// Returns each clash, with the first configuration that has it.
+pub fn flat_clashes(release: Release) -> Map<Clash, Text> {
+  var found = Map<Clash, Text>()
+  for group in release.groups {
+    for clash in clashes_in(group.files) { _ = found.get_or_insert(clash, group.configurations[0]) }
+  }
+
+  found
+}
+
+fn clashes_in(files: [File]) -> List<Clash> {
+  var found = List<Clash>(), slots_by_name = Map<Text, Text>()
+  for file in files {
+    if slots_by_name.get(file.name) is some(slot) {
+      found.push(Clash { name: file.name, slot, other_slot: file.slot })
+    } else {
+      slots_by_name[file.name] = file.slot
+    }
+  }
+
+  found
 }

@@ -5,7 +5,7 @@ import file_trees
 import io
 import system
 import ./changes
-import ./layouts { Layout }
+import ./layouts { Clash, Layout }
 import ./plans { Plan }
 import ./releases { Release }
 import ./report
@@ -56,6 +56,9 @@ fn Options.layout(self) -> Layout {
 
 data Refused { message: Text }
 
+// Each clash comes with a configuration that has it.
+data CantBeFlat { clashes: Map<Clash, Text> }
+
 fn read_release(folder: Path) -> Release {
   // Nothing else, such as an empty release, stands in for a record that can't be read.
   claim if succeeds { Release.decode returned result }
@@ -64,6 +67,12 @@ fn read_release(folder: Path) -> Release {
   Release.decode(io.read(record)) catch releases.Damaged(e) {
     fail Refused { message: "{record.display()} is damaged: {e.message}" }
   }
+}
+
+fn check_layout(release: Release, options: Options) {
+  if not options.flat { return }
+  clashes = layouts.flat_clashes(release)
+  if not clashes.is_empty() { fail CantBeFlat { clashes } }
 }
 
 fn show_preview(source: Source, options: Options) -> Release {
@@ -90,6 +99,7 @@ fn show_preview(source: Source, options: Options) -> Release {
   release = Release(plan, cars)
   proof rules.planning_keeps_them(source.cars, source.offers, plan, release)
   proof rules.keeping_them_is_unambiguous(release, source.cars, source.offers)
+  check_layout(release, options)
   comparison = options.last.map(last => changes.compare(read_release(last.path()), release))
   io.write_stdout(
     report.preview(
@@ -143,6 +153,12 @@ fn main() -> u8 {
     match failure {
       sheets.Invalid(invalid) => for mistake in invalid.mistakes { say("{mistake}") }
       Refused(e) => say(e.message)
+      CantBeFlat(e) => for clash, configuration in e.clashes {
+        slots = "{clash.slot} and {clash.other_slot}"
+        say(
+          "--flat needs different file names, but {slots} both get {clash.name} in {configuration}"
+        )
+      }
       error.Error(e) => say("staging failed: {e.detail()}")
       io.Error(e) => say(e.unquoted())
     }

@@ -889,6 +889,57 @@ test "--flat keeps the files in their slots' order, and isn't a change" with sce
   })
 }
 
+fn clash(slots: Str, name: Str, configuration: Str) -> Text {
+  "stager: --flat needs different file names, but {slots} both get {name} in {configuration}\n"
+}
+
+test "--flat refuses two files of one name in a set, whatever their bytes" with scenarios {
+  other = each("lumen/app.hex", "motorix/app.hex")
+  command = each("preview s --flat", "stage s --flat --out r1")
+  with_example(() => {
+    write_source("s", "configuration,slots\nbase,engine\nlit,engine lights\n", [
+      "engine-1,Motorix,engine,motorix/app.hex,always,,",
+      "lights-1,Lumen,lights,{other},always,,",
+    ])
+    expect run_command(command)
+      == CommandResult { exit_code: 2, stderr: clash("engine and lights", "app.hex", "lit") }
+    expect files_in("r1").is_empty()
+    expect run_command("stage s --out r1").exit_code == 0
+  })
+}
+
+test "one run reports every clash, and each just once" with scenarios {
+  with_example(() => {
+    write_source("s", "configuration,slots\none,a c\ntwo,a c\nthree,a b c d e\n", [
+      "a,S,a,a/f,always,,",
+      "b,S,b,b/g,always,,",
+      "c,S,c,c/f,always,,",
+      "d,S,d,d/g,always,,",
+      "e,S,e,e/f,always,,",
+    ])
+    expect run_command("preview s --flat").stderr
+      == clash("a and c", "f", "one")
+        + clash("b and d", "g", "three")
+        + clash("a and e", "f", "three")
+  })
+}
+
+test "a name only clashes with the same name in a set that's staged" with scenarios {
+  with_example(() => {
+    write_source("s", "configuration,slots\none,x z\ntwo,y\nblocked,x y gap\n", [
+      "x-1,S,x,x/f,always,,",
+      "y-1,S,y,y/f,always,,",
+      "z-1,S,z,z/f,always,,",
+      "z-2,S,z,z/F,always,z-1,",
+    ])
+    outcome = run_command("stage s --flat --out r1")
+    expect outcome.exit_code == 1
+    folders = paragraphs_of(outcome.stdout)[..2].map(each => "{each.title.trim_prefix("Folder ")}")
+    expect files_in("r1/{folders[0]}") == [("F", "z/F\n"), ("f", "x/f\n")]
+    expect files_in("r1/{folders[1]}") == [("f", "y/f\n")]
+  })
+}
+
 // Stages the model's source in `out`, checks the exit code and the folders, and returns the
 // preview.
 fn stage_model(
