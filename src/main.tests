@@ -1088,3 +1088,42 @@ test "works_with only takes rows out of the index, and folders out of the releas
     }
   })
 }
+
+fn without_files_lines(preview: Str) -> Text {
+  preview.lines().filter(line => not line.starts_with("  files: ")).join("\n")
+}
+
+test "--flat changes just the files' paths, as in the model, unless a set repeats a name" (
+  month: model.Month,
+) with scenarios {
+  (cars, offers) = (month.cars(), month.offers())
+  scenarios.run(main, autostart: false, () => {
+    _ = stage_model(cars, offers, "nested")
+    if files_in("nested").is_empty() { return }  // Every car was blocked.
+    nested = run_command("preview model --last nested")
+    flat = run_command("stage model --flat --last nested --out flat")
+    preview = run_command("preview model --flat --last nested")
+    expect preview.stdout == flat.stdout and preview.exit_code == flat.exit_code
+
+    sets = cars.filter_map((_, car) => model.flat_folder(car, offers))
+    if sets.any(files => Set.of(files.map(file => file.0)).size < files.size) {
+      expect flat.exit_code == 2 and flat.stdout == "" and files_in("flat").is_empty()
+      return
+    }
+
+    expect flat.exit_code == nested.exit_code
+    expect without_files_lines(flat.stdout) == without_files_lines(nested.stdout)
+    expect run_command("preview model --last flat") == nested
+    for list in ["index.csv", "release.json"] {
+      expect read_file("flat/{list}") == read_file("nested/{list}")
+    }
+
+    expect files_in("flat").size == files_in("nested").size
+    for shown in paragraphs_of(flat.stdout) {
+      listed = shown.details.get("files") else continue
+      files = model.flat_folder(cars[shown.names[0]], offers) else panic("it's ready")
+      expect listed == files.map(file => file.0).join(", ")
+      expect files_in("flat/{shown.title.trim_prefix("Folder ")}") == files.sorted()
+    }
+  })
+}

@@ -113,6 +113,13 @@ pub fn folder(car: Car, offers: [Offer]) -> List<(Text, Text)>? {
   files
 }
 
+// As `folder`, with --flat. The files are in their slots' order, and two may have one name.
+pub fn flat_folder(car: Car, offers: [Offer]) -> List<(Text, Text)>? {
+  _ = try folder(car, offers)
+  uploads = Slot.all.filter_map(slot => upload_for(car, slot, offers))
+  uploads.map(upload => ("{upload.file_name}", "{upload.contents}"))
+}
+
 pub fn configurations_sheet(cars: Map<Text, Car>) -> Text {
   var sheet = "configuration,market,heated,slots\n"
   for name, car in cars {

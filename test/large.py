@@ -58,6 +58,14 @@ for at, (market, values) in enumerate(cars):
         expected = {f"s{slot}": f"s{slot}-m{market}-{values[slot % 2]}" for slot in slots}
         assert contents[folders[f"c{at}"]] == expected
 
+report = run("stage", "source", "--flat", "--all", "--last", "release", "--out", "flat")
+assert report.endswith(f" 0 changed, {count:,} unchanged.\n")
+assert {folder.name for folder in Path("flat").glob("set-*")} == set(contents)
+for folder, by_slot in contents.items():
+    names = [by_slot[slot] for slot in sorted(by_slot)]  # Each file holds its own name.
+    assert {file.name: file.read_text() for file in Path("flat", folder).iterdir()} == dict(zip(names, names))
+    assert report.partition(f"Folder {folder}: ")[2].splitlines()[1] == "  files: " + ", ".join(names)
+
 (source / "s2-m2-no").write_text("revised")
 changed = sum((market, values[0]) == (2, "no") for market, values in cars)
 report = run("preview", "source", "--last", "release")
