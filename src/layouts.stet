@@ -15,22 +15,43 @@ pub fn Layout.path_of(self, file: File) -> Text {
   }
 }
 
+pub spec fn repeats_a_name(release: Release) -> Bool {
+  any group in release.groups { not group.files.all_distinct(file => file.name) }
+}
+
 // Two slots of one set have files of this name, and a flat folder could only hold one of them.
 pub data Clash { name: Text, slot: Text, other_slot: Text }
 
 // Returns each clash, with the first configuration that has it.
 pub fn flat_clashes(release: Release) -> Map<Clash, Text> {
+  claim result.is_empty() == not repeats_a_name(release)
+
   var found = Map<Clash, Text>()
-  for group in release.groups {
-    for clash in clashes_in(group.files) { _ = found.get_or_insert(clash, group.configurations[0]) }
+  for at, group in release.groups {
+    invariant found.is_empty()
+      == every done in release.groups[..at] { done.files.all_distinct(file => file.name) }
+
+    spec was_empty = found.is_empty()
+    for count, clash in clashes_in(group.files) {
+      invariant found.is_empty() == (was_empty and count == 0)
+
+      _ = found.get_or_insert(clash, group.configurations[0])
+    }
   }
 
   found
 }
 
 fn clashes_in(files: [File]) -> List<Clash> {
+  claim result.is_empty() == files.all_distinct(file => file.name)
+
   var found = List<Clash>(), slots_by_name = Map<Text, Text>()
-  for file in files {
+  for at, file in files {
+    invariant found.is_empty() == files[..at].all_distinct(each => each.name)
+    invariant every name: Text {
+      slots_by_name.has(name) == files[..at].any(each => each.name == name)
+    }
+
     if slots_by_name.get(file.name) is some(slot) {
       found.push(Clash { name: file.name, slot, other_slot: file.slot })
     } else {

@@ -70,6 +70,8 @@ fn read_release(folder: Path) -> Release {
 }
 
 fn check_layout(release: Release, options: Options) {
+  claim fails == (options.flat and layouts.repeats_a_name(release))
+
   if not options.flat { return }
   clashes = layouts.flat_clashes(release)
   if not clashes.is_empty() { fail CantBeFlat { clashes } }
@@ -84,6 +86,9 @@ fn show_preview(source: Source, options: Options) -> Release {
       shown == result and io.printed() == text.bytes
     }
   }
+
+  // A flat release isn't shown, or passed on, if two files of a set would have one path.
+  claim if succeeds and options.flat { not layouts.repeats_a_name(result) }
 
   // With --last, the report is given exactly the differences from the release in that folder.
   claim before report.preview(_, _, _, shown, compared, _, _) {
@@ -136,6 +141,10 @@ fn stage(folder: Path, out: Path, options: Options) -> Release {
 }
 
 fn run(options: Options) -> Release {
+  // The preview and the release have one layout, which is flat just with --flat.
+  claim before report.preview(_, _, _, _, _, layout, _) { (layout is :flat) == options.flat }
+  claim before staging.stage(_, _, layout, _) { (layout is :flat) == options.flat }
+
   claim if options.command is :preview(_) { file_trees.save_tree_with never called }
   claim if options.command is :stage(_, _) and succeeds { staging.stage(result) returned _ }
 

@@ -18,6 +18,9 @@ fn tree_options() -> system.TreeOptions {
 pub fn stage(release: Release, source: Source, layout: Layout, out: Path) {
   proved require rules.are_kept(release, source.cars, source.offers)
 
+  // No slot's file takes the place of another's.
+  proved require if layout is :flat { not layouts.repeats_a_name(release) }
+
   // Nothing is added but the two lists, and the groups' files where the layout puts them.
   claim before TreeWriter.add_file(_, path, _, _) {
     path == index_file or path == releases.record_file or any group in release.groups {
