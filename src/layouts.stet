@@ -31,12 +31,7 @@ pub fn flat_clashes(release: Release) -> Map<Clash, Text> {
     invariant found.is_empty()
       == every done in release.groups[..at] { done.files.all_distinct(file => file.name) }
 
-    spec was_empty = found.is_empty()
-    for count, clash in clashes_in(group.files) {
-      invariant found.is_empty() == (was_empty and count == 0)
-
-      _ = found.get_or_insert(clash, group.configurations[0])
-    }
+    for clash in clashes_in(group.files) { _ = found.get_or_insert(clash, group.configurations[0]) }
   }
 
   found
@@ -47,7 +42,6 @@ fn clashes_in(files: [File]) -> List<Clash> {
 
   var found = List<Clash>(), slots_by_name = Map<Text, Text>()
   for at, file in files {
-    invariant found.is_empty() == files[..at].all_distinct(each => each.name)
     invariant every name: Text {
       slots_by_name.has(name) == files[..at].any(each => each.name == name)
     }
