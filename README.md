@@ -8,7 +8,7 @@ Stages suppliers' software and settings files for every vehicle configuration th
     tmp/main preview example/february --last tmp/release-1
     tmp/main stage example/february --last tmp/release-1 --out tmp/release-2
 
-`preview` writes nothing. `stage` prints the same preview, and then creates the `--out` folder, leaving out the blocked configurations. `--all` prints long lists in full. The exit code is 0 if every configuration is ready, 1 if some are blocked, and 2 if the command failed.
+`preview` writes nothing. `stage` prints the same preview, and then creates the `--out` folder, leaving out the blocked configurations. `--all` prints long lists in full, and `--flat` leaves out the slots' folders (see "A release"). The exit code is 0 if every configuration is ready, 1 if some are blocked, and 2 if the command failed.
 
 January's deliveries have two faults, which February's mend:
 
@@ -90,6 +90,17 @@ Two slips that make an exception exclude nobody are refused. One is `market = JP
     index.csv                                   each staged configuration's folder
     release.json                                the groups, each file's SHA-256, and who was blocked
 
+For a flashing station that only loads the files directly in its folder, give `--flat` to `preview` and `stage`. Each file is then staged as FOLDER/FILE, and the preview's `files` line shows it that way, still in the order of the slots.
+
+    set-2a9b747bbb45878c/engine-1.hex
+    set-2a9b747bbb45878c/left.cfg
+
+The folders' names, index.csv, release.json and the rest of the preview are the same either way. `--last` may name a release with either layout, and the layout alone isn't a change.
+
+A flat folder can't hold two files of one name. So if two slots of a set have such files, even with the same bytes, both commands list the clashes, write nothing and exit with 2. Rename one of the files, or leave out `--flat`.
+
+    stager: --flat needs different file names, but engine and lights both get app.hex in de-base
+
 ## What's proved, and what isn't
 
 Proved of reading the source:
@@ -115,7 +126,8 @@ Proved of the search for a `when`, given the configurations to describe and thos
 Proved of what's written:
 - `preview` writes no file, and `stage` only writes by the library's call that creates a whole folder, which it never asks to replace one.
 - The release that's staged is one whose preview that run has printed, and `stage` doesn't succeed without saving it.
-- Every group's files are added to the new folder as FOLDER/SLOT/FILE, and no other file but index.csv and release.json.
+- Every group's files are added to the new folder as FOLDER/SLOT/FILE, or with `--flat` as FOLDER/FILE, and no other file but index.csv and release.json. The report is given the same layout.
+- With `--flat`, no release is staged in which a set has two files of one name. The check for that refuses no other release, and none without `--flat`.
 - The text made for index.csv reads back as its header and one row for each staged configuration, with its own group's folder, whatever commas or quotes the names have.
 
 The proofs are about calls that don't crash or run out of memory, and they take the claims of Stet's libraries as given.
@@ -127,6 +139,7 @@ Only tested, which is where the proofs stop:
 - The rest of reading the sheets: matching cells to columns, splitting lists of names, giving a configuration its row's name, options and slots, refusing two deliveries with one name or a wrong name in `replaces` or `works_with`, noticing stray quotes, deciding which spellings are one name, refusing exceptions that exclude nobody, and turning a condition's text into its meaning.
 - That a digest covers all of a file's bytes, and that a preview shows just one version of a file that's rewritten meanwhile.
 - That the report's text shows all the folders, differences, gaps, overlaps and mismatches that it's given, and its order, counts, `works with` lists, shared options, and unused and empty deliveries.
+- That a `files` line gives the staged paths, that `--flat` changes no other line, folder name or list, and the messages about clashing names.
 - The rest of `when`: which configurations the search is given, writing its tests as text, leaving out options with over 256 values, and that no test could be dropped.
 - Writing release.json and reading it back.
 - That the right bytes reach the disk, and that a release appears whole or not at all.
