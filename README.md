@@ -107,38 +107,39 @@ Proved of reading the source:
 - If a sheet is accepted, it gives as many configurations, or deliveries, as it has rows that aren't blank. Rows are counted as in CSV, where a quoted cell can span lines.
 - No two configurations have one name. Each has at least one slot, and none twice.
 - Where allowed values were read for an option, every configuration has one of them. Reading them from options.csv is only tested, and so is checking unbuilt.csv against them.
-- A delivery's name, supplier, slot, file, condition, `replaces` and `works_with` all come from one row, and its digest was taken from the file at that row's path.
+- A delivery's name, supplier, slot, file, condition, `replaces` and `works_with` all come from one row. Its file's SHA-256 digest is asked for by that row's path, and working it out is only tested.
 
 Proved of every release that's previewed or staged, given the parsed sheets:
-- A configuration's group has exactly one file for each slot that it needs, and no others. Each is from a delivery for that slot whose condition holds, and which names as replaced every other delivery that applies, while none of those names it.
-- A configuration is listed as blocked exactly when one of its slots has no such delivery, or it has a mismatch. Every other one is in exactly one group, and no other name is listed.
-- Each slot with no such delivery is found as one gap or overlap, and no other slot is. Nothing applies in a gap, and an overlap names just the deliveries that apply.
-- The mismatches that are found for a configuration are just the pairs of its chosen deliveries where the first names deliveries for the second's slot, but not the second. That holds even if a third slot has a gap or an overlap.
+- A staged configuration has exactly one file for each slot that it needs, and no others. Each is from the slot's *chosen* delivery. That's one for the slot whose condition holds, and which names in `replaces` every other such delivery, while none of those names it.
+- A configuration is blocked exactly when one of its slots has no chosen delivery, or it has a mismatch. Every other one is given exactly one folder, and the release lists no other name.
+- Each slot with no chosen delivery is found as one gap or overlap, and no other slot is. No delivery applies in a gap, and an overlap names just those that apply.
+- A mismatch is found exactly where one chosen delivery's `works_with` names deliveries for another's slot, but not that other one. That holds even if a third slot has a gap or an overlap.
 - If a staged configuration's delivery names any in `works_with` for another of its slots, one of those fills that slot.
 - Without `works_with`, each staged configuration would still be staged, with the same files in a folder of the same name.
 - Staged configurations share a folder exactly when their files have the same slots, names and SHA-256 digests, in whatever order they listed their slots.
-- With `--last`, the report is given every difference from that release's record, and no false one. A difference is a move between not listed, blocked and ready, or for a configuration that's ready in both, a file that's added, removed or changed. So no configuration gains or loses a file without a change being found for it.
+- With `--last`, every difference from that release's record is found, and no false one. A difference is a move between not listed, blocked and ready, or a file that's added, removed or changed. Files are only compared for a configuration that's ready in both releases.
 
 Proved of the search for a `when`, given the configurations to describe and those to pick them from:
 - The tests that it finds pick out just those configurations.
-- If `=` and `in` tests joined by `and` can do that, on options of which the configurations have up to 256 values, it finds a condition with no `or`.
+- If `=` and `in` tests joined by `and` can do that, it finds a condition with no `or`. That leaves aside options with over 256 values in configurations.csv.
 
 Proved of what's written:
-- `preview` writes no file, and `stage` only writes by the library's call that creates a whole folder, which it never asks to replace one.
+- `preview` writes no file. `stage` only writes by asking Stet's library to create a whole folder, and never asks it to replace one.
 - The release that's staged is one whose preview that run has printed, and `stage` doesn't succeed without saving it.
-- Every group's files are added to the new folder as FOLDER/SLOT/FILE, or with `--flat` as FOLDER/FILE, and no other file but index.csv and release.json. The report is given the same layout.
-- With `--flat`, no release is staged in which a set has two files of one name. The check for that refuses no other release, and none without `--flat`.
-- The text made for index.csv reads back as its header and one row for each staged configuration, with its own group's folder, whatever commas or quotes the names have.
+- Every set's files are added to the release as FOLDER/SLOT/FILE, or with `--flat` as FOLDER/FILE. Nothing else is added but index.csv and release.json. The preview is asked to show the same layout.
+- With `--flat`, no release is staged in which a set has two files of exactly the same name. That check refuses nothing else. So App.hex is staged beside app.hex, and copying them to a disk that ignores case would lose one.
+- The text made for index.csv reads back as its header and one row for each staged configuration, with its own folder, whatever commas or quotes the names have.
 
 The proofs are about calls that don't crash or run out of memory, and they take the claims of Stet's libraries as given.
 
-Checked on every run: no two groups get the same folder name, each file that's copied still has the digest that the same run previewed, and the last release's record lists no configuration twice, and no slot twice in a group.
+Checked on every run: no two sets get the same folder name, each file that's copied still has the digest that the same run previewed, and the last release's record lists no configuration twice, and no slot twice in a set.
 
 Only tested, which is where the proofs stop:
 - That valid input is accepted, and the exit codes.
 - The rest of reading the sheets: matching cells to columns, splitting lists of names, giving a configuration its row's name, options and slots, refusing two deliveries with one name or a wrong name in `replaces` or `works_with`, noticing stray quotes, deciding which spellings are one name, refusing exceptions that exclude nobody, and turning a condition's text into its meaning.
-- That a digest covers all of a file's bytes, and that a preview shows just one version of a file that's rewritten meanwhile.
-- That the report's text shows all the folders, differences, gaps, overlaps and mismatches that it's given, and its order, counts, `works with` lists, shared options, and unused and empty deliveries.
+- That a digest is that of the right file and covers all of its bytes, and that a preview shows just one version of a file that's rewritten meanwhile.
+- That the printed preview shows all the folders, differences, gaps, overlaps and mismatches that were found.
+- The preview's order, counts, `works with` lists, shared options, and unused and empty deliveries.
 - That a `files` line gives the staged paths, that `--flat` changes no other line, folder name or list, and the messages about clashing names.
 - The rest of `when`: which configurations the search is given, writing its tests as text, leaving out options with over 256 values, and that no test could be dropped.
 - Writing release.json and reading it back.
