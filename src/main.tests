@@ -604,6 +604,54 @@ test "a wrong name in works_with is refused, even in a row that's unused" with s
   })
 }
 
+test "a typo in a partner's slot doesn't turn works_with off" with scenarios {
+  with_example(() => {
+    write_source("small", "configuration,market,slots\nde,DE,sw cal\n", [
+      "cal-1,Motorix,cal,cal-1.cal,always,,",
+      "sw-2,Motorix,sw,sw-2.hex,always,,cal-2",
+      "cal-2,Motorix,Cal,cal-2.cal,always,,",
+    ])
+    expect_small_refused(
+      "deliveries.csv:3: it works with cal-2, which is for a slot that no configuration needs (Cal)"
+    )
+  })
+}
+
+test "a partner needn't fit anyone, and a row for a slot that nobody needs may name any"
+    with scenarios {
+  with_example(() => {
+    write_source("s", "configuration,market,slots\nde,DE,sw cal\nus,US,sw\n", [
+      "sw-1,Motorix,sw,sw-1.hex,always,,cal-1 cal-us",
+      "cal-1,Motorix,cal,cal-1.cal,market = DE,,",
+      "cal-us,Tarato,cal,cal-us.cal,market = US,,",
+      "tow-sw,Hako,tow,tow.hex,always,,tow-cal sw-1",
+      "tow-cal,Hako,towcal,tow.cal,always,,",
+    ])
+    preview = """
+      Folder set-f1adfbc3fb02f69d: 1 configuration
+        files: cal/cal-1.cal, sw/sw-1.hex
+        shared options: market = DE
+        configurations: de
+
+      Folder set-d2b2141c420d7416: 1 configuration
+        files: sw/sw-1.hex
+        shared options: market = US
+        configurations: us
+
+      Unused delivery cal-us (Tarato): no configuration that needs cal meets its condition
+
+      Unused delivery tow-sw (Hako): no configuration needs tow
+
+      Unused delivery tow-cal (Hako): no configuration needs towcal
+
+      2 configurations: 2 ready in 2 folders, 0 blocked.
+      No --last release was given, so nothing was compared.
+
+      """
+    expect run_command("preview s") == CommandResult { stdout: preview }
+  })
+}
+
 test "new software isn't staged with the old calibration" with scenarios {
   with_example(() => {
     configurations = """
