@@ -33,6 +33,18 @@ pub data Delivery {
   works_with: Set<Text>,
 }
 
+// No `works_with` leads from a slot that some configuration needs to one that none needs, where it
+// would never be checked.
+pub spec fn partners_are_needed(listed: [Delivery], cars: Fleet) -> Bool {
+  every delivery in listed {
+    every named in listed {
+      if delivery.works_with.has(named.name) and cars.needs(delivery.file.slot) {
+        cars.needs(named.file.slot)
+      }
+    }
+  }
+}
+
 // `digest_of` is given the path of each delivered file.
 pub fn parse(text: Str, cars: Fleet, digest_of: fn(Str) -> Digest fails BadRow) -> List<Delivery> {
   // Each delivery was read from a row, and no row is dropped.

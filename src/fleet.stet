@@ -109,6 +109,10 @@ fn Option.find_or_add(edit self, value: Str) -> Size {
   @values.size - 1
 }
 
+pub spec fn Fleet.needs(self, slot: Str) -> Bool {
+  any car in @configurations { car.slots.has(slot) }
+}
+
 // Each configuration's value of the option.
 pub fn Fleet.column(self, option: Size) -> List<Size> {
   @configurations.map(car => car.values[option])

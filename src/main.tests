@@ -988,15 +988,26 @@ test "a name only clashes with the same name in a set that's staged" with scenar
   })
 }
 
+fn write_model(cars: Map<Text, model.Car>, offers: [model.Offer]) {
+  for (path, contents) in model.source(cars, offers) { write_file("model/{path}", contents) }
+}
+
 // Stages the model's source in `out`, checks the exit code and the folders, and returns the
-// preview.
+// preview. A source with mistakes has to be refused first, and is then mended.
 fn stage_model(
   cars: Map<Text, model.Car>,
   offers: [model.Offer],
   out: Str,
   options: Str = "",
 ) -> Text {
-  for (path, contents) in model.source(cars, offers) { write_file("model/{path}", contents) }
+  mistakes = model.mistakes(cars, offers)
+  if not mistakes.is_empty() {
+    write_model(cars, offers)
+    expect run_command("stage model --out {out} {options}") == refusal(mistakes.join("\nstager: "))
+    expect files_in(out).is_empty()
+  }
+
+  write_model(cars, model.mended(cars, offers))
   expected = cars.map((_, car) => model.folder(car, offers))
   blocked = expected.count(files => files is none)
   outcome = run_command("stage model --out {out} {options}")

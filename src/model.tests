@@ -64,6 +64,31 @@ fn works_with(offers: [Offer], at: Int, slot: Slot) -> List<Int> {
 
 fn needs(car: Car, slot: Slot) -> Bool { car.needs.cell.contains(slot.name) }
 
+// The offers that this one may not name in `works_with`.
+fn off_limits(at: Int, cars: Map<Text, Car>, offers: [Offer]) -> List<Int> {
+  idle = Slot.all.filter(slot => not cars.any((_, car) => needs(car, slot)))
+  if idle.has(offers[at].slot) { [] } else { idle.flat_map(slot => works_with(offers, at, slot)) }
+}
+
+// Returns the mistake in each row that names one. `source` lists a row's last offer first.
+pub fn mistakes(cars: Map<Text, Car>, offers: [Offer]) -> List<Text> {
+  List.filled_by(offers.size, at => at).filter_map(at => {
+    named = try off_limits(at, cars, offers).last()
+    "deliveries.csv:{at + 2}: it works with d{named}, "
+      + "which is for a slot that no configuration needs ({offers[named].slot.name})"
+  })
+}
+
+// Takes those names out, which changes no car's files or mismatches.
+pub fn mended(cars: Map<Text, Car>, offers: [Offer]) -> List<Offer> {
+  var kept = copy offers
+  for at in 0..offers.size {
+    for named in off_limits(at, cars, offers) { kept[at].works_with[named] = false }
+  }
+
+  kept
+}
+
 fn fitting(car: Car, slot: Slot, offers: [Offer]) -> List<Int> {
   List
     .filled_by(offers.size, at => at)

@@ -20,6 +20,8 @@ pub type Source {
     any delivery in @offers.deliveries { delivery.path == path and delivery.file.sha256 == digest }
   }
 
+  claim deliveries.partners_are_needed(@offers.deliveries, @cars)
+
 pub fn Source.open(path: Path) -> Source {
   claim if succeeds { deliveries.parse returned result.offers.deliveries }
 
