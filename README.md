@@ -62,6 +62,7 @@ Each slot's delivery is chosen first, and `works_with` never changes that choice
 - A list only counts where its own delivery is chosen, and a replacement doesn't inherit it.
 - It goes one way. To keep cal-2 from going out with other software, name sw-2 in its row too.
 - A slot that the configuration doesn't need is no obstacle. Where the other slot has a gap or an overlap, only that is reported.
+- Naming a delivery for a slot that *no* configuration needs is refused, so that typing `Cal` for `cal` can't turn the check off. The exception is a row whose own slot no configuration needs either, such as next year's module. A named delivery needn't fit any configuration, and a typo that spells another needed slot can't be caught.
 
 **unbuilt.csv** is optional, and has the columns `option,value`. A condition may only name a value that no configuration has if it's listed here or in options.csv, so that a typo can't pass as a market that you don't build.
 
@@ -108,6 +109,7 @@ Proved of reading the source:
 - No two configurations have one name. Each has at least one slot, and none twice.
 - Where allowed values were read for an option, every configuration has one of them. Reading them from options.csv is only tested, and so is checking unbuilt.csv against them.
 - A delivery's name, supplier, slot, file, condition, `replaces` and `works_with` all come from one row. Its file's SHA-256 digest is asked for by that row's path, and working it out is only tested.
+- No accepted `works_with` leads from a slot that some configuration needs to one that none needs.
 
 Proved of every release that's previewed or staged, given the parsed sheets:
 - A staged configuration has exactly one file for each slot that it needs, and no others. Each is from the slot's *chosen* delivery. That's one for the slot whose condition holds, and which names in `replaces` every other such delivery, while none of those names it.
@@ -132,7 +134,7 @@ Proved of what's written:
 
 The proofs are about calls that don't crash or run out of memory, and they take the claims of Stet's libraries as given.
 
-Checked on every run: no two sets get the same folder name, each file that's copied still has the digest that the same run previewed, and the last release's record lists no configuration twice, and no slot twice in a set.
+Checked on every run: both passes over deliveries.csv give a delivery the same slot, no two sets get the same folder name, each file that's copied still has the digest that the same run previewed, and the last release's record lists no configuration twice, and no slot twice in a set.
 
 Only tested, which is where the proofs stop:
 - That valid input is accepted, and the exit codes.

@@ -53,10 +53,11 @@ pub fn parse(text: Str, cars: Fleet, digest_of: fn(Str) -> Digest fails BadRow) 
   }
 
   claim if succeeds {
-    every read_delivery(_, _, _, _) returned delivery { result.has(delivery) }
+    every read_delivery(_, _, _, _, _) returned delivery { result.has(delivery) }
   }
 
   claim if succeeds { result.size == sheets.row_count(text) }
+  claim if succeeds { partners_are_needed(result, cars) }
 
   sheet = Sheet(deliveries_file, text, columns)
 
@@ -66,8 +67,18 @@ pub fn parse(text: Str, cars: Fleet, digest_of: fn(Str) -> Digest fails BadRow) 
   }
 
   slots = slots_by_delivery(sheet)
+  needed = cars.needed_slots()
   var deliveries = List<Delivery>()
-  sheet.read_into(edit deliveries, row => read_delivery(row, cars, slots, digest_of))
+  sheet.read_into(edit deliveries, row => {
+    invariant every delivery in deliveries {
+      slots.get(delivery.name) == delivery.file.slot and every name in delivery.works_with {
+        may_work_with(delivery.file.slot, name, slots, needed)
+      }
+    }
+
+    read_delivery(row, cars, slots, needed, digest_of)
+  })
+
   deliveries
 }
 
@@ -75,6 +86,7 @@ fn read_delivery(
   row: Row,
   cars: Fleet,
   slots: Map<Text, Text>,
+  needed: Set<Text>,
   digest_of: fn(Str) -> Digest fails BadRow,
 ) -> Delivery {
   // Every part comes from its own column of this row.
@@ -89,15 +101,25 @@ fn read_delivery(
       and result.works_with == Set.of(row.optional_names("works_with"))
   }
 
+  claim if succeeds {
+    slots.get(result.name) == result.file.slot
+      and every name in result.works_with { may_work_with(result.file.slot, name, slots, needed) }
+  }
+
   condition = read_condition(row, cars)
   replaces = read_replaces(row, slots)
-  works_with = read_works_with(row, slots)
+  works_with = read_works_with(row, slots, needed)
   path = row.path("file")
   (_, file_name) = path.cut_last('/')
   file = File { slot: row.name("slot"), name: file_name else path, sha256: digest_of(path) }
   name = row.name("delivery")
+  if slots[name] != file.slot { panic("`slots_by_delivery` read this same row") }
   supplier = row.name("supplier")
   Delivery { name, supplier, path, file, condition, replaces, works_with }
+}
+
+spec fn may_work_with(own_slot: Str, name: Str, slots: Map<Text, Text>, needed: Set<Text>) -> Bool {
+  slots.get(name) is some(slot) and if needed.has(own_slot) { needed.has(slot) }
 }
 
 spec fn is_last_part(name: [u8], path: [u8]) -> Bool {
@@ -143,12 +165,24 @@ fn read_replaces(row: Row, slots: Map<Text, Text>) -> Set<Text> {
   Set.of(names)
 }
 
-fn read_works_with(row: Row, slots: Map<Text, Text>) -> Set<Text> {
+fn read_works_with(row: Row, slots: Map<Text, Text>, needed: Set<Text>) -> Set<Text> {
+  claim if succeeds { result == Set.of(row.optional_names("works_with")) }
+  claim if succeeds {
+    every name in result { may_work_with(row.name("slot"), name, slots, needed) }
+  }
+
+  own_slot = row.name("slot")
   names = row.optional_names("works_with")
   for name in names {
     slot = slots.get(name) else fail BadRow { message: "it works with {name}, which isn't listed" }
-    if slot == row.name("slot") {
+    if slot == own_slot {
       fail BadRow { message: "it works with {name}, which is for its own slot ({slot})" }
+    }
+
+    if needed.has(own_slot) and not needed.has(slot) {
+      fail BadRow {
+        message: "it works with {name}, which is for a slot that no configuration needs ({slot})",
+      }
     }
   }
 

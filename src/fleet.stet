@@ -113,6 +113,14 @@ pub spec fn Fleet.needs(self, slot: Str) -> Bool {
   any car in @configurations { car.slots.has(slot) }
 }
 
+pub fn Fleet.needed_slots(self) -> Set<Text> {
+  claim every slot: Text { result.has(slot) == @needs(slot) }
+
+  var needed = Set<Text>()
+  for car in @configurations { needed.extend(car.slots) }
+  needed
+}
+
 // Each configuration's value of the option.
 pub fn Fleet.column(self, option: Size) -> List<Size> {
   @configurations.map(car => car.values[option])

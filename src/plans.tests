@@ -33,9 +33,10 @@ test "every fault is found, and only blocks those that need the slot" {
   expect plan.blocked[0] == Obstacles { faults: [:overlap("x", [0, 1]), :gap("y")], mismatches: [] }
 }
 
-// Returns the mismatches of a German car, each as its two deliveries' positions.
+// Returns the mismatches of a German car, each as its two deliveries' positions. Another car
+// needs every slot, so that `works_with` may name any.
 fn mismatches_given(slots: Str, rows: [Text]) -> List<(Size, Size)> {
-  plan = plan_of(["de,DE,{slots}"], rows, works_with_header)
+  plan = plan_of(["de,DE,{slots}", "jp,JP,x y z"], rows, works_with_header)
   obstacles = plan.blocked.get(0) else return []
   obstacles.mismatches.map(mismatch => (mismatch.delivery, mismatch.other))
 }
