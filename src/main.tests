@@ -279,6 +279,21 @@ test "ditto marks in slots don't lose a configuration" with scenarios {
   })
 }
 
+test "a ditto mark doesn't get a vehicle past an exception, even if it's listed" with scenarios {
+  with_example(() => {
+    write_listed_markets()
+    append("small/options.csv", "market,\u{3003}")
+    append("small/configurations.csv", "jp-comfort, \u{3003} ,right,lights")
+    expect_small_refused("configurations.csv:4: market is a ditto mark, so write its value out")
+
+    remove_file("small/options.csv")
+    write_file("small/unbuilt.csv", "option,value\nmarket,KR\n")
+    write_file("small/configurations.csv", "configuration,market,slots\njp1,JP,lights\n")
+    append("small/configurations.csv", `jp2,"""",lights`)
+    expect_small_refused("configurations.csv:3: market is a ditto mark, so write its value out")
+  })
+}
+
 test "stray quotes in any column and rows of any sheet are refused" with scenarios {
   sound: List<(Text, Text)> = [
     ("configurations.csv", "configuration,market,slots,drive\ncar,DE,x,left\nvan,US,y,left\n"),
