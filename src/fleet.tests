@@ -168,3 +168,64 @@ test "a cell that looks blank is blank" (disguise: Disguise) {
   expect mistakes("a,{disguise.cell("")},no,x\n") == ["configurations.csv:2: market is blank"]
   expect Fleet.parse("configuration,{disguise.cell("")},slots\n") fails sheets.Invalid { .. }
 }
+
+table Mark     | typed: Str {
+  double_quote | "\"\""  // This is one, inside a CSV cell's quotes.
+  single_quote | "'"
+  opening      | "\u{201c}"
+  closing      | "\u{201d}"
+  low          | "\u{201e}"
+  double_prime | "\u{2033}"
+  ditto        | "\u{3003}"
+}
+
+// What makes a value of a cell, though it may resemble a mark or stand beside one.
+table Other  | typed: Str {
+  inches     | "17"
+  dash       | "-"
+  word       | "same"
+  apostrophe | "\u{2019}"
+  prime      | "\u{2032}"
+  guillemet  | "\u{bb}"
+  full_width | "\u{ff02}"
+}
+
+type Piece = mark(Mark) | unseen(Unseen) | space(Space)
+
+fn typed(pieces: [Piece]) -> Text {
+  var text = ""
+  for piece in pieces {
+    text.add(match piece {
+      :mark(mark) => mark.typed
+      :unseen(unseen) => unseen.typed
+      :space(space) => space.typed
+    })
+  }
+
+  text
+}
+
+test "an option's value is refused just when marks are all that shows, even if it's listed" (
+  before: List<Piece>,
+  other: Other?,
+  mark: Mark,
+  after: List<Piece>,
+  column: Column,
+  is_listed: Bool,
+) {
+  cell = "\"{typed(before)}{other?.typed else ""}{mark.typed}{typed(after)}\""
+  row = if column is :market { "b,{cell},no,x" } else { "b,no,{cell},x" }
+  listed = if is_listed { "{column.name},no\n{column.name},{cell}\n" } else { "" }
+  found = mistakes("a,no,no,x\n{row}\n", allowed: "option,value\n{listed}")
+  if other is not none {
+    expect found == []
+  } else {
+    expect found == ["configurations.csv:3: {column.name} is a ditto mark, so write its value out"]
+  }
+}
+
+test "a mark is still a configuration's name, and a value that no configuration has" {
+  cell = "\"{each(Mark.all).typed}\""
+  values = "option,value\nmarket,JP\nmarket,{cell}\n"
+  expect mistakes("{cell},JP,no,x\n", values, values) == []
+}
