@@ -32,6 +32,7 @@
 - Only `replaces` and `works_with` may be blank, and a cell with nothing visible counts as blank where something is required. Names in `slots`, `replaces` and `works_with` are separated by spaces, commas or semicolons. A slot's name has only ASCII letters, digits, `_`, `-` and inner dots.
 - Sheets are UTF-8, with commas. A mistake in one, an unknown column in deliveries.csv or a delivered file that can't be read stops the whole run.
 - A name, a value, a column's name or a `slots` cell can't have both a line break and a comma, since that's how two rows look when stray quotes join them. It's refused on the line where its row starts.
+- A ditto mark is only refused as an option's value in configurations.csv. It may be a name, or be listed in options.csv or unbuilt.csv.
 - Cells are trimmed, and any other kind of space inside one becomes a plain space, even in a configuration's name in index.csv. The exception is a file's path, which is taken as it's written and can't have a tab or a line break.
 - A delivered file's path can't leave the source folder or go through a symbolic link. Only its bytes are copied, and not its permissions or times.
 - `market = JP and market = US` is refused, and so is a second `except` without parentheses. Inside single quotes, `''` is one quote.

@@ -33,6 +33,8 @@ January's deliveries have two faults, which February's mend:
     de-base,DE,left,no,engine lights
     jp-comfort,JP,right,yes,engine lights seats
 
+A ditto mark would count as a value of its own, so an option's value here is refused if it's made only of the marks `"` `'` `“` `”` `„` `″` `〃`, leaving aside spaces and invisible characters. That holds even if options.csv lists it. `17"` and `-` are values, and so is any other way of writing "the same".
+
 **deliveries.csv** lists the suppliers' files, by their paths inside the folder. Where several apply to a slot, one has to name all the others in `replaces`, or the configuration is blocked. The preview points out each delivery whose file has no bytes, since its upload may have failed, but it's staged like any other.
 
     delivery,supplier,slot,file,condition,replaces
@@ -138,7 +140,7 @@ Checked on every run: both passes over deliveries.csv give a delivery the same s
 
 Only tested, which is where the proofs stop:
 - That valid input is accepted, and the exit codes.
-- The rest of reading the sheets: matching cells to columns, splitting lists of names, giving a configuration its row's name, options and slots, refusing two deliveries with one name or a wrong name in `replaces` or `works_with`, noticing stray quotes, deciding which spellings are one name, refusing exceptions that exclude nobody, and turning a condition's text into its meaning.
+- The rest of reading the sheets: matching cells to columns, splitting lists of names, giving a configuration its row's name, options and slots, refusing two deliveries with one name or a wrong name in `replaces` or `works_with`, noticing stray quotes and ditto marks, deciding which spellings are one name, refusing exceptions that exclude nobody, and turning a condition's text into its meaning.
 - That a digest is that of the right file and covers all of its bytes, and that a preview shows just one version of a file that's rewritten meanwhile.
 - That the printed preview shows all the folders, differences, gaps, overlaps and mismatches that were found.
 - The preview's order, counts, `works with` lists, shared options, and unused and empty deliveries.

@@ -184,7 +184,7 @@ fn read_values(row: Row, edit options: [Option]) -> List<Size> {
   claim every at, option in options { option.extends((old options)[at]) }
 
   var values = List<Size>()
-  for edit option in options { values.push(option.admit(row.name(option.name))) }
+  for edit option in options { values.push(option.admit(row.value(option.name))) }
   values
 }
 

@@ -167,8 +167,13 @@ pub fn name_key(name: Str) -> Text {
   unicode.name_key(unicode.words(visible).join(" "))
 }
 
-fn looks_blank(cell: Str) -> Bool {
-  cell.chars.all(char => char.is_space() or unicode.is_default_ignorable(char))
+fn is_unseen(char: Char) -> Bool { char.is_space() or unicode.is_default_ignorable(char) }
+
+fn looks_blank(cell: Str) -> Bool { cell.chars.all(char => is_unseen(char)) }
+
+// The quotes that a spreadsheet may save for a typed one, a double prime, and the ditto sign.
+fn is_ditto_mark(char: Char) -> Bool {
+  char is '"' | '\'' | '\u{201c}' | '\u{201d}' | '\u{201e}' | '\u{2033}' | '\u{3003}'
 }
 
 fn Row.position(self, column: Str) -> Size {
@@ -192,6 +197,18 @@ pub fn Row.name(self, column: Str) -> Text {
 
   @check_not_joined(column)
   @required(column)
+}
+
+// Reads an option's value. A ditto mark would be a value of its own, and so escape an exception.
+pub fn Row.value(self, column: Str) -> Text {
+  claim if succeeds { result == @name(column) }
+
+  value = @name(column)
+  if value.chars.all(char => is_ditto_mark(char) or is_unseen(char)) {
+    fail BadRow { message: "{column} is a ditto mark, so write its value out" }
+  }
+
+  value
 }
 
 pub fn Row.required(self, column: Str) -> Text {
