@@ -212,6 +212,19 @@ test "a mistyped market doesn't get a vehicle past an exception" with scenarios 
   })
 }
 
+fn misnamed(name: Str) -> Text {
+  "the source has {name}, but allowed values are only read from options.csv"
+}
+
+test "allowed values aren't ignored for being saved as Options.csv" with scenarios {
+  with_example(() => {
+    write_file("small/configurations.csv", "configuration,market,slots\njp1,JP,x\njp2,JPN,x\n")
+    write_deliveries(["world,S,x,f.bin,always except market = JP,", "japan,S,x,f.bin,market = JP,"])
+    write_file("small/Options.csv", "option,value\nmarket,JP\n")
+    expect_small_refused(misnamed("Options.csv"))
+  })
+}
+
 test "an `or` that undoes two exceptions doesn't send a file to everyone" with scenarios {
   with_example(() => {
     write_file(
