@@ -1,5 +1,6 @@
 // These tests run the real main on a simulated machine.
 import sim
+import unicode
 import server/scenarios { CommandResult, read_file, remove_file, run_command, write_file }
 import ./conditions
 import ./fleet { Fleet }
@@ -222,6 +223,43 @@ test "allowed values aren't ignored for being saved as Options.csv" with scenari
     write_deliveries(["world,S,x,f.bin,always except market = JP,", "japan,S,x,f.bin,market = JP,"])
     write_file("small/Options.csv", "option,value\nmarket,JP\n")
     expect_small_refused(misnamed("Options.csv"))
+  })
+}
+
+test "options.csv is refused in any other case, even as a folder or beside the real one" (
+  capitals: [Bool; 11],
+  has_long_s: Bool,
+  is_folder: Bool,
+  has_real_one: Bool,
+) with scenarios {
+  letters = if has_long_s { "option\u{17f}.csv" } else { "options.csv" }
+  var name = ""
+  for at, char in letters.char_list() {
+    name.push_char(if capitals[at] { unicode.upper_char(char) } else { char })
+  }
+
+  if name == "options.csv" { return }
+  with_example(() => {
+    if has_real_one { write_file("small/options.csv", "option,value\n") }
+    write_file(if is_folder { "small/{name}/f" } else { "small/{name}" }, "option,value\n")
+    expect_small_refused(misnamed(name))
+  })
+}
+
+test "a name that only resembles options.csv, or is in a subfolder, changes nothing"
+    with scenarios {
+  name = each(
+    "lumen/Options.csv",
+    "Options.csv.bak",
+    " Options.csv",
+    "Options\u{200b}.csv",
+    "\u{d3}ptions.csv",
+    "Unbuilt.csv",
+    "Deliveries.csv",
+  )
+  with_example(() => {
+    write_file("january/{name}", "a supplier's own sheet\n")
+    expect run_command("preview january") == CommandResult { exit_code: 1, stdout: january_preview }
   })
 }
 

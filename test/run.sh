@@ -64,6 +64,14 @@ for offset in 0 1500000 2999999; do
   expect_text out 'Since the last release: 2 changed, 0 unchanged.'
 done
 
+# Looking through the source's names doesn't trip on one that isn't UTF-8, or skip a dead link.
+touch "source/$(printf 'Anh\344nger.csv')"
+expect_exit 0 "$PROGRAM" preview source
+ln -s nowhere source/OPTIONS.CSV
+expect_exit 2 "$PROGRAM" preview source
+expect_text err 'the source has OPTIONS.CSV'
+rm source/OPTIONS.CSV
+
 # A link takes up its name, even if it leads nowhere.
 ln -s nowhere latest
 expect_exit 2 "$PROGRAM" stage source --out latest
