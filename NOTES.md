@@ -38,6 +38,7 @@
 - `market = JP and market = US` is refused, and so is a second `except` without parentheses. Inside single quotes, `''` is one quote.
 - `(market != JP) or (market != US)` is refused, as it is without the parentheses. `market != JP or (heated or market != US)` has two `or`s, and is taken as it's written.
 - options.csv may repeat a row, and can't name an option that configurations.csv lacks. Its other columns are ignored, as those of unbuilt.csv are, but none of its cells can have both a line break and a comma. Reports take the spelling and order of values from configurations.csv.
+- A name that differs from options.csv only by case is refused before any sheet is read, even if it's a folder's, a link's or a delivered file's. If there are several, the first in sorted order is reported. So the source folder has to be one that can be listed.
 - A condition may name both values of a yes-or-no option, even if the sheets list only one.
 - A delivery that fits no configuration is pointed out, and blocks nothing. The empty deliveries, used or not, come after these and before the gaps and overlaps, in the sheet's order.
 - A `when` that needs an `or` is left out if none with up to four alternatives is found. No `when` uses an option that has over 256 values in configurations.csv, counted over all of its rows. Its tests and values are in the order of configurations.csv.

@@ -74,6 +74,8 @@ Each slot's delivery is chosen first, and `works_with` never changes that choice
     market,DE
     market,JP
 
+A source folder that directly holds a name that differs from `options.csv` only by case, such as `Options.csv`, is refused, even beside a real options.csv. Any other name, such as `option.csv`, and any in a subfolder, isn't checked.
+
 | A condition | Holds for |
 |-|-|
 | `always` | every configuration |
@@ -140,6 +142,7 @@ Checked on every run: both passes over deliveries.csv give a delivery the same s
 
 Only tested, which is where the proofs stop:
 - That valid input is accepted, and the exit codes.
+- Refusing a name that differs from options.csv only by case.
 - The rest of reading the sheets: matching cells to columns, splitting lists of names, giving a configuration its row's name, options and slots, refusing two deliveries with one name or a wrong name in `replaces` or `works_with`, noticing stray quotes and ditto marks, deciding which spellings are one name, refusing exceptions that exclude nobody, and turning a condition's text into its meaning.
 - That a digest is that of the right file and covers all of its bytes, and that a preview shows just one version of a file that's rewritten meanwhile.
 - That the printed preview shows all the folders, differences, gaps, overlaps and mismatches that were found.

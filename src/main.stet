@@ -5,6 +5,7 @@ import file_trees
 import io
 import system
 import ./changes
+import ./fleet
 import ./layouts { Clash, Layout }
 import ./plans { Plan }
 import ./releases { Release }
@@ -161,6 +162,8 @@ fn main() -> u8 {
   release = run(options) catch failure {
     match failure {
       sheets.Invalid(invalid) => for mistake in invalid.mistakes { say("{mistake}") }
+      sources.MisnamedOptions(e) =>
+        say("the source has {e.name}, but allowed values are only read from {fleet.options_file}")
       Refused(e) => say(e.message)
       CantBeFlat(e) => for clash, configuration in e.clashes {
         slots = "{clash.slot} and {clash.other_slot}"

@@ -2,6 +2,7 @@
 import codec
 import io
 import sha256
+import unicode
 import ./catalog { Catalog }
 import ./deliveries { Digest, File }
 import ./fleet { Fleet }
@@ -22,6 +23,9 @@ pub type Source {
 
   claim deliveries.partners_are_needed(@offers.deliveries, @cars)
 
+// The source folder has a name that's options.csv but for its case.
+pub data MisnamedOptions { name: Text }
+
 pub fn Source.open(path: Path) -> Source {
   claim if succeeds { deliveries.parse returned result.offers.deliveries }
 
@@ -33,6 +37,7 @@ pub fn Source.open(path: Path) -> Source {
   }
 
   folder = io.Folder.open_to_read(path)
+  check_options_name(folder)
   cars = Fleet.parse(
     folder.read_text(fleet.configurations_file),
     unbuilt: read_optional(folder, fleet.unbuilt_file),
@@ -65,6 +70,15 @@ pub fn Source.read_file<E>(self, file: File, add: fn([u8]) fails E) {
 
   path = @paths[file.sha256]
   if digest_file(@folder, path, add) != file.sha256 { fail @folder.error(path, :changed) }
+}
+
+// The sheet is optional, so where the disk minds case, Options.csv would pass for no sheet at all.
+fn check_options_name(folder: io.Folder) {
+  for name in folder.list_names() {
+    if name != fleet.options_file and unicode.equals_no_case(name, fleet.options_file) {
+      fail MisnamedOptions { name }
+    }
+  }
 }
 
 fn read_optional(folder: io.Folder, file: Str) -> Text? {
