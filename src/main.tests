@@ -1022,6 +1022,65 @@ test "--flat refuses two files of one name in a set, whatever their bytes" with 
   })
 }
 
+fn near_clash(first: Str, second: Str, configuration: Str) -> Text {
+  "stager: --flat needs different file names, but {first} and {second} in {configuration}\n"
+}
+
+test "--flat refuses two names that a station's disk would take for one" with scenarios {
+  (name, other) = each(("App.hex", "app.hex"), ("\u{e9}.hex", "e\u{301}.hex"))
+  command = each("preview s --flat", "stage s --flat --out r1")
+  with_example(() => {
+    write_source("s", "configuration,market,slots\nde,DE,engine lights\n", [
+      "engine-1,Motorix,engine,motorix/{name},always,,",
+      "lights-1,Lumen,lights,lumen/{other},always,,",
+    ])
+    expect run_command(command) == CommandResult {
+      exit_code: 2,
+      stderr: near_clash("engine gets {name}", "lights gets {other}", "de"),
+    }
+
+    expect files_in("r1").is_empty()
+    expect run_command("stage s --out r1").exit_code == 0
+  })
+}
+
+test "names that differ by case make different sets, and an accent still tells two apart"
+    with scenarios {
+  with_example(() => {
+    configurations = """
+      configuration,wheels,slots
+      small,"17""",engine lights seats
+      bare,-,engine lights seats
+      """
+    write_source("s", configurations, [
+      "engine-1,Motorix,engine,a/App.hex,wheels != '-',,",
+      "engine-2,Motorix,engine,b/app.hex,wheels = '-',,",
+      "lights-1,Lumen,lights,lumen/e.hex,always,,",
+      "seats-1,Sedia,seats,sedia/é.hex,always,,",
+    ])
+    for path in ["a/App.hex", "b/app.hex"] { write_file("s/{path}", "same\n") }
+    write_file("s/lumen/Options.csv", "a supplier's own sheet\n")
+    preview = """
+      Folder set-b5b2f4fc7f2a4a6b: 1 configuration
+        files: App.hex, e.hex, é.hex
+        shared options: wheels = 17"
+        configurations: small
+
+      Folder set-7ca34561127c1148: 1 configuration
+        files: app.hex, e.hex, é.hex
+        shared options: wheels = -
+        configurations: bare
+
+      2 configurations: 2 ready in 2 folders, 0 blocked.
+      No --last release was given, so nothing was compared.
+
+      """
+    expect run_command("stage s --flat --out r1")
+      == CommandResult { stdout: preview, stderr: "stager: staged 2 folders in r1\n" }
+    expect files_in("r1/set-b5b2f4fc7f2a4a6b").map(file => file.0) == ["App.hex", "e.hex", "é.hex"]
+  })
+}
+
 test "one run reports every clash, and each just once" with scenarios {
   with_example(() => {
     write_source("s", "configuration,slots\none,a c\ntwo,a c\nthree,a b c d e\n", [
