@@ -1,4 +1,5 @@
 // Where a set's files lie inside its folder.
+import unicode
 import ./deliveries { File }
 import ./releases { Release }
 
@@ -15,8 +16,12 @@ pub fn Layout.path_of(self, file: File) -> Text {
   }
 }
 
+// A station's disk may ignore case, and how an accent was typed. This is the key of Unicode's
+// "canonical caseless match". `unicode.name_key` won't do, since a name's spaces count.
+fn disk_key(name: Str) -> Text { unicode.nfd(unicode.fold_full(unicode.nfd(name))) }
+
 pub spec fn repeats_a_name(release: Release) -> Bool {
-  any group in release.groups { not group.files.all_distinct(file => file.name) }
+  any group in release.groups { not group.files.all_distinct(file => disk_key(file.name)) }
 }
 
 // Two slots of one set have files of this name, and a flat folder could only hold one of them.

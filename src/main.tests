@@ -1290,7 +1290,7 @@ test "--flat changes just the files' paths, as in the model, unless a set repeat
     expect preview.stdout == flat.stdout and preview.exit_code == flat.exit_code
 
     sets = cars.filter_map((_, car) => model.flat_folder(car, offers))
-    if sets.any(files => Set.of(files.map(file => file.0)).size < files.size) {
+    if sets.any(files => Set.of(files.map(file => file.0.lower_ascii())).size < files.size) {
       expect flat.exit_code == 2 and flat.stdout == "" and files_in("flat").is_empty()
       return
     }

@@ -17,6 +17,7 @@ pub table Upload | path: Str | file_name: Str | contents: Str {
   twin           | "b/f.bin" | "f.bin"        | "one"
   revised        | "c/f.bin" | "f.bin"        | "two"
   renamed        | "a/g.bin" | "g.bin"        | "one"
+  recased        | "b/G.bin" | "G.bin"        | "one"
 }
 
 pub table Label | condition: Str {
