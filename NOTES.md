@@ -1,9 +1,7 @@
 # Notes
 
 ## Open questions
-- What should `--flat` do where two slots of one set have files of the same name, such as engine/app.hex and lights/app.hex? The ticket gives both one path, which would break rule 1. For now the run is refused. Renaming a file or blocking the configuration would go against the ticket, and the station wouldn't load a file that was left in its slot's folder.
-- That's refused even if the two have the same bytes. Would a station load one file for both slots? If so, it could be staged once.
-- Does a station's disk ignore case? `--flat` stages App.hex beside app.hex, and copying their folder to such a disk would lose one.
+None.
 
 ## Rules that must always hold
 1. A staged configuration has exactly one file in each slot that it needs, and no other file.
@@ -20,6 +18,7 @@
 12. With `--flat`, a folder's `files` line gives the paths at which its files are staged.
 13. `--flat` only changes where files lie in their set's folder, and the `files` line. Without it, each is staged and shown as SLOT/FILE.
 14. No run accepts a `works_with` that leads from a slot that some configuration needs to one that none needs.
+15. With `--flat`, no staged folder has two files whose names differ only by case, or by how an accent was typed.
 
 ## Other rules
 - Two files are identical if they have the same slot, file name and bytes, whoever delivered them. Two deliveries of an identical file still overlap.
@@ -45,6 +44,6 @@
 - The last release is the one that `--last` names, and only its release.json is read. A configuration that was blocked there is shown as "now ready", with no files to compare.
 - A file set's folder has the same name in every release.
 - `--out` can't exist yet or be inside the last release, and its parent folder has to exist. It isn't checked against releases that `--last` doesn't name. If every configuration is blocked, `stage` writes nothing and exits with 2.
-- With `--flat`, if a set that would be staged has two files of exactly the same name, both commands print no preview, write nothing and exit with 2. Each slot that repeats a name is reported with the first slot that has it, and with one configuration, however many sets have that clash. Blocked configurations and replaced deliveries don't count.
+- With `--flat`, a clash in a set that would be staged leaves no preview. Spaces, invisible characters and full-width letters tell two names apart. Each slot that repeats a name is reported with the first slot that has it in any spelling, and with one configuration, however many sets have that clash. Blocked configurations and replaced deliveries don't count.
 - A name that can't be created, such as a slot's of over 255 bytes, passes the preview. `stage` then writes nothing, and exits with 2.
 - A run that's killed can leave a `.partial-tree-of-NAME` folder beside `--out`, which the next run to that name removes.

@@ -106,6 +106,10 @@ A flat folder can't hold two files of one name. So if two slots of a set have su
 
     stager: --flat needs different file names, but engine and lights both get app.hex in de-base
 
+A station's disk may ignore case, so names also clash if they differ only by case, or by whether an accent was typed as one character with its letter or as two. Case goes by Unicode's default rules, so Straße.hex clashes with STRASSE.hex, and the Turkish ı doesn't with I. e.hex and é.hex differ, as do names that differ in any other way. This is only about clashes: each file is staged under its own spelling, and App.hex and app.hex make different sets.
+
+    stager: --flat needs different file names, but engine gets App.hex and lights gets app.hex in de
+
 ## What's proved, and what isn't
 
 Proved of reading the source:
@@ -133,7 +137,7 @@ Proved of what's written:
 - `preview` writes no file. `stage` only writes by asking Stet's library to create a whole folder, and never asks it to replace one.
 - The release that's staged is one whose preview that run has printed, and `stage` doesn't succeed without saving it.
 - Every set's files are added to the release as FOLDER/SLOT/FILE, or with `--flat` as FOLDER/FILE. Nothing else is added but index.csv and release.json. The preview is asked to show the same layout.
-- With `--flat`, no release is staged in which a set has two files of exactly the same name. That check refuses nothing else. So App.hex is staged beside app.hex, and copying them to a disk that ignores case would lose one.
+- With `--flat`, no release is staged in which a set has two files whose names are the same once their case is folded and their accents are written in one way. That check refuses nothing else. That this folding matches just the names that differ by case, or by how an accent was typed, is only tested.
 - The text made for index.csv reads back as its header and one row for each staged configuration, with its own folder, whatever commas or quotes the names have.
 
 The proofs are about calls that don't crash or run out of memory, and they take the claims of Stet's libraries as given.

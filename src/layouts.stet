@@ -24,8 +24,13 @@ pub spec fn repeats_a_name(release: Release) -> Bool {
   any group in release.groups { not group.files.all_distinct(file => disk_key(file.name)) }
 }
 
-// Two slots of one set have files of this name, and a flat folder could only hold one of them.
-pub data Clash { name: Text, slot: Text, other_slot: Text }
+// Two slots of one set have files whose names a disk may take for one, and so keep just one file.
+pub data Clash { slot: Text, name: Text, other_slot: Text, other_name: Text }
+
+pub fn Clash.describe(self) -> Text {
+  if @name == @other_name { return "{@slot} and {@other_slot} both get {@name}" }
+  "{@slot} gets {@name} and {@other_slot} gets {@other_name}"
+}
 
 // Returns each clash, with the first configuration that has it.
 pub fn flat_clashes(release: Release) -> Map<Clash, Text> {
@@ -34,7 +39,7 @@ pub fn flat_clashes(release: Release) -> Map<Clash, Text> {
   var found = Map<Clash, Text>()
   for at, group in release.groups {
     invariant found.is_empty()
-      == every done in release.groups[..at] { done.files.all_distinct(file => file.name) }
+      == every done in release.groups[..at] { done.files.all_distinct(file => disk_key(file.name)) }
 
     for clash in clashes_in(group.files) { _ = found.get_or_insert(clash, group.configurations[0]) }
   }
@@ -43,18 +48,25 @@ pub fn flat_clashes(release: Release) -> Map<Clash, Text> {
 }
 
 fn clashes_in(files: [File]) -> List<Clash> {
-  claim result.is_empty() == files.all_distinct(file => file.name)
+  claim result.is_empty() == files.all_distinct(file => disk_key(file.name))
 
-  var found = List<Clash>(), slots_by_name = Map<Text, Text>()
+  var found = List<Clash>(), firsts = Map<Text, Size>()
   for at, file in files {
-    invariant every name: Text {
-      slots_by_name.has(name) == files[..at].any(each => each.name == name)
+    invariant every key: Text {
+      firsts.has(key) == files[..at].any(each => disk_key(each.name) == key)
     }
 
-    if slots_by_name.get(file.name) is some(slot) {
-      found.push(Clash { name: file.name, slot, other_slot: file.slot })
+    key = disk_key(file.name)
+    if firsts.get(key) is some(earlier) {
+      first = files[earlier]
+      found.push(Clash {
+        slot: first.slot,
+        name: first.name,
+        other_slot: file.slot,
+        other_name: file.name,
+      })
     } else {
-      slots_by_name[file.name] = file.slot
+      firsts[key] = at
     }
   }
 

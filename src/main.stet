@@ -88,7 +88,7 @@ fn show_preview(source: Source, options: Options) -> Release {
     }
   }
 
-  // A flat release isn't shown, or passed on, if two files of a set would have one path.
+  // A flat release isn't shown, or passed on, if two files of a set could have one path.
   claim if succeeds and options.flat { not layouts.repeats_a_name(result) }
 
   // With --last, the report is given exactly the differences from the release in that folder.
@@ -166,10 +166,7 @@ fn main() -> u8 {
         say("the source has {e.name}, but allowed values are only read from {fleet.options_file}")
       Refused(e) => say(e.message)
       CantBeFlat(e) => for clash, configuration in e.clashes {
-        slots = "{clash.slot} and {clash.other_slot}"
-        say(
-          "--flat needs different file names, but {slots} both get {clash.name} in {configuration}"
-        )
+        say("--flat needs different file names, but {clash.describe()} in {configuration}")
       }
       error.Error(e) => say("staging failed: {e.detail()}")
       io.Error(e) => say(e.unquoted())

@@ -1103,12 +1103,12 @@ test "a name only clashes with the same name in a set that's staged" with scenar
       "x-1,S,x,x/f,always,,",
       "y-1,S,y,y/f,always,,",
       "z-1,S,z,z/f,always,,",
-      "z-2,S,z,z/F,always,z-1,",
+      "z-2,S,z,z/g,always,z-1,",
     ])
     outcome = run_command("stage s --flat --out r1")
     expect outcome.exit_code == 1
     folders = paragraphs_of(outcome.stdout)[..2].map(each => "{each.title.trim_prefix("Folder ")}")
-    expect files_in("r1/{folders[0]}") == [("F", "z/F\n"), ("f", "x/f\n")]
+    expect files_in("r1/{folders[0]}") == [("f", "x/f\n"), ("g", "z/g\n")]
     expect files_in("r1/{folders[1]}") == [("f", "y/f\n")]
   })
 }
