@@ -160,6 +160,6 @@ The tests compare staged releases, and the printed previews of two generated mon
 
 ## Size
 
-A preview of 200,000 configurations, with 50 slots and 2,000 deliveries, took 7 s and 730 MB, and one where every delivery has a `works_with` took 5 to 10 s. Staging 100,000 small files took 7 s. Files are streamed, so one of 1 GB was staged in 13 MB of memory.
+A preview of 200,000 configurations, with 50 slots and 2,000 deliveries, took 7 s and 730 MB, and one where every delivery has a `works_with` took 5 to 10 s. A wide sheet takes about as long as a narrow one with as many cells: 50,000 configurations with 1,200 options took 6 s and 1 GB, and 1,200,000 with 50 took 7 s. Staging 100,000 small files took 7 s. Files are streamed, so one of 1 GB was staged in 13 MB of memory.
 
 Two kinds of input are much slower. Each configuration is tested against all of its slots' deliveries, so 40,000 configurations with a delivery each took 25 s. And each gap, overlap, mismatch or change is described by a search of the whole fleet, so 100,000 configurations with 95,000 different overlaps took a minute, and with 62,000 different mismatches 14 s. Every mismatch of every configuration is kept in memory, so 20,000 configurations whose 50 deliveries all rule each other out took 1.9 GB.

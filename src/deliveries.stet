@@ -62,7 +62,7 @@ pub fn parse(text: Str, cars: Fleet, digest_of: fn(Str) -> Digest fails BadRow) 
   sheet = Sheet(deliveries_file, text, columns)
 
   // A column such as "except in" would look as if it narrowed the conditions.
-  if sheet.columns.first_where(column => not known_columns.has(column)) is some(unknown) {
+  if sheet.columns().first_where(column => not known_columns.has(column)) is some(unknown) {
     fail sheet.bad_header("unknown column {unknown}")
   }
 

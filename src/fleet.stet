@@ -40,6 +40,7 @@ pub type Configuration {
 pub type Fleet {
   pub readonly options: List<Option>,
   pub readonly configurations: List<Configuration>,
+  positions: Map<Text, Size>,  // of the options, by each one's `name_key`
 }
   // A release knows a configuration only by its name.
   claim @configurations.all_distinct(car => car.name)
@@ -126,12 +127,7 @@ pub fn Fleet.column(self, option: Size) -> List<Size> {
   @configurations.map(car => car.values[option])
 }
 
-pub fn Fleet.find_option(self, name: Str) -> Size? { find_named(@options, name) }
-
-fn find_named(options: [Option], name: Str) -> Size? {
-  key = name_key(name)
-  options.find_where(option => name_key(option.name) == key)
-}
+pub fn Fleet.find_option(self, name: Str) -> Size? { @positions.get(name_key(name)) }
 
 // `unbuilt` lists values that no configuration has, but that a condition may name. `allowed` lists
 // all the values of the options that it names.
@@ -159,8 +155,10 @@ fn parse_configurations(text: Str, allowed: Str?) -> Fleet {
 
   sheet = Sheet(configurations_file, text, fixed_columns)
   var options =
-    sheet.columns.filter(name => not fixed_columns.has(name)).map(name => Option { name })
-  if allowed is some(listed) { read_allowed_values(edit options, listed) }
+    sheet.columns().filter(name => not fixed_columns.has(name)).map(name => Option { name })
+  var positions = Map<Text, Size>()
+  for at, option in options { positions[name_key(option.name)] = at }
+  if allowed is some(listed) { read_allowed_values(edit options, positions, listed) }
   var configurations = List<Configuration>(), names = Set<Text>()
   sheet.read_into(edit configurations, row => {
     invariant every car in configurations { names.has(name_key(car.name)) }
@@ -170,7 +168,7 @@ fn parse_configurations(text: Str, allowed: Str?) -> Fleet {
     Configuration { name, values: read_values(row, edit options), slots: read_slots(row) }
   })
 
-  Fleet { options, configurations }
+  Fleet { options, configurations, positions }
 }
 
 fn read_values(row: Row, edit options: [Option]) -> List<Size> {
@@ -219,12 +217,12 @@ pub fn check_slot_name(slot: Str) {
   }
 }
 
-fn read_allowed_values(edit options: [Option], text: Str) {
+fn read_allowed_values(edit options: [Option], positions: Map<Text, Size>, text: Str) {
   sheet = Sheet(options_file, text, value_columns)
   sheet.each_row(row => {
     // A row that's lost in a column of remarks could leave its option unchecked.
-    for column in sheet.columns { row.check_not_joined(column) }
-    option = read_option(row, options)
+    for column in sheet.columns() { row.check_not_joined(column) }
+    option = read_option(row, positions)
     value = row.name("value")
     options[option].allowed[name_key(value)] = value
   })
@@ -233,12 +231,12 @@ fn read_allowed_values(edit options: [Option], text: Str) {
 fn Fleet.add_unbuilt_values(edit self, text: Str) {
   sheet = Sheet(unbuilt_file, text, value_columns)
   sheet.each_row(row => {
-    option = read_option(row, @options)
+    option = read_option(row, @positions)
     _ = @options[option].admit(row.name("value"))
   })
 }
 
-fn read_option(row: Row, options: [Option]) -> Size {
+fn read_option(row: Row, positions: Map<Text, Size>) -> Size {
   name = row.name("option")
-  find_named(options, name) else fail BadRow { message: "there's no option named {name}" }
+  positions.get(name_key(name)) else fail BadRow { message: "there's no option named {name}" }
 }

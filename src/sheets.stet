@@ -14,19 +14,19 @@ pub data Invalid { mistakes: List<Mistake> }
 // The failure of one row, which `Sheet.read_into` turns into a Mistake.
 pub data BadRow { message: Text }
 
+// The columns' names, indexed so that a cell is found as quickly in a wide sheet as in a narrow
+// one.
+type Header { names: List<Text>, positions: Map<Text, Size> }
+  claim every name, at in @positions { at < @names.size and @names[at] == name }
+
 pub type Row {
   pub readonly line: Int,
-  columns: [Text],
+  header: read Header,
   typed: [Text],
   cells: List<Text>,  // `typed`, trimmed and with every kind of space made plain
 }
 
-pub type Sheet {
-  file: Str,
-  pub readonly text: Str,
-  pub readonly columns: List<Text>,
-  header_line: Int,
-}
+pub type Sheet { file: Str, pub readonly text: Str, header: Header, header_line: Int }
 
 const list_separators = ascii_set(" ,;")
 
@@ -35,18 +35,20 @@ pub fn Sheet.new(file: Str, text: Str, required_columns: [Text]) -> Sheet {
 
   var reader = csv.reader(text, ',')
   _ = reader.next() catch e { fail Invalid { mistakes: [csv_mistake(file, e)] } }
-  columns = read_header(reader.row, required_columns) catch e {
+  header = read_header(reader.row, required_columns) catch e {
     fail Invalid { mistakes: [Mistake { file, line: reader.line, message: e.message }] }
   }
 
-  Sheet { file, text, columns, header_line: reader.line }
+  Sheet { file, text, header, header_line: reader.line }
 }
+
+pub fn Sheet.columns(self) -> [Text] { @header.names }
 
 pub fn Sheet.bad_header(self, message: Str) -> Invalid {
   Invalid { mistakes: [Mistake { file: @file, line: @header_line, message }] }
 }
 
-fn read_header(cells: [Text], required_columns: [Text]) -> List<Text> {
+fn read_header(cells: [Text], required_columns: [Text]) -> Header {
   columns = cells.map(cell => clean(cell))
   var seen = Set<Text>()
   for column in columns {
@@ -61,7 +63,9 @@ fn read_header(cells: [Text], required_columns: [Text]) -> List<Text> {
   }
 
   for cell in cells { check_cell_not_joined(cell, "a column's name") }
-  columns
+  var positions = Map<Text, Size>()
+  for at, column in columns { positions[column] = at }
+  Header { names: columns, positions }
 }
 
 // How many rows below the header have something in them.
@@ -118,11 +122,11 @@ pub fn Sheet.read_into<T: Owned>(self, edit found: List<T>, read_row: fn(Row) ->
 }
 
 fn Sheet.row(self, line: Int, cells: [Text]) -> Row {
-  if cells.size != @columns.size {
-    fail BadRow { message: "expected {@columns.size} cells, but found {cells.size}" }
+  if cells.size != @columns().size {
+    fail BadRow { message: "expected {@columns().size} cells, but found {cells.size}" }
   }
 
-  Row { line, columns: @columns, typed: cells, cells: cells.map(cell => clean(cell)) }
+  Row { line, header: @header, typed: cells, cells: cells.map(cell => clean(cell)) }
 }
 
 fn csv_mistake(file: Str, error: csv.ParseError) -> Mistake {
@@ -177,14 +181,14 @@ fn is_ditto_mark(char: Char) -> Bool {
 }
 
 fn Row.position(self, column: Str) -> Size {
-  @columns.find_where(name => name == column) else panic("Sheet.new requires the column")
+  @header.positions.get(column) else panic("Sheet.new requires the column")
 }
 
 fn Row.cell(self, column: Str) -> Str { @cells[@position(column)] }
 
 // The row has this text under the column with this name.
 pub spec fn Row.says(self, column: Str, text: Str) -> Bool {
-  any at, name in @columns { name == column and at < @cells.size and @cells[at] == text }
+  any at, name in @header.names { name == column and at < @cells.size and @cells[at] == text }
 }
 
 pub fn Row.check_not_joined(self, column: Str) {
@@ -221,7 +225,7 @@ pub fn Row.required(self, column: Str) -> Text {
 
 // As `says`, but only the cell's padding is left out.
 pub spec fn Row.says_exactly(self, column: Str, text: Str) -> Bool {
-  any at, name in @columns {
+  any at, name in @header.names {
     name == column and at < @typed.size and unicode.trim(@typed[at]) == text
   }
 }
@@ -251,5 +255,5 @@ pub fn Row.names(self, column: Str) -> List<Text> {
 
 // As `names`, for a column that the sheet may leave out.
 pub fn Row.optional_names(self, column: Str) -> List<Text> {
-  if @columns.has(column) { @names(column) } else { [] }
+  if @header.positions.has(column) { @names(column) } else { [] }
 }
