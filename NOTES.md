@@ -26,7 +26,7 @@ None.
 - Replacement doesn't carry along a chain. A delivery that replaces two overlapping ones is staged, and a replaced one only gives way where its replacement applies.
 - Each combination of overlapping deliveries has its own paragraph.
 - A configuration with a mismatch is blocked even if its files are identical to those of a folder that's staged for others.
-- A delivery that's named in `works_with` needn't fit any configuration, so long as one needs its slot. It still rules out the unnamed deliveries for its slot, and is listed under `works with`.
+- A delivery that's named in `works_with` needn't fit any configuration. It still rules out the unnamed deliveries for its slot, and is listed under `works with`.
 - Keywords ignore case. Options and values also ignore invisible characters and repeated spaces, and two configurations' names have to differ by more than those. Slots and deliveries are matched exactly, and so are configurations between releases. Two slots of one configuration can't differ only by case.
 - Only `replaces` and `works_with` may be blank, and a cell with nothing visible counts as blank where something is required. Names in `slots`, `replaces` and `works_with` are separated by spaces, commas or semicolons. A slot's name has only ASCII letters, digits, `_`, `-` and inner dots.
 - Sheets are UTF-8, with commas. A mistake in one, an unknown column in deliveries.csv or a delivered file that can't be read stops the whole run.
