@@ -267,8 +267,6 @@ fn Describer.widen(self, edit tests: List<Test>, wanted: BitSet, others: BitSet)
   claim if @keeps_out(others, old tests) { @keeps_out(others, tests) }
 
   for at in 0..tests.size {
-    invariant if @keeps_out(others, old tests) { @keeps_out(others, tests) }
-
     option = tests.remove(at).option
     near_wanted = @passing(tests, wanted)
     near_others = @passing(tests, others)
