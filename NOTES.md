@@ -1,8 +1,5 @@
 # Notes
 
-## Open questions
-None.
-
 ## Rules that must always hold
 1. A staged configuration has exactly one file in each slot that it needs, and no other file.
 2. No vehicle gets a file whose condition it doesn't meet.
@@ -12,35 +9,30 @@ None.
 6. What's staged is what that run previewed, byte for byte, and the preview leaves out no difference from the last release.
 7. A release appears whole or not at all, and never overwrites anything. A preview writes nothing.
 8. Where options.csv names an option, no run accepts a configuration with a value of it that isn't listed there.
-9. Every `when` holds for just the configurations that it describes, among those that it picks from. It's never left out, or given an `or`, where `=` and `in` tests joined by `and` would do, and then it has no test that could be dropped.
-10. No staged configuration has a delivery whose `works_with` names deliveries for another of its slots, unless one of those fills that slot.
-11. `works_with` only ever blocks. A configuration that's still ready gets the same files, in a folder of the same name, as it would without the column.
-12. With `--flat`, a folder's `files` line gives the paths at which its files are staged.
-13. `--flat` only changes where files lie in their set's folder, and the `files` line. Without it, each is staged and shown as SLOT/FILE.
-14. No run accepts a `works_with` that leads from a slot that some configuration needs to one that none needs.
-15. With `--flat`, no staged folder has two files whose names differ only by case, or by how an accent was typed.
+9. Every `when` holds for just the configurations that it describes, among those that it picks from. It uses no option that has over 256 values in configurations.csv, counted over all of its rows. Where `=` and `in` tests of the other options, joined by `and`, would do, it's never left out or given an `or`, and has no test that could be dropped.
+10. `works_with` is always enforced, and only ever blocks. If a staged configuration's delivery names any for another of its slots, one of those fills that slot, and no run accepts a `works_with` that leads from a slot that some configuration needs to one that none needs. A configuration that's still ready gets the same files, in a folder of the same name, as it would without the column.
+11. `--flat` only changes where files lie in their set's folder, which is otherwise SLOT/FILE, and the `files` line, which gives the staged paths in either layout. No flat folder has two files whose names are the same, or differ only by case or by how an accent was typed.
 
 ## Other rules
 - Two files are identical if they have the same slot, file name and bytes, whoever delivered them. Two deliveries of an identical file still overlap.
-- Two deliveries that replace each other still overlap. A delivery can only replace another listed delivery for the same slot.
-- Replacement doesn't carry along a chain. A delivery that replaces two overlapping ones is staged, and a replaced one only gives way where its replacement applies.
+- A delivery can only replace another listed delivery for the same slot, and only does so where it applies itself. Replacement doesn't carry along a chain, and two deliveries that replace each other still overlap.
 - Each combination of overlapping deliveries has its own paragraph.
-- A configuration with a mismatch is blocked even if its files are identical to those of a folder that's staged for others.
-- A delivery that's named in `works_with` needn't fit any configuration. It still rules out the unnamed deliveries for its slot, and is listed under `works with`.
+- A mismatch blocks a configuration even if its files are identical to those of a folder that's staged for others. A delivery that's named in `works_with` but fits no configuration still rules out the unnamed ones for its slot, and is listed under `works with`.
 - Keywords ignore case. Options and values also ignore invisible characters and repeated spaces, and two configurations' names have to differ by more than those. Slots and deliveries are matched exactly, and so are configurations between releases. Two slots of one configuration can't differ only by case.
 - Only `replaces` and `works_with` may be blank, and a cell with nothing visible counts as blank where something is required. Names in `slots`, `replaces` and `works_with` are separated by spaces, commas or semicolons. A slot's name has only ASCII letters, digits, `_`, `-` and inner dots.
 - Sheets are UTF-8, with commas. A mistake in one, an unknown column in deliveries.csv or a delivered file that can't be read stops the whole run.
-- A name, a value, a column's name or a `slots` cell can't have both a line break and a comma, since that's how two rows look when stray quotes join them. It's refused on the line where its row starts.
+- A sheet that's cut short is accepted if what's left is valid. So a last row that ends partway through its `slots` can be staged without the rest.
+- A name, a value, a column's name, a `slots` cell or any cell of options.csv can't have both a line feed and a comma, since that's how two rows look when stray quotes join them. It's refused on the line where its row starts. The check looks for a line feed, so stray quotes around a bare carriage return can still lose a row.
 - A ditto mark is only refused as an option's value in configurations.csv. It may be a name, or be listed in options.csv or unbuilt.csv.
-- Cells are trimmed, and any other kind of space inside one becomes a plain space, even in a configuration's name in index.csv. The exception is a file's path, which is taken as it's written and can't have a tab or a line break.
+- Cells are trimmed, and any other kind of space inside one becomes a plain space, even in a configuration's name in index.csv. A file's path is trimmed at its ends, and otherwise taken as it's written. What's left can't have a tab or a line break.
 - A delivered file's path can't leave the source folder or go through a symbolic link. Only its bytes are copied, and not its permissions or times.
-- `market = JP and market = US` is refused, and so is a second `except` without parentheses. Inside single quotes, `''` is one quote.
+- A second `except` without parentheses is refused. Inside single quotes, `''` is one quote.
 - `(market != JP) or (market != US)` is refused, as it is without the parentheses. `market != JP or (heated or market != US)` has two `or`s, and is taken as it's written.
-- options.csv may repeat a row, and can't name an option that configurations.csv lacks. Its other columns are ignored, as those of unbuilt.csv are, but none of its cells can have both a line break and a comma. Reports take the spelling and order of values from configurations.csv.
+- options.csv may repeat a row, and can't name an option that configurations.csv lacks. Its other columns are ignored, as those of unbuilt.csv are. Reports take the spelling and order of values from configurations.csv.
 - A name that differs from options.csv only by case is refused before any sheet is read, even if it's a folder's, a link's or a delivered file's. If there are several, the first in sorted order is reported. So the source folder has to be one that can be listed.
 - A condition may name both values of a yes-or-no option, even if the sheets list only one.
 - A delivery that fits no configuration is pointed out, and blocks nothing. The empty deliveries, used or not, come after these and before the gaps and overlaps, in the sheet's order.
-- A `when` that needs an `or` is left out if none with up to four alternatives is found. No `when` uses an option that has over 256 values in configurations.csv, counted over all of its rows. Its tests and values are in the order of configurations.csv.
+- A `when` has its tests and values in the order of configurations.csv. One that needs an `or` is left out if none with up to four alternatives is found.
 - The last release is the one that `--last` names, and only its release.json is read. A configuration that was blocked there is shown as "now ready", with no files to compare.
 - A file set's folder has the same name in every release.
 - `--out` can't exist yet or be inside the last release, and its parent folder has to exist. It isn't checked against releases that `--last` doesn't name. If every configuration is blocked, `stage` writes nothing and exits with 2.
