@@ -1,4 +1,5 @@
 // These tests run the real main on a simulated machine.
+import csv
 import sim
 import unicode
 import server/scenarios { CommandResult, read_file, remove_file, run_command, write_file }
@@ -10,17 +11,16 @@ import ./model
 const example = embed "../example/"
 const january_preview: Str = embed "../test/january.out"
 const february_preview: Str = embed "../test/february.out"
-const trailer_january_preview: Str = embed "../test/trailer-january.out"
-const trailer_february_preview: Str = embed "../test/trailer-february.out"
-const trailer_march_preview: Str = embed "../test/trailer-march.out"
-const flat_january_preview: Str = embed "../test/flat-january.out"
-const flat_february_preview: Str = embed "../test/flat-february.out"
+const trailer_matched_preview: Str = embed "../test/trailer-matched.out"
+const trailer_mismatched_preview: Str = embed "../test/trailer-mismatched.out"
+const trailer_mended_preview: Str = embed "../test/trailer-mended.out"
+const flat_first_preview: Str = embed "../test/flat-first.out"
+const flat_second_preview: Str = embed "../test/flat-second.out"
 
 // The machine starts with the example's folders, and with small/, which has just one delivery.
 fn with_example(scene: fn()) {
   scenarios.run(main, autostart: false, files: example, () => {
-    write_file("small/configurations.csv", "configuration,slots\ncar,x\n")
-    write_file("small/deliveries.csv", helpers.deliveries_header + "a,S,x,f.bin,always,\n")
+    write_source("small", "configuration,slots\ncar,x\n", ["a,S,x,f.bin,always,"])
     write_file("small/f.bin", "old")
     scene()
   })
@@ -31,17 +31,29 @@ fn append(path: Str, row: Str) {
   write_file(path, "{text}{row}\n")
 }
 
-fn write_deliveries(rows: [Str]) {
-  write_file("small/deliveries.csv", helpers.deliveries_header + rows.join("\n"))
+// Writes both sheets and the delivered files, each of which holds its own path. deliveries.csv has
+// a `works_with` column if the rows have a cell for it.
+fn write_source(folder: Str, configurations: Str, deliveries: [Str]) {
+  text = deliveries.join("\n") + "\n"
+  rows = csv.rows(text, ',')
+  has_works_with = rows.any(cells => cells.size == 7)
+  header = if has_works_with { helpers.works_with_header } else { helpers.deliveries_header }
+  write_file("{folder}/configurations.csv", configurations)
+  write_file("{folder}/deliveries.csv", header + text)
+  for cells in rows {
+    path = cells[3].trim()
+    write_file("{folder}/{path}", "{path}\n")
+  }
 }
 
-fn refusal(message: Str) -> CommandResult {
-  CommandResult { exit_code: 2, stderr: "stager: {message}\n" }
+fn refusal(messages: [Text]) -> CommandResult {
+  CommandResult { exit_code: 2, stderr: messages.map(message => "stager: {message}\n").join("") }
 }
 
-fn expect_small_refused(message: Str) {
-  expect run_command("preview small") == refusal(message)
-  expect run_command("stage small --out r1") == refusal(message)
+// Both commands have to refuse these arguments with just these messages, and stage nothing in r1/.
+fn expect_refused(arguments: Str, messages: [Text]) {
+  expect run_command("preview {arguments}") == refusal(messages)
+  expect run_command("stage {arguments} --out r1") == refusal(messages)
   expect files_in("r1").is_empty()
 }
 
@@ -74,11 +86,9 @@ test "a delivery that fits nobody is pointed out" with scenarios {
 
 test "each empty delivery is pointed out, between the unused ones and the gaps" with scenarios {
   with_example(() => {
-    write_file(
-      "small/configurations.csv",
-      "configuration,market,slots\nde-base,DE,lights\njp-base,JP,lights\nus-base,US,lights\n",
-    )
-    write_deliveries([
+    configurations =
+      "configuration,market,slots\nde-base,DE,lights\njp-base,JP,lights\nus-base,US,lights\n"
+    write_source("small", configurations, [
       "lights-de,Lumen,lights,lumen/de.cfg,market = DE,",
       "lights-japan,Hikari,lights,japan.cfg,market = JP,",
       "seats-1,Sedia,seats,seats.cfg,always,",
@@ -118,7 +128,11 @@ test "each empty delivery is pointed out, between the unused ones and the gaps" 
 
 test "an empty file is staged, and pointed out for each row that names it" with scenarios {
   with_example(() => {
-    write_deliveries(["c,S,x,f.bin,always,a b", "b,S,x,blank.bin,always,", "a,T,x,f.bin,always,"])
+    write_source("small", "configuration,slots\ncar,x\n", [
+      "c,S,x,f.bin,always,a b",
+      "b,S,x,blank.bin,always,",
+      "a,T,x,f.bin,always,",
+    ])
     write_file("small/f.bin", "")
     write_file("small/blank.bin", "\n")
     outcome = run_command("stage small --out r1")
@@ -138,12 +152,10 @@ test "a character that can't be seen doesn't get a vehicle past an exception" wi
 
 // Gives small/ one delivery of lights for Japan and one for the rest, and a list of the markets.
 fn write_listed_markets() {
-  write_file(
-    "small/configurations.csv",
-    "configuration,market,drive,slots\nde-base,DE,left,lights\njp-base,JP,right,lights\n",
-  )
+  configurations =
+    "configuration,market,drive,slots\nde-base,DE,left,lights\njp-base,JP,right,lights\n"
   write_file("small/options.csv", "option,value\nMarket,kr\nMarket,jp\nMarket,de\n")
-  write_deliveries([
+  write_source("small", configurations, [
     `lights-world,Lumen,lights,world.cfg,"always except market in (JP, KR)",`,
     "lights-japan,Hikari,lights,japan.cfg,market = JP,",
   ])
@@ -176,14 +188,12 @@ test "a condition may name a value that only options.csv has" with scenarios {
 test "300 listed markets don't keep three built ones out of a `when`" with scenarios {
   sheet = each("options.csv", "unbuilt.csv")
   with_example(() => {
-    write_file(
-      "small/configurations.csv",
-      "configuration,market,slots\nde,DE,lights\njp,JP,lights\nus,US,lights\n",
-    )
+    configurations = "configuration,market,slots\nde,DE,lights\njp,JP,lights\nus,US,lights\n"
+    write_source("small", configurations, [
+      "lights-1,Lumen,lights,lights.cfg,always except market = JP,",
+    ])
     unbuilt = List.filled_by(297, at => "market,M{at + 1}\n").join("")
     write_file("small/{sheet}", "option,value\nmarket,DE\nmarket,JP\nmarket,US\n{unbuilt}")
-    write_deliveries(["lights-1,Lumen,lights,lights.cfg,always except market = JP,"])
-    write_file("small/lights.cfg", "lights.cfg\n")
     preview = """
       Folder set-e4fccb115dd81a24: 2 configurations
         files: lights/lights.cfg
@@ -207,9 +217,9 @@ test "a mistyped market doesn't get a vehicle past an exception" with scenarios 
   with_example(() => {
     write_listed_markets()
     write_file("small/unbuilt.csv", "option,value\nmarket,JPN\n")
-    expect_small_refused("unbuilt.csv:2: market = JPN isn't listed in options.csv")
+    expect_refused("small", ["unbuilt.csv:2: market = JPN isn't listed in options.csv"])
     append("small/configurations.csv", "jp-comfort,JPN,right,lights")
-    expect_small_refused("configurations.csv:4: market = JPN isn't listed in options.csv")
+    expect_refused("small", ["configurations.csv:4: market = JPN isn't listed in options.csv"])
   })
 }
 
@@ -219,10 +229,12 @@ fn misnamed(name: Str) -> Text {
 
 test "allowed values aren't ignored for being saved as Options.csv" with scenarios {
   with_example(() => {
-    write_file("small/configurations.csv", "configuration,market,slots\njp1,JP,x\njp2,JPN,x\n")
-    write_deliveries(["world,S,x,f.bin,always except market = JP,", "japan,S,x,f.bin,market = JP,"])
+    write_source("small", "configuration,market,slots\njp1,JP,x\njp2,JPN,x\n", [
+      "world,S,x,f.bin,always except market = JP,",
+      "japan,S,x,f.bin,market = JP,",
+    ])
     write_file("small/Options.csv", "option,value\nmarket,JP\n")
-    expect_small_refused(misnamed("Options.csv"))
+    expect_refused("small", [misnamed("Options.csv")])
   })
 }
 
@@ -242,7 +254,7 @@ test "options.csv is refused in any other case, even as a folder or beside the r
   with_example(() => {
     if has_real_one { write_file("small/options.csv", "option,value\n") }
     write_file(if is_folder { "small/{name}/f" } else { "small/{name}" }, "option,value\n")
-    expect_small_refused(misnamed(name))
+    expect_refused("small", [misnamed(name)])
   })
 }
 
@@ -265,24 +277,25 @@ test "a name that only resembles options.csv, or is in a subfolder, changes noth
 
 test "an `or` that undoes two exceptions doesn't send a file to everyone" with scenarios {
   with_example(() => {
-    write_file(
-      "small/configurations.csv",
-      "configuration,market,slots\nde,DE,x\njp,JP,x\nus,US,x\n",
-    )
-    write_deliveries(["a,S,x,f.bin,market != JP or market != US,"])
-    expect_small_refused(
-      "deliveries.csv:2: condition, at character 17: this `or` excludes nobody, so list the values in one `not in`"
-    )
+    write_source("small", "configuration,market,slots\nde,DE,x\njp,JP,x\nus,US,x\n", [
+      "a,S,x,f.bin,market != JP or market != US,",
+    ])
+    expect_refused("small", [
+      "deliveries.csv:2: condition, at character 17: this `or` excludes nobody, so list the values in one `not in`",
+    ])
   })
 }
 
 test "slots and conditions that only resemble the refused ones are accepted" with scenarios {
   with_example(() => {
-    write_file("small/configurations.csv", "configuration,market,drive,slots\n")
-    append("small/configurations.csv", "de-base,DE,left,\"engine\nlights\"")
-    append("small/configurations.csv", `jp-base,JP,right,"engine, lights"`)
-    append("small/configurations.csv", "us-base,US,left,engine lights")
-    write_deliveries([
+    configurations = """
+      configuration,market,drive,slots
+      de-base,DE,left,"engine
+      lights"
+      jp-base,JP,right,"engine, lights"
+      us-base,US,left,engine lights
+      """
+    write_source("small", configurations, [
       "engine-1,Motorix,engine,engine.hex,market != JP or drive != left,",
       `lights-world,Lumen,lights,world.cfg,"market not in (JP, US) or market != JP",`,
       "lights-japan,Hikari,lights,japan.cfg,market = JP,",
@@ -312,9 +325,9 @@ test "slots and conditions that only resemble the refused ones are accepted" wit
 test "ditto marks don't join two rows and hide their overlap" with scenarios {
   with_example(() => {
     append("small/deliveries.csv", "b,\",x,f.bin,always,a\nc,\",x,f.bin,always,a")
-    expect run_command("preview small") == refusal(
-      "deliveries.csv:3: supplier has a line break and a comma, as if a stray quote had joined two rows"
-    )
+    expect run_command("preview small") == refusal([
+      "deliveries.csv:3: supplier has a line break and a comma, as if a stray quote had joined two rows",
+    ])
   })
 }
 
@@ -324,9 +337,9 @@ test "ditto marks in slots don't lose a configuration" with scenarios {
       "small/configurations.csv",
       "configuration,market,slots\nde-base,DE,x\nfr-base,FR,\"\njp-base,JP,\"\n",
     )
-    expect_small_refused(
-      "configurations.csv:3: slots has a line break and a comma, as if a stray quote had joined two rows"
-    )
+    expect_refused("small", [
+      "configurations.csv:3: slots has a line break and a comma, as if a stray quote had joined two rows",
+    ])
   })
 }
 
@@ -335,13 +348,17 @@ test "a ditto mark doesn't get a vehicle past an exception, even if it's listed"
     write_listed_markets()
     append("small/options.csv", "market,\u{3003}")
     append("small/configurations.csv", "jp-comfort, \u{3003} ,right,lights")
-    expect_small_refused("configurations.csv:4: market is a ditto mark, so write its value out")
+    expect_refused("small", [
+      "configurations.csv:4: market is a ditto mark, so write its value out",
+    ])
 
     remove_file("small/options.csv")
     write_file("small/unbuilt.csv", "option,value\nmarket,KR\n")
     write_file("small/configurations.csv", "configuration,market,slots\njp1,JP,lights\n")
     append("small/configurations.csv", `jp2,"""",lights`)
-    expect_small_refused("configurations.csv:3: market is a ditto mark, so write its value out")
+    expect_refused("small", [
+      "configurations.csv:3: market is a ditto mark, so write its value out",
+    ])
   })
 }
 
@@ -391,13 +408,13 @@ test "a long list is shortened, unless --all is given" with scenarios {
 
 test "a missing input is an error, and not a gap" with scenarios {
   with_example(() => {
-    expect run_command("preview june") == refusal("june: no such file or folder")
+    expect run_command("preview june") == refusal(["june: no such file or folder"])
     remove_file("january/lumen/left.cfg")
     expect run_command("preview january")
-      == refusal("deliveries.csv:3: january/lumen/left.cfg: no such file or folder")
+      == refusal(["deliveries.csv:3: january/lumen/left.cfg: no such file or folder"])
     write_file("january/configurations.csv", "configuration,slots\n")
     expect run_command("preview january")
-      == refusal("configurations.csv:1: no configuration is listed")
+      == refusal(["configurations.csv:1: no configuration is listed"])
   })
 }
 
@@ -405,7 +422,7 @@ test "an optional sheet that can't be read isn't taken for a missing one" with s
   sheet = each("unbuilt.csv", "options.csv")
   with_example(() => {
     write_file("small/{sheet}", concat(["option,value\n", [u8(0xff)]]))
-    expect run_command("preview small") == refusal("small/{sheet}: it isn't UTF-8 text")
+    expect run_command("preview small") == refusal(["small/{sheet}: it isn't UTF-8 text"])
   })
 }
 
@@ -486,7 +503,7 @@ test "nothing is overwritten, and an empty release isn't staged" with scenarios 
   with_example(() => {
     write_file("r1/notes", "mine")
     expect run_command("stage january --out r1")
-      == refusal("r1 already exists, and a release is never overwritten")
+      == refusal(["r1 already exists, and a release is never overwritten"])
     expect files_in("r1") == [("notes", "mine")]
 
     write_file("january/deliveries.csv", helpers.deliveries_header)
@@ -612,10 +629,10 @@ test "a slot that a configuration gains or loses is shown" with scenarios {
 test "a last release that's missing or damaged isn't taken for an empty one" with scenarios {
   with_example(() => {
     expect run_command("stage small --last r1 --out r2")
-      == refusal("r1/release.json: no such file or folder")
+      == refusal(["r1/release.json: no such file or folder"])
     write_file("r1/release.json", `{"groups": [], "blocked": ["a", "a"]}`)
     expect run_command("stage small --last r1 --out r2")
-      == refusal("r1/release.json is damaged: a is listed twice")
+      == refusal(["r1/release.json is damaged: a is listed twice"])
     expect files_in("r2").is_empty()
   })
 }
@@ -638,18 +655,8 @@ test "a release isn't staged inside the last one" with scenarios {
   with_example(() => {
     expect run_command("stage small --out r1").exit_code == 0
     expect run_command("stage small --last r1 --out r1/r2")
-      == refusal("r1/r2 is inside the last release")
+      == refusal(["r1/r2 is inside the last release"])
   })
-}
-
-// Writes a source whose deliveries have `works_with`. Each delivered file holds its own name.
-fn write_source(folder: Str, configurations: Str, rows: [Str]) {
-  write_file("{folder}/configurations.csv", configurations)
-  write_file("{folder}/deliveries.csv", helpers.works_with_header + rows.join("\n"))
-  for row in rows {
-    file = row.split(',').list()[3]
-    write_file("{folder}/{file}", "{file}\n")
-  }
 }
 
 test "a wrong name in works_with is refused, even in a row that's unused" with scenarios {
@@ -659,14 +666,16 @@ test "a wrong name in works_with is refused, even in a row that's unused" with s
       "sw-1,Motorix,sw,sw.hex,always,,Cal-1",
       "cal-1,Motorix,cal,one.cal,always,,",
     ])
-    expect_small_refused("deliveries.csv:2: it works with Cal-1, which isn't listed")
+    expect_refused("small", ["deliveries.csv:2: it works with Cal-1, which isn't listed"])
 
     write_source("small", configurations, [
       "sw-1,Motorix,sw,sw-1.hex,always,,",
       "cal-1,Motorix,cal,one.cal,always,,",
       "sw-2,Motorix,sw,sw-2.hex,market != DE,,cal-1;sw-1",
     ])
-    expect_small_refused("deliveries.csv:4: it works with sw-1, which is for its own slot (sw)")
+    expect_refused("small", [
+      "deliveries.csv:4: it works with sw-1, which is for its own slot (sw)",
+    ])
   })
 }
 
@@ -677,9 +686,9 @@ test "a typo in a partner's slot doesn't turn works_with off" with scenarios {
       "sw-2,Motorix,sw,sw-2.hex,always,,cal-2",
       "cal-2,Motorix,Cal,cal-2.cal,always,,",
     ])
-    expect_small_refused(
-      "deliveries.csv:3: it works with cal-2, which is for a slot that no configuration needs (Cal)"
-    )
+    expect_refused("small", [
+      "deliveries.csv:3: it works with cal-2, which is for a slot that no configuration needs (Cal)",
+    ])
   })
 }
 
@@ -831,24 +840,24 @@ test "a mismatch keeps a configuration out of one release, until it's mended" wi
     us-tow,US,yes,body trailer
     """
   with_example(() => {
-    write_source("jan", configurations, [
+    write_source("matched", configurations, [
       "trailer-1,Remora,trailer,trailer-1.hex,tow,,body-1",
       "body-1,Corpo,body,body-1.hex,always,,trailer-1",
     ])
-    expect run_command("stage jan --out r1") == CommandResult {
-      stdout: trailer_january_preview,
+    expect run_command("stage matched --out r1") == CommandResult {
+      stdout: trailer_matched_preview,
       stderr: "stager: staged 2 folders in r1\n",
     }
 
-    write_source("feb", configurations, [
+    write_source("mismatched", configurations, [
       "trailer-1,Remora,trailer,trailer-1.hex,tow,,body-1",
       "trailer-2,Remora,trailer,trailer-2.hex,tow and market = US,trailer-1,body-2",
       "body-1,Corpo,body,body-1.hex,always,,trailer-1",
       "body-2,Corpo,body,body-2.hex,market = US and not tow,body-1,trailer-2",
     ])
-    expect run_command("stage feb --last r1 --out r2") == CommandResult {
+    expect run_command("stage mismatched --last r1 --out r2") == CommandResult {
       exit_code: 1,
-      stdout: trailer_february_preview,
+      stdout: trailer_mismatched_preview,
       stderr: "stager: staged 3 folders in r2\n",
     }
 
@@ -862,13 +871,14 @@ test "a mismatch keeps a configuration out of one release, until it's mended" wi
     expect Release.decode(read_file("r2/release.json") else panic("it was staged")).blocked
       == ["us-tow"]
 
-    write_source("mar", configurations, [
+    write_source("mended", configurations, [
       "trailer-1,Remora,trailer,trailer-1.hex,tow,,body-1",
       "trailer-2,Remora,trailer,trailer-2.hex,tow and market = US,trailer-1,body-2",
       "body-1,Corpo,body,body-1.hex,always,,trailer-1",
       "body-2,Corpo,body,body-2.hex,market = US,body-1,trailer-2",
     ])
-    expect run_command("preview mar --last r2") == CommandResult { stdout: trailer_march_preview }
+    expect run_command("preview mended --last r2")
+      == CommandResult { stdout: trailer_mended_preview }
   })
 }
 
@@ -894,16 +904,16 @@ test "a long list of what a delivery works with is shortened too" with scenarios
       "a,S,x,f,always,,v9 v8 v7 v6 v5 v4 v3 v2 v1",
       "b,S,y,f,always,,",
     ])
-    for n in 1..=9 { append("s/deliveries.csv", "\nv{n},S,y,f,not always,,") }
+    for n in 1..=9 { append("s/deliveries.csv", "v{n},S,y,f,not always,,") }
     first = "works with: v1 (S), v2 (S), v3 (S), v4 (S), v5 (S), v6 (S), v7 (S), v8 (S)"
     expect run_command("preview s").stdout.contains("{first} and 1 more (see --all)\n")
     expect run_command("preview s --all").stdout.contains("{first}, v9 (S)\n")
   })
 }
 
-// Writes the sources jan/ and feb/. In February, America gets a new engine file, and Japan has a
-// gap.
-fn write_two_months() {
+// Writes the sources first/ and second/. In the second, America gets a new engine file, and Japan
+// has a gap.
+fn write_first_and_second() {
   configurations = """
     configuration,market,drive,heated_seats,slots
     de-base,DE,left,no,engine lights
@@ -911,13 +921,13 @@ fn write_two_months() {
     de-comfort,DE,left,yes,engine lights seats
     jp-comfort,JP,right,yes,engine lights seats
     """
-  write_source("jan", configurations, [
+  write_source("first", configurations, [
     "engine-1,Motorix,engine,motorix/engine-1.hex,always,,",
     "lights-left,Lumen,lights,lumen/left.cfg,drive = left,,",
     "lights-right,Lumen,lights,lumen/right.cfg,drive = right,,",
     "seats-1,Sedia,seats,sedia/heat.cfg,heated_seats,,",
   ])
-  write_source("feb", configurations, [
+  write_source("second", configurations, [
     "engine-1,Motorix,engine,motorix/engine-1.hex,always,,",
     "lights-left,Lumen,lights,lumen/left.cfg,drive = left,,",
     "lights-right,Lumen,lights,lumen/right.cfg,drive = right,,",
@@ -928,10 +938,10 @@ fn write_two_months() {
 
 test "--flat previews and stages each file directly in its set's folder" with scenarios {
   with_example(() => {
-    write_two_months()
-    expect run_command("preview jan --flat") == CommandResult { stdout: flat_january_preview }
-    expect run_command("stage jan --flat --out r1")
-      == CommandResult { stdout: flat_january_preview, stderr: "stager: staged 3 folders in r1\n" }
+    write_first_and_second()
+    expect run_command("preview first --flat") == CommandResult { stdout: flat_first_preview }
+    expect run_command("stage first --flat --out r1")
+      == CommandResult { stdout: flat_first_preview, stderr: "stager: staged 3 folders in r1\n" }
 
     expect files_in("r1/set-cc81241faae69df3") == [
       ("engine-1.hex", "motorix/engine-1.hex\n"),
@@ -939,28 +949,28 @@ test "--flat previews and stages each file directly in its set's folder" with sc
       ("right.cfg", "lumen/right.cfg\n"),
     ]
     expect files_in("r1").size == 10
-    expect run_command("stage feb --flat --out r1")
-      == refusal("r1 already exists, and a release is never overwritten")
+    expect run_command("stage second --flat --out r1")
+      == refusal(["r1 already exists, and a release is never overwritten"])
   })
 }
 
 test "a flat release can be the last one, for a run with either layout" with scenarios {
   with_example(() => {
-    write_two_months()
-    expect run_command("stage jan --flat --out r1").exit_code == 0
-    outcome = run_command("preview jan --last r1")
+    write_first_and_second()
+    expect run_command("stage first --flat --out r1").exit_code == 0
+    outcome = run_command("preview first --last r1")
     expect outcome.exit_code == 0
     expect outcome.stdout
-      == flat_january_preview
+      == flat_first_preview
         .replace("engine-1.hex, ", "engine/engine-1.hex, lights/")
         .replace("heat.cfg", "seats/heat.cfg")
         .replace(
           "No --last release was given, so nothing was compared.",
           "Since the last release: 0 changed, 4 unchanged.",
         )
-    expect run_command("stage feb --last r1 --out r2 --flat") == CommandResult {
+    expect run_command("stage second --last r1 --out r2 --flat") == CommandResult {
       exit_code: 1,
-      stdout: flat_february_preview,
+      stdout: flat_second_preview,
       stderr: "stager: staged 3 folders in r2\n",
     }
   })
@@ -1003,43 +1013,28 @@ test "--flat keeps the files in their slots' order, and isn't a change" with sce
   })
 }
 
-fn clash(slots: Str, name: Str, configuration: Str) -> Text {
-  "stager: --flat needs different file names, but {slots} both get {name} in {configuration}\n"
-}
+fn clash(details: Str) -> Text { "--flat needs different file names, but {details}" }
 
 test "--flat refuses two files of one name in a set, whatever their bytes" with scenarios {
   other = each("lumen/app.hex", "motorix/app.hex")
-  command = each("preview s --flat", "stage s --flat --out r1")
   with_example(() => {
     write_source("s", "configuration,slots\nbase,engine\nlit,engine lights\n", [
       "engine-1,Motorix,engine,motorix/app.hex,always,,",
       "lights-1,Lumen,lights,{other},always,,",
     ])
-    expect run_command(command)
-      == CommandResult { exit_code: 2, stderr: clash("engine and lights", "app.hex", "lit") }
-    expect files_in("r1").is_empty()
+    expect_refused("s --flat", [clash("engine and lights both get app.hex in lit")])
     expect run_command("stage s --out r1").exit_code == 0
   })
 }
 
-fn near_clash(first: Str, second: Str, configuration: Str) -> Text {
-  "stager: --flat needs different file names, but {first} and {second} in {configuration}\n"
-}
-
 test "--flat refuses two names that a station's disk would take for one" with scenarios {
   (name, other) = each(("App.hex", "app.hex"), ("\u{e9}.hex", "e\u{301}.hex"))
-  command = each("preview s --flat", "stage s --flat --out r1")
   with_example(() => {
     write_source("s", "configuration,market,slots\nde,DE,engine lights\n", [
       "engine-1,Motorix,engine,motorix/{name},always,,",
       "lights-1,Lumen,lights,lumen/{other},always,,",
     ])
-    expect run_command(command) == CommandResult {
-      exit_code: 2,
-      stderr: near_clash("engine gets {name}", "lights gets {other}", "de"),
-    }
-
-    expect files_in("r1").is_empty()
+    expect_refused("s --flat", [clash("engine gets {name} and lights gets {other} in de")])
     expect run_command("stage s --out r1").exit_code == 0
   })
 }
@@ -1090,10 +1085,11 @@ test "one run reports every clash, and each just once" with scenarios {
       "d,S,d,d/g,always,,",
       "e,S,e,e/f,always,,",
     ])
-    expect run_command("preview s --flat").stderr
-      == clash("a and c", "f", "one")
-        + clash("b and d", "g", "three")
-        + clash("a and e", "f", "three")
+    expect_refused("s --flat", [
+      clash("a and c both get f in one"),
+      clash("b and d both get g in three"),
+      clash("a and e both get f in three"),
+    ])
   })
 }
 
@@ -1128,7 +1124,7 @@ fn stage_model(
   mistakes = model.mistakes(cars, offers)
   if not mistakes.is_empty() {
     write_model(cars, offers)
-    expect run_command("stage model --out {out} {options}") == refusal(mistakes.join("\nstager: "))
+    expect run_command("stage model --out {out} {options}") == refusal(mistakes)
     expect files_in(out).is_empty()
   }
 
