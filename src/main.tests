@@ -1,15 +1,15 @@
-// These tests run the real main on a simulated machine.
-import csv
+// Only this file can name main, so it runs it for the tests in end_to_end/.
 import sim
 import unicode
 import server/scenarios { CommandResult, read_file, remove_file, run_command, write_file }
-import ./conditions
-import ./fleet { Fleet }
 import ./helpers
 import ./model
+import ./end_to_end/machine {
+  append, expect_refused, files_in, january_preview, only_group, refusal, with_example,
+  write_source,
+}
+import ./end_to_end/paragraphs { paragraphs_of }
 
-const example = embed "../example/"
-const january_preview: Str = embed "../test/january.out"
 const february_preview: Str = embed "../test/february.out"
 const trailer_matched_preview: Str = embed "../test/trailer-matched.out"
 const trailer_mismatched_preview: Str = embed "../test/trailer-mismatched.out"
@@ -17,44 +17,8 @@ const trailer_mended_preview: Str = embed "../test/trailer-mended.out"
 const flat_first_preview: Str = embed "../test/flat-first.out"
 const flat_second_preview: Str = embed "../test/flat-second.out"
 
-// The machine starts with the example's folders, and with small/, which has just one delivery.
-fn with_example(scene: fn()) {
-  scenarios.run(main, autostart: false, files: example, () => {
-    write_source("small", "configuration,slots\ncar,x\n", ["a,S,x,f.bin,always,"])
-    write_file("small/f.bin", "old")
-    scene()
-  })
-}
-
-fn append(path: Str, row: Str) {
-  text = read_file(path) else panic("the example has this file")
-  write_file(path, "{text}{row}\n")
-}
-
-// Writes both sheets and the delivered files, each of which holds its own path. deliveries.csv has
-// a `works_with` column if the rows have a cell for it.
-fn write_source(folder: Str, configurations: Str, deliveries: [Str]) {
-  text = deliveries.join("\n") + "\n"
-  rows = csv.rows(text, ',')
-  has_works_with = rows.any(cells => cells.size == 7)
-  header = if has_works_with { helpers.works_with_header } else { helpers.deliveries_header }
-  write_file("{folder}/configurations.csv", configurations)
-  write_file("{folder}/deliveries.csv", header + text)
-  for cells in rows {
-    path = cells[3].trim()
-    write_file("{folder}/{path}", "{path}\n")
-  }
-}
-
-fn refusal(messages: [Text]) -> CommandResult {
-  CommandResult { exit_code: 2, stderr: messages.map(message => "stager: {message}\n").join("") }
-}
-
-// Both commands have to refuse these arguments with just these messages, and stage nothing in r1/.
-fn expect_refused(arguments: Str, messages: [Text]) {
-  expect run_command("preview {arguments}") == refusal(messages)
-  expect run_command("stage {arguments} --out r1") == refusal(messages)
-  expect files_in("r1").is_empty()
+pub fn with_files(files: [(Str, [u8])], scene: fn()) {
+  scenarios.run(main, autostart: false, files: files, scene)
 }
 
 test "a preview shows the folders, the gaps and the overlaps" with scenarios {
@@ -434,24 +398,6 @@ test "a delivery has to be a file inside the source folder" with scenarios {
     outcome = run_command("preview january")
     expect outcome.exit_code == 2 and outcome.stderr.starts_with("stager: deliveries.csv:8: ")
   })
-}
-
-// Returns the files below a folder, sorted by their paths inside it.
-fn files_in(folder: Str) -> List<(Text, Text)> {
-  var found = List<(Text, Text)>()
-  for path, contents in scenarios.main_host().edit_disk(disk => copy disk.files) {
-    if path.strip_prefix("{folder}/") is some(inside) {
-      found.push((inside, contents.utf8_lossy()))
-    }
-  }
-
-  found.sorted()
-}
-
-fn only_group(out: Str) -> releases.Group {
-  groups = Release.decode(read_file("{out}/release.json") else panic("it was staged")).groups
-  expect groups.size == 1
-  groups[0]
 }
 
 test "staging previews, and then writes a folder for each group and none for the blocked"
@@ -1106,204 +1052,5 @@ test "a name only clashes with the same name in a set that's staged" with scenar
     folders = paragraphs_of(outcome.stdout)[..2].map(each => "{each.title.trim_prefix("Folder ")}")
     expect files_in("r1/{folders[0]}") == [("f", "x/f\n"), ("g", "z/g\n")]
     expect files_in("r1/{folders[1]}") == [("f", "y/f\n")]
-  })
-}
-
-fn write_model(cars: Map<Text, model.Car>, offers: [model.Offer]) {
-  for (path, contents) in model.source(cars, offers) { write_file("model/{path}", contents) }
-}
-
-// Stages the model's source in `out`, checks the exit code and the folders, and returns the
-// preview. A source with mistakes has to be refused first, and is then mended.
-fn stage_model(
-  cars: Map<Text, model.Car>,
-  offers: [model.Offer],
-  out: Str,
-  options: Str = "",
-) -> Text {
-  mistakes = model.mistakes(cars, offers)
-  if not mistakes.is_empty() {
-    write_model(cars, offers)
-    expect run_command("stage model --out {out} {options}") == refusal(mistakes)
-    expect files_in(out).is_empty()
-  }
-
-  write_model(cars, model.mended(cars, offers))
-  expected = cars.map((_, car) => model.folder(car, offers))
-  blocked = expected.count(files => files is none)
-  outcome = run_command("stage model --out {out} {options}")
-  expect outcome.exit_code == if blocked == 0 { 0 } else if blocked < cars.size { 1 } else { 2 }
-
-  index = (read_file("{out}/index.csv") else "").lines().map(line => "{line}")
-  folders = cars.map((name, _) => index.filter_map(line => "{try line.strip_prefix("{name},")}"))
-  for at, files in expected {
-    expect folders[at].size <= 1
-    expect folders[at].first().map(folder => files_in("{out}/{folder}")) == files
-    for other in 0..at {
-      expect (folders[at] == folders[other]) == (files == expected[other])
-    }
-  }
-
-  outcome.stdout
-}
-
-test "what's staged matches the model" (cars: model.Cars, offers: model.Offers) with scenarios {
-  var named = Map<Text, model.Car>()
-  for at, car in cars { named["c{at}"] = car }
-  scenarios.run(main, autostart: false, () => { _ = stage_model(named, offers, "r") })
-}
-
-// A paragraph of a preview that lists configurations. `details` has its indented lines by label.
-data Paragraph { title: Text, names: List<Text>, details: Map<Text, Text> }
-
-// Returns the lines that name deliveries.
-fn Paragraph.deliveries(self) -> List<Text> {
-  labels = ["deliveries", "delivery", "works with", "would get"]
-  labels.filter_map(label => "{label}: {try @details.get(label)}")
-}
-
-fn paragraphs_of(preview: Str) -> List<Paragraph> {
-  var paragraphs = List<Paragraph>()
-  for text in preview.split_text("\n\n") {
-    lines = text.lines().map(line => line.trim().cut_text(": "))
-    details = Map.of(lines[1..], ((label, value)) => ("{label}", "{value else ""}"))
-    listed = details.get("configurations") else continue
-    names = listed.split_text(", ").map(name => "{name}").sorted()
-    (title, extent) = lines[0]
-    expect extent is some(count) and count.starts_with("{names.size} configuration")
-    paragraphs.push(Paragraph { title, names, details })
-  }
-
-  paragraphs
-}
-
-fn expect_folders(shown: [Paragraph], out: Str) {
-  var rows = List<Text>()
-  for paragraph in shown {
-    folder = paragraph.title.trim_prefix("Folder ")
-    expect paragraph.details["files"] == files_in("{out}/{folder}").map(file => file.0).join(", ")
-    for name in paragraph.names { rows.push("{name},{folder}") }
-  }
-
-  index = read_file("{out}/index.csv") else "configuration,folder\n"
-  expect rows.sorted().join("\n") == index.lines()[1..].sorted().join("\n")
-}
-
-fn expect_findings(shown: [Paragraph], expected: Map<model.Finding, List<Text>>, cars: Fleet) {
-  expect shown.map(paragraph => paragraph.title).sorted()
-    == expected.map((finding, _) => finding.title).sorted()
-  for finding, names in expected {
-    matching = shown.filter(
-      paragraph => paragraph.title == finding.title and paragraph.deliveries() == finding.deliveries
-    )
-    expect matching.map(paragraph => paragraph.names) == [names]
-    if matching[0].details.get("when") is some(text) {
-      condition = conditions.parse(text, cars)
-      picked =
-        cars.configurations.filter(car => finding.among.has(car.name) and condition.holds(car))
-      expect picked.map(car => car.name).sorted() == names
-    }
-  }
-}
-
-test "a preview shows the staged folders, and just the model's changes, gaps and overlaps" (
-  last: model.Month,
-  next: model.Month,
-) with scenarios {
-  scenarios.run(main, autostart: false, () => {
-    _ = stage_model(last.cars(), last.offers(), "r1")
-    if files_in("r1").is_empty() { return }  // Every car was blocked, so there's no last release.
-    preview = stage_model(next.cars(), next.offers(), "r2", "--last r1")
-    expect run_command("preview model --last r1").stdout == preview
-
-    shown = paragraphs_of(preview)
-    expect_folders(shown.filter(paragraph => paragraph.details.has("files")), "r2")
-    expect_findings(
-      shown.filter(paragraph => not paragraph.details.has("files")),
-      model.findings(last, next),
-      Fleet.parse(model.configurations_sheet(next.cars())),
-    )
-
-    expect preview.ends_with(model.summary_of_changes(last, next))
-  })
-}
-
-test "a preview shows just the model's mismatches, last and in the sheet's order" (
-  fussy: model.FussyMonth,
-) with scenarios {
-  (cars, offers) = (fussy.month.cars(), fussy.offers())
-  scenarios.run(main, autostart: false, () => {
-    shown = paragraphs_of(stage_model(cars, offers, "r"))
-    expect_findings(
-      shown.filter(paragraph => not paragraph.details.has("files")),
-      model.obstacles(cars, offers),
-      Fleet.parse(model.configurations_sheet(cars)),
-    )
-
-    first = shown.find_where(paragraph => paragraph.title.starts_with("Mismatch")) else return
-    pairs = shown[first..].map(
-      paragraph => (paragraph.details["delivery"], paragraph.details["would get"])
-    )
-    expect pairs.is_sorted()
-  })
-}
-
-test "works_with only takes rows out of the index, and folders out of the release" (
-  fussy: model.FussyMonth,
-) with scenarios {
-  (cars, offers) = (fussy.month.cars(), fussy.offers())
-  scenarios.run(main, autostart: false, () => {
-    _ = stage_model(cars, offers, "with")
-    _ = stage_model(
-      cars,
-      offers.map(offer => model.Offer { ..offer, works_with: [false; 9] }),
-      "without",
-    )
-    index = read_file("with/index.csv") else return
-    full_index = read_file("without/index.csv") else panic("it wasn't staged")
-    for row in index.lines()[1..] {
-      folder = row.cut(',').1 else panic("a row has two cells")
-      expect full_index.lines().has(row)
-      expect files_in("with/{folder}") == files_in("without/{folder}")
-    }
-  })
-}
-
-fn without_files_lines(preview: Str) -> Text {
-  preview.lines().filter(line => not line.starts_with("  files: ")).join("\n")
-}
-
-test "--flat changes just the files' paths, as in the model, unless a set repeats a name" (
-  month: model.Month,
-) with scenarios {
-  (cars, offers) = (month.cars(), month.offers())
-  scenarios.run(main, autostart: false, () => {
-    _ = stage_model(cars, offers, "nested")
-    if files_in("nested").is_empty() { return }  // Every car was blocked.
-    nested = run_command("preview model --last nested")
-    flat = run_command("stage model --flat --last nested --out flat")
-    preview = run_command("preview model --flat --last nested")
-    expect preview.stdout == flat.stdout and preview.exit_code == flat.exit_code
-
-    sets = cars.filter_map((_, car) => model.flat_folder(car, offers))
-    if sets.any(files => Set.of(files.map(file => file.0.lower_ascii())).size < files.size) {
-      expect flat.exit_code == 2 and flat.stdout == "" and files_in("flat").is_empty()
-      return
-    }
-
-    expect flat.exit_code == nested.exit_code
-    expect without_files_lines(flat.stdout) == without_files_lines(nested.stdout)
-    expect run_command("preview model --last flat") == nested
-    for list in ["index.csv", "release.json"] {
-      expect read_file("flat/{list}") == read_file("nested/{list}")
-    }
-
-    expect files_in("flat").size == files_in("nested").size
-    for shown in paragraphs_of(flat.stdout) {
-      listed = shown.details.get("files") else continue
-      files = model.flat_folder(cars[shown.names[0]], offers) else panic("it's ready")
-      expect listed == files.map(file => file.0).join(", ")
-      expect files_in("flat/{shown.title.trim_prefix("Folder ")}") == files.sorted()
-    }
   })
 }
