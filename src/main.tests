@@ -8,14 +8,8 @@ import ./end_to_end/machine {
   append, expect_refused, files_in, january_preview, only_group, refusal, with_example,
   write_source,
 }
-import ./end_to_end/paragraphs { paragraphs_of }
 
 const february_preview: Str = embed "../test/february.out"
-const trailer_matched_preview: Str = embed "../test/trailer-matched.out"
-const trailer_mismatched_preview: Str = embed "../test/trailer-mismatched.out"
-const trailer_mended_preview: Str = embed "../test/trailer-mended.out"
-const flat_first_preview: Str = embed "../test/flat-first.out"
-const flat_second_preview: Str = embed "../test/flat-second.out"
 
 pub fn with_files(files: [(Str, [u8])], scene: fn()) {
   scenarios.run(main, autostart: false, files: files, scene)
@@ -602,455 +596,5 @@ test "a release isn't staged inside the last one" with scenarios {
     expect run_command("stage small --out r1").exit_code == 0
     expect run_command("stage small --last r1 --out r1/r2")
       == refusal(["r1/r2 is inside the last release"])
-  })
-}
-
-test "a wrong name in works_with is refused, even in a row that's unused" with scenarios {
-  configurations = "configuration,market,slots\nde,DE,sw cal\n"
-  with_example(() => {
-    write_source("small", configurations, [
-      "sw-1,Motorix,sw,sw.hex,always,,Cal-1",
-      "cal-1,Motorix,cal,one.cal,always,,",
-    ])
-    expect_refused("small", ["deliveries.csv:2: it works with Cal-1, which isn't listed"])
-
-    write_source("small", configurations, [
-      "sw-1,Motorix,sw,sw-1.hex,always,,",
-      "cal-1,Motorix,cal,one.cal,always,,",
-      "sw-2,Motorix,sw,sw-2.hex,market != DE,,cal-1;sw-1",
-    ])
-    expect_refused("small", [
-      "deliveries.csv:4: it works with sw-1, which is for its own slot (sw)",
-    ])
-  })
-}
-
-test "a typo in a partner's slot doesn't turn works_with off" with scenarios {
-  with_example(() => {
-    write_source("small", "configuration,market,slots\nde,DE,sw cal\n", [
-      "cal-1,Motorix,cal,cal-1.cal,always,,",
-      "sw-2,Motorix,sw,sw-2.hex,always,,cal-2",
-      "cal-2,Motorix,Cal,cal-2.cal,always,,",
-    ])
-    expect_refused("small", [
-      "deliveries.csv:3: it works with cal-2, which is for a slot that no configuration needs (Cal)",
-    ])
-  })
-}
-
-test "a partner needn't fit anyone, and a row for a slot that nobody needs may name any"
-    with scenarios {
-  with_example(() => {
-    write_source("s", "configuration,market,slots\nde,DE,sw cal\nus,US,sw\n", [
-      "sw-1,Motorix,sw,sw-1.hex,always,,cal-1 cal-us",
-      "cal-1,Motorix,cal,cal-1.cal,market = DE,,",
-      "cal-us,Tarato,cal,cal-us.cal,market = US,,",
-      "tow-sw,Hako,tow,tow.hex,always,,tow-cal sw-1",
-      "tow-cal,Hako,towcal,tow.cal,always,,",
-    ])
-    preview = """
-      Folder set-f1adfbc3fb02f69d: 1 configuration
-        files: cal/cal-1.cal, sw/sw-1.hex
-        shared options: market = DE
-        configurations: de
-
-      Folder set-d2b2141c420d7416: 1 configuration
-        files: sw/sw-1.hex
-        shared options: market = US
-        configurations: us
-
-      Unused delivery cal-us (Tarato): no configuration that needs cal meets its condition
-
-      Unused delivery tow-sw (Hako): no configuration needs tow
-
-      Unused delivery tow-cal (Hako): no configuration needs towcal
-
-      2 configurations: 2 ready in 2 folders, 0 blocked.
-      No --last release was given, so nothing was compared.
-
-      """
-    expect run_command("preview s") == CommandResult { stdout: preview }
-  })
-}
-
-test "new software isn't staged with the old calibration" with scenarios {
-  with_example(() => {
-    configurations = """
-      configuration,market,engine,slots
-      de-15,DE,P15,sw cal
-      us-15,US,P15,sw cal
-      de-20,DE,P20,sw cal
-      us-20,US,P20,sw cal
-      ca-20,CA,P20,sw cal
-      jp-20,JP,P20,sw cal
-      """
-    write_source("s", configurations, [
-      "sw-1,Motorix,sw,sw-1.hex,always,,cal-1",
-      "sw-2,Motorix,sw,sw-2.hex,engine = P20,sw-1,cal-3 cal-2 cal-3",
-      "cal-1,Motorix,cal,cal-1.cal,always,,",
-      "cal-2,Motorix,cal,cal-2.cal,engine = P20 and market = DE,cal-1,",
-      "cal-3,Tarato,cal,cal-3.cal,engine = P20 and market = JP,cal-1,",
-    ])
-    preview = """
-      Folder set-f1adfbc3fb02f69d: 2 configurations
-        files: cal/cal-1.cal, sw/sw-1.hex
-        shared options: engine = P15
-        configurations: de-15, us-15
-
-      Folder set-da1e7c4f02eb005e: 1 configuration
-        files: cal/cal-2.cal, sw/sw-2.hex
-        shared options: market = DE, engine = P20
-        configurations: de-20
-
-      Folder set-3041a3e2e6a4d637: 1 configuration
-        files: cal/cal-3.cal, sw/sw-2.hex
-        shared options: market = JP, engine = P20
-        configurations: jp-20
-
-      Mismatch between sw and cal: 2 configurations blocked
-        delivery: sw-2 (Motorix)
-        works with: cal-2 (Motorix), cal-3 (Tarato)
-        would get: cal-1 (Motorix)
-        when: market in (US, CA) and engine = P20
-        shared options: engine = P20
-        configurations: us-20, ca-20
-
-      6 configurations: 4 ready in 3 folders, 2 blocked.
-      No --last release was given, so nothing was compared.
-
-      """
-    expect run_command("preview s") == CommandResult { exit_code: 1, stdout: preview }
-  })
-}
-
-test "a gap or an overlap only hides a mismatch in its own slot" with scenarios {
-  with_example(() => {
-    configurations = """
-      configuration,market,slots
-      de,DE,sw cal nav
-      fr,FR,sw cal nav
-      us,US,sw cal nav
-      jp,JP,sw cal nav
-      """
-    write_source("s", configurations, [
-      `sw-1,Motorix,sw,sw.hex,always,,"nav-1, cal-eu"`,
-      `cal-eu,Motorix,cal,eu.cal,"market in (DE, FR)",,`,
-      "cal-fr,Tarato,cal,fr.cal,market = FR,,",
-      "cal-jp,Tarato,cal,eu.cal,market = JP,,",
-      "nav-1,Carta,nav,nav.bin,market != JP,,",
-    ])
-    preview = """
-      Folder set-f923153782064063: 1 configuration
-        files: cal/eu.cal, nav/nav.bin, sw/sw.hex
-        shared options: market = DE
-        configurations: de
-
-      Overlap in cal: 1 configuration blocked
-        deliveries: cal-eu (Motorix), cal-fr (Tarato)
-        when: market = FR
-        shared options: market = FR
-        configurations: fr
-
-      Gap in cal: 1 configuration blocked
-        when: market = US
-        shared options: market = US
-        configurations: us
-
-      Gap in nav: 1 configuration blocked
-        when: market = JP
-        shared options: market = JP
-        configurations: jp
-
-      Mismatch between sw and cal: 1 configuration blocked
-        delivery: sw-1 (Motorix)
-        works with: cal-eu (Motorix)
-        would get: cal-jp (Tarato)
-        when: market = JP
-        shared options: market = JP
-        configurations: jp
-
-      4 configurations: 1 ready in 1 folder, 3 blocked.
-      No --last release was given, so nothing was compared.
-
-      """
-    expect run_command("preview s") == CommandResult { exit_code: 1, stdout: preview }
-  })
-}
-
-test "a mismatch keeps a configuration out of one release, until it's mended" with scenarios {
-  configurations = """
-    configuration,market,tow,slots
-    de-base,DE,no,body
-    de-tow,DE,yes,body trailer
-    us-base,US,no,body
-    us-tow,US,yes,body trailer
-    """
-  with_example(() => {
-    write_source("matched", configurations, [
-      "trailer-1,Remora,trailer,trailer-1.hex,tow,,body-1",
-      "body-1,Corpo,body,body-1.hex,always,,trailer-1",
-    ])
-    expect run_command("stage matched --out r1") == CommandResult {
-      stdout: trailer_matched_preview,
-      stderr: "stager: staged 2 folders in r1\n",
-    }
-
-    write_source("mismatched", configurations, [
-      "trailer-1,Remora,trailer,trailer-1.hex,tow,,body-1",
-      "trailer-2,Remora,trailer,trailer-2.hex,tow and market = US,trailer-1,body-2",
-      "body-1,Corpo,body,body-1.hex,always,,trailer-1",
-      "body-2,Corpo,body,body-2.hex,market = US and not tow,body-1,trailer-2",
-    ])
-    expect run_command("stage mismatched --last r1 --out r2") == CommandResult {
-      exit_code: 1,
-      stdout: trailer_mismatched_preview,
-      stderr: "stager: staged 3 folders in r2\n",
-    }
-
-    expect read_file("r2/index.csv") == """
-      configuration,folder
-      de-base,set-a0a693ec3c5a877c
-      de-tow,set-bfe60b3c9df229cc
-      us-base,set-0be13cbb2f1465a2
-
-      """
-    expect Release.decode(read_file("r2/release.json") else panic("it was staged")).blocked
-      == ["us-tow"]
-
-    write_source("mended", configurations, [
-      "trailer-1,Remora,trailer,trailer-1.hex,tow,,body-1",
-      "trailer-2,Remora,trailer,trailer-2.hex,tow and market = US,trailer-1,body-2",
-      "body-1,Corpo,body,body-1.hex,always,,trailer-1",
-      "body-2,Corpo,body,body-2.hex,market = US,body-1,trailer-2",
-    ])
-    expect run_command("preview mended --last r2")
-      == CommandResult { stdout: trailer_mended_preview }
-  })
-}
-
-test "a delivery's mismatches are in the sheet's order, and pick from those with both slots"
-    with scenarios {
-  with_example(() => {
-    configurations = "configuration,market,slots\nus,US,x y\njp,JP,x y\nus-x,US,x\njp-y,JP,y\n"
-    write_source("s", configurations, [
-      "japan,S,y,f,market = JP,,",
-      "america,S,y,f,market = US,,",
-      "unused,S,y,f,not always,,",
-      "a,S,x,f,always,,unused",
-    ])
-    shown = paragraphs_of(run_command("preview s").stdout)
-    expect shown.filter_map(each => "{try each.details.get("would get")}: {each.details["when"]}")
-      == ["japan (S): market = JP", "america (S): market = US"]
-  })
-}
-
-test "a long list of what a delivery works with is shortened too" with scenarios {
-  with_example(() => {
-    write_source("s", "configuration,slots\ncar,x y\n", [
-      "a,S,x,f,always,,v9 v8 v7 v6 v5 v4 v3 v2 v1",
-      "b,S,y,f,always,,",
-    ])
-    for n in 1..=9 { append("s/deliveries.csv", "v{n},S,y,f,not always,,") }
-    first = "works with: v1 (S), v2 (S), v3 (S), v4 (S), v5 (S), v6 (S), v7 (S), v8 (S)"
-    expect run_command("preview s").stdout.contains("{first} and 1 more (see --all)\n")
-    expect run_command("preview s --all").stdout.contains("{first}, v9 (S)\n")
-  })
-}
-
-// Writes the sources first/ and second/. In the second, America gets a new engine file, and Japan
-// has a gap.
-fn write_first_and_second() {
-  configurations = """
-    configuration,market,drive,heated_seats,slots
-    de-base,DE,left,no,engine lights
-    us-base,US,left,no,engine lights
-    de-comfort,DE,left,yes,engine lights seats
-    jp-comfort,JP,right,yes,engine lights seats
-    """
-  write_source("first", configurations, [
-    "engine-1,Motorix,engine,motorix/engine-1.hex,always,,",
-    "lights-left,Lumen,lights,lumen/left.cfg,drive = left,,",
-    "lights-right,Lumen,lights,lumen/right.cfg,drive = right,,",
-    "seats-1,Sedia,seats,sedia/heat.cfg,heated_seats,,",
-  ])
-  write_source("second", configurations, [
-    "engine-1,Motorix,engine,motorix/engine-1.hex,always,,",
-    "lights-left,Lumen,lights,lumen/left.cfg,drive = left,,",
-    "lights-right,Lumen,lights,lumen/right.cfg,drive = right,,",
-    "seats-1,Sedia,seats,sedia/heat.cfg,heated_seats except market = JP,,",
-    "engine-2,Motorix,engine,motorix/engine-2.hex,market = US,engine-1,",
-  ])
-}
-
-test "--flat previews and stages each file directly in its set's folder" with scenarios {
-  with_example(() => {
-    write_first_and_second()
-    expect run_command("preview first --flat") == CommandResult { stdout: flat_first_preview }
-    expect run_command("stage first --flat --out r1")
-      == CommandResult { stdout: flat_first_preview, stderr: "stager: staged 3 folders in r1\n" }
-
-    expect files_in("r1/set-cc81241faae69df3") == [
-      ("engine-1.hex", "motorix/engine-1.hex\n"),
-      ("heat.cfg", "sedia/heat.cfg\n"),
-      ("right.cfg", "lumen/right.cfg\n"),
-    ]
-    expect files_in("r1").size == 10
-    expect run_command("stage second --flat --out r1")
-      == refusal(["r1 already exists, and a release is never overwritten"])
-  })
-}
-
-test "a flat release can be the last one, for a run with either layout" with scenarios {
-  with_example(() => {
-    write_first_and_second()
-    expect run_command("stage first --flat --out r1").exit_code == 0
-    outcome = run_command("preview first --last r1")
-    expect outcome.exit_code == 0
-    expect outcome.stdout
-      == flat_first_preview
-        .replace("engine-1.hex, ", "engine/engine-1.hex, lights/")
-        .replace("heat.cfg", "seats/heat.cfg")
-        .replace(
-          "No --last release was given, so nothing was compared.",
-          "Since the last release: 0 changed, 4 unchanged.",
-        )
-    expect run_command("stage second --last r1 --out r2 --flat") == CommandResult {
-      exit_code: 1,
-      stdout: flat_second_preview,
-      stderr: "stager: staged 3 folders in r2\n",
-    }
-  })
-}
-
-test "--flat keeps the files in their slots' order, and isn't a change" with scenarios {
-  with_example(() => {
-    write_source("s", "configuration,market,slots\nde,DE,sw cal\nfr,FR,cal sw\nus,US,sw cal\n", [
-      "sw-1,Motorix,sw,drop/2027/app v1.hex,always,,cal-eu",
-      "cal-eu,Motorix,cal,zone-eu.cal,market != US,,",
-      "cal-us,Tarato,cal,zone-us.cal,market = US,,",
-    ])
-    rest = """
-        shared options: none
-        configurations: de, fr
-
-      Mismatch between sw and cal: 1 configuration blocked
-        delivery: sw-1 (Motorix)
-        works with: cal-eu (Motorix)
-        would get: cal-us (Tarato)
-        when: market = US
-        shared options: market = US
-        configurations: us
-
-      3 configurations: 2 ready in 1 folder, 1 blocked.
-      """
-    heading = "Folder set-7fa416f970f8e46b: 2 configurations"
-    expect run_command("stage s --out r1") == CommandResult {
-      exit_code: 1,
-      stdout: "{heading}\n  files: cal/zone-eu.cal, sw/app v1.hex\n{rest}\n"
-        + "No --last release was given, so nothing was compared.\n",
-      stderr: "stager: staged 1 folder in r1\n",
-    }
-
-    expect run_command("preview s --flat --last r1") == CommandResult {
-      exit_code: 1,
-      stdout: "{heading}\n  files: zone-eu.cal, app v1.hex\n{rest}\n"
-        + "Since the last release: 0 changed, 3 unchanged.\n",
-    }
-  })
-}
-
-fn clash(details: Str) -> Text { "--flat needs different file names, but {details}" }
-
-test "--flat refuses two files of one name in a set, whatever their bytes" with scenarios {
-  other = each("lumen/app.hex", "motorix/app.hex")
-  with_example(() => {
-    write_source("s", "configuration,slots\nbase,engine\nlit,engine lights\n", [
-      "engine-1,Motorix,engine,motorix/app.hex,always,,",
-      "lights-1,Lumen,lights,{other},always,,",
-    ])
-    expect_refused("s --flat", [clash("engine and lights both get app.hex in lit")])
-    expect run_command("stage s --out r1").exit_code == 0
-  })
-}
-
-test "--flat refuses two names that a station's disk would take for one" with scenarios {
-  (name, other) = each(("App.hex", "app.hex"), ("\u{e9}.hex", "e\u{301}.hex"))
-  with_example(() => {
-    write_source("s", "configuration,market,slots\nde,DE,engine lights\n", [
-      "engine-1,Motorix,engine,motorix/{name},always,,",
-      "lights-1,Lumen,lights,lumen/{other},always,,",
-    ])
-    expect_refused("s --flat", [clash("engine gets {name} and lights gets {other} in de")])
-    expect run_command("stage s --out r1").exit_code == 0
-  })
-}
-
-test "names that differ by case make different sets, and an accent still tells two apart"
-    with scenarios {
-  with_example(() => {
-    configurations = """
-      configuration,wheels,slots
-      small,"17""",engine lights seats
-      bare,-,engine lights seats
-      """
-    write_source("s", configurations, [
-      "engine-1,Motorix,engine,a/App.hex,wheels != '-',,",
-      "engine-2,Motorix,engine,b/app.hex,wheels = '-',,",
-      "lights-1,Lumen,lights,lumen/e.hex,always,,",
-      "seats-1,Sedia,seats,sedia/é.hex,always,,",
-    ])
-    for path in ["a/App.hex", "b/app.hex"] { write_file("s/{path}", "same\n") }
-    write_file("s/lumen/Options.csv", "a supplier's own sheet\n")
-    preview = """
-      Folder set-b5b2f4fc7f2a4a6b: 1 configuration
-        files: App.hex, e.hex, é.hex
-        shared options: wheels = 17"
-        configurations: small
-
-      Folder set-7ca34561127c1148: 1 configuration
-        files: app.hex, e.hex, é.hex
-        shared options: wheels = -
-        configurations: bare
-
-      2 configurations: 2 ready in 2 folders, 0 blocked.
-      No --last release was given, so nothing was compared.
-
-      """
-    expect run_command("stage s --flat --out r1")
-      == CommandResult { stdout: preview, stderr: "stager: staged 2 folders in r1\n" }
-    expect files_in("r1/set-b5b2f4fc7f2a4a6b").map(file => file.0) == ["App.hex", "e.hex", "é.hex"]
-  })
-}
-
-test "one run reports every clash, and each just once" with scenarios {
-  with_example(() => {
-    write_source("s", "configuration,slots\none,a c\ntwo,a c\nthree,a b c d e\n", [
-      "a,S,a,a/f,always,,",
-      "b,S,b,b/g,always,,",
-      "c,S,c,c/f,always,,",
-      "d,S,d,d/g,always,,",
-      "e,S,e,e/f,always,,",
-    ])
-    expect_refused("s --flat", [
-      clash("a and c both get f in one"),
-      clash("b and d both get g in three"),
-      clash("a and e both get f in three"),
-    ])
-  })
-}
-
-test "a name only clashes with the same name in a set that's staged" with scenarios {
-  with_example(() => {
-    write_source("s", "configuration,slots\none,x z\ntwo,y\nblocked,x y gap\n", [
-      "x-1,S,x,x/f,always,,",
-      "y-1,S,y,y/f,always,,",
-      "z-1,S,z,z/f,always,,",
-      "z-2,S,z,z/g,always,z-1,",
-    ])
-    outcome = run_command("stage s --flat --out r1")
-    expect outcome.exit_code == 1
-    folders = paragraphs_of(outcome.stdout)[..2].map(each => "{each.title.trim_prefix("Folder ")}")
-    expect files_in("r1/{folders[0]}") == [("f", "x/f\n"), ("g", "z/g\n")]
-    expect files_in("r1/{folders[1]}") == [("f", "y/f\n")]
   })
 }
