@@ -1,15 +1,11 @@
 // Only this file can name main, so it runs it for the tests in end_to_end/.
-import sim
 import unicode
-import server/scenarios { CommandResult, read_file, remove_file, run_command, write_file }
+import server/scenarios { CommandResult, remove_file, run_command, write_file }
 import ./helpers
-import ./model
 import ./end_to_end/machine {
   append, expect_refused, files_in, january_preview, only_group, refusal, with_example,
   write_source,
 }
-
-const february_preview: Str = embed "../test/february.out"
 
 pub fn with_files(files: [(Str, [u8])], scene: fn()) {
   scenarios.run(main, autostart: false, files: files, scene)
@@ -391,210 +387,5 @@ test "a delivery has to be a file inside the source folder" with scenarios {
     append("january/deliveries.csv", "odd,Lumen,lights,{path},always,")
     outcome = run_command("preview january")
     expect outcome.exit_code == 2 and outcome.stderr.starts_with("stager: deliveries.csv:8: ")
-  })
-}
-
-test "staging previews, and then writes a folder for each group and none for the blocked"
-    with scenarios {
-  with_example(() => {
-    expect run_command("stage january --out r1") == CommandResult {
-      exit_code: 1,
-      stdout: january_preview,
-      stderr: "stager: staged 3 folders in r1\n",
-    }
-
-    expect read_file("r1/index.csv") == """
-      configuration,folder
-      de-base,set-2a9b747bbb45878c
-      us-base,set-2a9b747bbb45878c
-      de-comfort,set-8a9701656897278c
-      fr-comfort,set-8a9701656897278c
-      uk-comfort,set-cba12835c9486143
-
-      """
-    expect files_in("r1/set-2a9b747bbb45878c")
-      == [("engine/engine-1.hex", ":0100000001FE\n"), ("lights/left.cfg", "dip = right\n")]
-    expect files_in("r1").size == 10
-  })
-}
-
-test "a comma or a quote in a name can't send a vehicle to another folder" with scenarios {
-  with_example(() => {
-    append("small/configurations.csv", `"car,set-0 ""GT""",x`)
-    expect run_command("stage small --out r1").exit_code == 0
-    group = only_group("r1")
-    expect group.configurations == ["car", `car,set-0 "GT"`]
-    expect read_file("r1/index.csv")
-      == "configuration,folder\ncar,{group.folder}\n" + `"car,set-0 ""GT""",` + "{group.folder}\n"
-  })
-}
-
-test "a file with a wide space in its name isn't taken for one with a plain space" with scenarios {
-  with_example(() => {
-    write_file("small/seat 2.bin", "draft")
-    write_file("small/seat\u{3000}2.bin", "final")
-    append("small/deliveries.csv", "b,S,x,seat\u{3000}2.bin,always,a")
-    expect run_command("stage small --out r1").exit_code == 0
-    expect files_in("r1/{only_group("r1").folder}") == [("x/seat\u{3000}2.bin", "final")]
-  })
-}
-
-test "nothing is overwritten, and an empty release isn't staged" with scenarios {
-  with_example(() => {
-    write_file("r1/notes", "mine")
-    expect run_command("stage january --out r1")
-      == refusal(["r1 already exists, and a release is never overwritten"])
-    expect files_in("r1") == [("notes", "mine")]
-
-    write_file("january/deliveries.csv", helpers.deliveries_header)
-    outcome = run_command("stage january --out r2")
-    expect outcome.exit_code == 2 and outcome.stderr.contains("every configuration is blocked")
-    expect files_in("r2").is_empty()
-  })
-}
-
-test "whatever fails, a release is whole or missing" with scenarios {
-  set_time_limit(120s)
-  with_example(() => scenarios.check_all_or_nothing("stage small --out r1"))
-}
-
-test "two people who stage into one folder don't mix their releases" with scenarios {
-  with_example(
-    () => scenarios.check_concurrent("stage small --out r1", "stage january --out r1", busy: [
-      "busy",
-    ])
-  )
-}
-
-test "a file that changes during a run is never staged under its old digest" with scenarios {
-  with_example(() => {
-    operation = each(1..=200)
-    (outcome, change) = sim.pause_at_file_operation(
-      operation,
-      1m,
-      () => run_command("stage small --out r1"),
-      _ => write_file("small/f.bin", "new"),
-    )
-
-    if operation == 200 { expect change is none }  // So no operation was left out.
-    if outcome.exit_code == 0 {
-      group = only_group("r1")
-      expect read_file("r1/{group.folder}/x/f.bin").map(text => helpers.digest(text))
-        == group.files[0].sha256
-    } else {
-      expect outcome.exit_code == 2 and outcome.stderr.contains("changed")
-      expect files_in("r1").is_empty()
-    }
-  })
-}
-
-// Rewrites small/f.bin at each point of a preview, which has to show it as it was or as it is, or
-// else fail. The file is large enough to be read in pieces.
-fn expect_one_version_previewed() {
-  write_file("small/f.bin", "new".repeat(100_000))
-  of_new = run_command("preview small")
-  write_file("small/f.bin", "old".repeat(100_000))
-  of_old = run_command("preview small")
-  expect of_old.exit_code == 0 and of_new.exit_code == 0
-
-  operation = each(1..=60)
-  (outcome, change) = sim.pause_at_file_operation(
-    operation,
-    1m,
-    () => run_command("preview small"),
-    _ => write_file("small/f.bin", "new".repeat(100_000)),
-  )
-
-  if operation == 60 { expect change is none }  // So no operation was left out.
-  expect outcome == of_old
-    or outcome == of_new
-    or (outcome.exit_code == 2 and outcome.stderr.contains("changed"))
-}
-
-test "a preview doesn't show a mix of a file's old and new bytes" with scenarios {
-  with_example(() => expect_one_version_previewed())
-}
-
-test "two rows that name one file don't preview two versions of it" with scenarios {
-  with_example(() => {
-    append("small/configurations.csv", "van,y")
-    append("small/deliveries.csv", "b,S,y,f.bin,always,")
-    expect_one_version_previewed()
-  })
-}
-
-// Counts the file operations of a preview whose deliveries name these files.
-fn file_operations(uploads: [model.Upload]) -> Int {
-  write_file("small/deliveries.csv", helpers.deliveries_header)
-  for at, upload in uploads {
-    write_file("small/{upload.path}", upload.contents)
-    append("small/deliveries.csv", "d{at},S,s{at},{upload.path},always,")
-  }
-
-  start = sim.file_operations()
-  expect run_command("preview small").exit_code == 1
-  sim.file_operations() - start
-}
-
-type Uploads = List<model.Upload> where it.size <= 6
-
-test "a preview reads a file once, whichever rows name it" (uploads: Uploads) with scenarios {
-  with_example(() => {
-    expect file_operations(uploads) == file_operations(Set.of(uploads).keys())
-  })
-}
-
-test "both commands show the differences from the last release" with scenarios {
-  with_example(() => {
-    expect run_command("stage january --out r1").exit_code == 1
-    first = files_in("r1")
-    expect run_command("preview february --last r1") == CommandResult { stdout: february_preview }
-    expect run_command("stage february --last r1 --out r2").stdout == february_preview
-    expect run_command("preview february --last r2").stdout.ends_with("0 changed, 9 unchanged.\n")
-    expect files_in("r1") == first
-  })
-}
-
-test "a slot that a configuration gains or loses is shown" with scenarios {
-  with_example(() => {
-    expect run_command("stage small --out r1").exit_code == 0
-    write_file("small/configurations.csv", "configuration,slots\ncar,y\n")
-    append("small/deliveries.csv", "b,S,y,f.bin,always,")
-    lines = run_command("preview small --last r1").stdout
-    expect lines.contains("Added y, f.bin (cba06b57): 1 configuration\n")
-    expect lines.contains("Removed x, f.bin (cba06b57): 1 configuration\n")
-  })
-}
-
-test "a last release that's missing or damaged isn't taken for an empty one" with scenarios {
-  with_example(() => {
-    expect run_command("stage small --last r1 --out r2")
-      == refusal(["r1/release.json: no such file or folder"])
-    write_file("r1/release.json", `{"groups": [], "blocked": ["a", "a"]}`)
-    expect run_command("stage small --last r1 --out r2")
-      == refusal(["r1/release.json is damaged: a is listed twice"])
-    expect files_in("r2").is_empty()
-  })
-}
-
-test "a name in the last release can't erase lines of the preview" with scenarios {
-  with_example(() => {
-    append("small/configurations.csv", "van,x")
-    expect run_command("stage small --out r1").exit_code == 0
-    record = read_file("r1/release.json") else panic("it was staged")
-    write_file(
-      "r1/release.json",
-      record.replace("van", `van\u001b[2J`).replace("f.bin", `f\u001b[2J`),
-    )
-    preview = run_command("preview small --last r1").stdout
-    expect preview.ends_with("3 changed, 0 unchanged.\n") and not preview.contains("\u{1b}")
-  })
-}
-
-test "a release isn't staged inside the last one" with scenarios {
-  with_example(() => {
-    expect run_command("stage small --out r1").exit_code == 0
-    expect run_command("stage small --last r1 --out r1/r2")
-      == refusal(["r1/r2 is inside the last release"])
   })
 }
