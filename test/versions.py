@@ -1,10 +1,8 @@
 #!/usr/bin/env python3
 # Checks that the time for a configuration grows in step with the deliveries that apply to it.
-import os
 import random
-import resource
-import subprocess
-from pathlib import Path
+
+from harness import deliveries_header, timed_run, write_source
 
 
 # Each history returns its rows, as a version and those that it replaces.
@@ -24,23 +22,20 @@ def two_newest(count):
     return oldest_first(count - 1) + [(count - 1, range(count - 2))]
 
 
-# Returns the CPU time of a preview.
-def seconds(cars, rows, exit_code):
-    Path("f").write_text("firmware")
-    with open("configurations.csv", "w") as sheet:
-        print("configuration,slots", *(f"c{at},engine" for at in range(cars)), sep="\n", file=sheet)
-    with open("deliveries.csv", "w") as sheet:
-        print("delivery,supplier,slot,file,condition,replaces", file=sheet)
-        for version, replaced in rows:
-            print(f"v{version},Acme,engine,f,always,", *(f"v{n}" for n in replaced), file=sheet)
+# Returns the source's folder.
+def source_with(history, cars, versions):
+    configurations = [["configuration", "slots"], *([f"c{at}", "engine"] for at in range(cars))]
+    deliveries = [deliveries_header]
+    for version, replaced in history(versions):
+        deliveries.append([f"v{version}", "Acme", "engine", "f", "always", " ".join(f"v{n}" for n in replaced)])
 
-    start = sum(resource.getrusage(resource.RUSAGE_CHILDREN)[:2])
-    done = subprocess.run([os.environ["PROGRAM"], "preview", "."], capture_output=True, text=True)
-    assert done.returncode == exit_code, done.stderr
-    return sum(resource.getrusage(resource.RUSAGE_CHILDREN)[:2]) - start
+    folder = f"{history.__name__}-{versions}"
+    write_source(folder, configurations=configurations, deliveries=deliveries)
+    return folder
 
 
 for history, exit_code in [(oldest_first, 0), (newest_first, 0), (shuffled, 0), (two_newest, 1)]:
     # Both runs have a million pairs of a configuration and a delivery.
-    few, many = seconds(50_000, history(20), exit_code), seconds(5_000, history(200), exit_code)
+    _, few = timed_run("preview", source_with(history, 50_000, 20), exit_code=exit_code)
+    _, many = timed_run("preview", source_with(history, 5_000, 200), exit_code=exit_code)
     assert many < 5 * few, f"{history.__name__}: {few:.2f} s with few versions, and {many:.2f} s with many"
