@@ -1,6 +1,6 @@
 // Comparing with the release that --last names.
 import server/scenarios { CommandResult, read_file, run_command, write_file }
-import ./machine { append, files_in, refusal, with_example }
+import ./machine { append, files_in, refusal, with_empty_disk, with_example, write_source }
 
 const february_preview: Str = embed "expected/february.out"
 
@@ -58,5 +58,76 @@ test "a release isn't staged inside the last one" {
     expect run_command("stage small --out r1").exit_code == 0
     expect run_command("stage small --last r1 --out r1/r2")
       == refusal(["r1/r2 is inside the last release"])
+  })
+}
+
+fn write_engine_and_maps(folder: Str, rows: Str) {
+  write_source(folder, "configuration,market,slots\n{rows}", [
+    "e,Motorix,engine,e.hex,always,",
+    "n,Carta,nav,n.bin,always,",
+  ])
+  write_file("{folder}/e.hex", "engine\n")
+  write_file("{folder}/n.bin", "maps\n")
+}
+
+test "changes are shown for each configuration, even if the folders stay the same" {
+  with_empty_disk(() => {
+    write_engine_and_maps("first", "de,DE,engine\nus,US,engine nav\nfr,FR,engine\n")
+    first = """
+      Folder set-984782f30e743001: 2 configurations
+        files: engine/e.hex
+        shared options: none
+        configurations: de, fr
+
+      Folder set-f08d02b43b000362: 1 configuration
+        files: engine/e.hex, nav/n.bin
+        shared options: market = US
+        configurations: us
+
+      3 configurations: 3 ready in 2 folders, 0 blocked.
+      No --last release was given, so nothing was compared.
+
+      """
+    expect run_command("stage first --out r1")
+      == CommandResult { stdout: first, stderr: "stager: staged 2 folders in r1\n" }
+
+    write_engine_and_maps("second", "de,DE,engine nav\nus,US,engine\njp,JP,engine\n")
+    second = """
+      Folder set-f08d02b43b000362: 1 configuration
+        files: engine/e.hex, nav/n.bin
+        shared options: market = DE
+        configurations: de
+
+      Folder set-984782f30e743001: 2 configurations
+        files: engine/e.hex
+        shared options: none
+        configurations: us, jp
+
+      Added nav, n.bin (b992b43d): 1 configuration
+        when: market = DE
+        shared options: market = DE
+        configurations: de
+
+      Removed nav, n.bin (b992b43d): 1 configuration
+        when: market = US
+        shared options: market = US
+        configurations: us
+
+      Was not listed, now ready: 1 configuration
+        when: market = JP
+        shared options: market = JP
+        configurations: jp
+
+      Was ready, now not listed: 1 configuration
+        configurations: fr
+
+      3 configurations: 3 ready in 2 folders, 0 blocked.
+      Since the last release: 4 changed, 0 unchanged.
+
+      """
+    expect run_command("preview second --last r1") == CommandResult { stdout: second }
+    expect run_command("stage second --last r1 --out r1/next")
+      == refusal(["r1/next is inside the last release"])
+    expect files_in("r1/next").is_empty()
   })
 }

@@ -28,7 +28,7 @@ pub fn append(path: Str, row: Str) {
 // Writes both sheets and the delivered files, each of which holds its own path. deliveries.csv has
 // a `works_with` column if the rows have a cell for it.
 pub fn write_source(folder: Str, configurations: Str, deliveries: [Str]) {
-  text = deliveries.join("\n") + "\n"
+  text = deliveries.map(row => "{row}\n").join("")
   rows = csv.rows(text, ',')
   has_works_with = rows.any(cells => cells.size == 7)
   header = if has_works_with { helpers.works_with_header } else { helpers.deliveries_header }

@@ -1,6 +1,8 @@
 // What a preview says of one source.
 import server/scenarios { CommandResult, run_command, write_file }
-import ./machine { append, files_in, january_preview, only_group, with_example, write_source }
+import ./machine {
+  append, files_in, january_preview, only_group, with_empty_disk, with_example, write_source,
+}
 
 with scenarios
 
@@ -128,5 +130,94 @@ test "a long list is shortened, unless --all is given" {
     append("january/configurations.csv", "v9,DE,left,no,engine")
     expect run_command("preview january").stdout.contains("v7, v8 and 1 more (see --all)\n")
     expect run_command("preview january --all").stdout.contains("v7, v8, v9\n")
+  })
+}
+
+test "a chain of replacements is one overlap, and two that replace each other are another" {
+  with_empty_disk(() => {
+    configurations = """
+      configuration,market,slots
+      de,DE,engine
+      us,US,engine
+      jp,JP,engine
+      fr,FR,engine
+      """
+    write_source("s", configurations, [
+      "e-1,Motorix,engine,e1.hex,always,",
+      `e-2,Motorix,engine,e2.hex,"market in (US, JP)",e-1`,
+      "e-3,Motorix,engine,e3.hex,market = JP,e-2",
+      "fr-a,Motorix,engine,e2.hex,market = FR,e-1 fr-b",
+      "fr-b,Tarato,engine,e3.hex,market = FR,e-1;fr-a",
+    ])
+    write_file("s/e1.hex", "one\n")
+    write_file("s/e2.hex", "two\n")
+    write_file("s/e3.hex", "three\n")
+    preview = """
+      Folder set-50f917206b58dc8b: 1 configuration
+        files: engine/e1.hex
+        shared options: market = DE
+        configurations: de
+
+      Folder set-697714dd8daf8075: 1 configuration
+        files: engine/e2.hex
+        shared options: market = US
+        configurations: us
+
+      Overlap in engine: 1 configuration blocked
+        deliveries: e-1 (Motorix), e-2 (Motorix), e-3 (Motorix)
+        when: market = JP
+        shared options: market = JP
+        configurations: jp
+
+      Overlap in engine: 1 configuration blocked
+        deliveries: e-1 (Motorix), fr-a (Motorix), fr-b (Tarato)
+        when: market = FR
+        shared options: market = FR
+        configurations: fr
+
+      4 configurations: 2 ready in 2 folders, 2 blocked.
+      No --last release was given, so nothing was compared.
+
+      """
+    expect run_command("preview s") == CommandResult { exit_code: 1, stdout: preview }
+  })
+}
+
+test "identical files share a folder, however the sheets spell their values" {
+  with_empty_disk(() => {
+    configurations = """
+      configuration,market,drive,slots
+      c1,DE,left,engine lights
+      c2,South Korea,LEFT,engine lights
+      c3,DE, Left ,engine lights
+      c4,South Korea,left,engine lights
+      c5,DE,LEFT,lights;engine
+      c6,South Korea, Left ,lights;engine
+      c7,DE,left,lights;engine
+      c8,South Korea,LEFT,lights;engine
+      c9,DE, Left ,lights;engine
+      c10,South Korea,left,lights;engine
+      """
+    write_source("s", configurations, [
+      "e,Motorix,engine, e.hex ,always,",
+      "l-de,Lumen,lights,lumen/l.cfg,MARKET = de,",
+      "l-kr,Hikari,lights,hikari/l.cfg,market = 'south korea',",
+    ])
+    write_file("s/e.hex", "engine\n")
+    write_file("s/lumen/l.cfg", "dip\n")
+    write_file("s/hikari/l.cfg", "dip\n")
+    preview = """
+      Folder set-933aaae7f11eca0d: 10 configurations
+        files: engine/e.hex, lights/l.cfg
+        shared options: drive = left
+        configurations: c1, c2, c3, c4, c5, c6, c7, c8 and 2 more (see --all)
+
+      10 configurations: 10 ready in 1 folder, 0 blocked.
+      No --last release was given, so nothing was compared.
+
+      """
+    expect run_command("preview s") == CommandResult { stdout: preview }
+    expect run_command("preview s --all")
+      == CommandResult { stdout: preview.replace(" and 2 more (see --all)", ", c9, c10") }
   })
 }

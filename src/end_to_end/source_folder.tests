@@ -2,7 +2,9 @@
 import unicode
 import server/scenarios { CommandResult, remove_file, run_command, write_file }
 import ../helpers
-import ./machine { append, expect_refused, january_preview, refusal, with_example, write_source }
+import ./machine {
+  append, expect_refused, january_preview, refusal, with_empty_disk, with_example, write_source,
+}
 
 with scenarios
 
@@ -254,5 +256,16 @@ test "a delivery has to be a file inside the source folder" {
     append("january/deliveries.csv", "odd,Lumen,lights,{path},always,")
     outcome = run_command("preview january")
     expect outcome.exit_code == 2 and outcome.stderr.starts_with("stager: deliveries.csv:8: ")
+  })
+}
+
+test "a file beside the source folder isn't staged" {
+  with_empty_disk(() => {
+    write_source("s", "configuration,market,slots\nde,DE,engine\n", [])
+    append("s/deliveries.csv", "e,Motorix,engine,../outside.hex,always,")
+    write_file("outside.hex", "not delivered\n")
+    expect_refused("s", [
+      "deliveries.csv:2: s/../outside.hex (a path in a folder can't have . or .. as a name, an extra slash or a NUL): the path or the operation is invalid",
+    ])
   })
 }

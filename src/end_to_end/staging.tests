@@ -1,7 +1,10 @@
 // What `stage` writes, and that it's written whole or not at all.
 import server/scenarios { CommandResult, read_file, run_command, write_file }
 import ../helpers
-import ./machine { append, files_in, january_preview, only_group, refusal, with_example }
+import ./machine {
+  append, files_in, january_preview, only_group, refusal, with_empty_disk, with_example,
+  write_source,
+}
 
 with scenarios
 
@@ -74,4 +77,38 @@ test "two people who stage into one folder don't mix their releases" {
       "busy",
     ])
   )
+}
+
+test "if every configuration is blocked, the preview still says why" {
+  with_empty_disk(() => {
+    configurations = """
+      configuration,market,drive,slots
+      de-l,DE,left,nav seats
+      de-r,DE,right,nav seats
+      jp-l,JP,left,nav seats
+      jp-r,JP,right,nav seats
+      """
+    write_source("s", configurations, [
+      "seats-1,Sedia,seats,s.cfg,market = DE and drive = left or market = JP and drive = right,",
+    ])
+    write_file("s/s.cfg", "heat\n")
+    preview = """
+      Gap in nav: 4 configurations blocked
+        when: always
+        shared options: none
+        configurations: de-l, de-r, jp-l, jp-r
+
+      Gap in seats: 2 configurations blocked
+        when: (market = DE and drive = right) or (market = JP and drive = left)
+        shared options: none
+        configurations: de-r, jp-l
+
+      4 configurations: 0 ready in 0 folders, 4 blocked.
+      No --last release was given, so nothing was compared.
+
+      """
+    refused = refusal(["every configuration is blocked, so nothing was staged"])
+    expect run_command("stage s --out r") == CommandResult { ..refused, stdout: preview }
+    expect files_in("r").is_empty()
+  })
 }
