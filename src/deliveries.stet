@@ -4,7 +4,7 @@ import codec
 import json { Json }
 import sha256
 import ./conditions { Condition }
-import ./fleet { Fleet }
+import ./fleet { Fleet, is_needed }
 import ./sheets { BadRow, Row, Sheet }
 
 pub const deliveries_file = "deliveries.csv"
@@ -38,8 +38,9 @@ pub data Delivery {
 pub spec fn partners_are_needed(listed: [Delivery], cars: Fleet) -> Bool {
   every delivery in listed {
     every named in listed {
-      if delivery.works_with.has(named.name) and cars.needs(delivery.file.slot) {
-        cars.needs(named.file.slot)
+      if delivery.works_with.has(named.name)
+          and is_needed(delivery.file.slot, cars.configurations) {
+        is_needed(named.file.slot, cars.configurations)
       }
     }
   }
@@ -53,7 +54,7 @@ pub fn parse(text: Str, cars: Fleet, digest_of: fn(Str) -> Digest fails BadRow) 
   }
 
   claim if succeeds {
-    every read_delivery(_, _, _, _, _) returned delivery { result.has(delivery) }
+    every read_delivery(_, _, _, _) returned delivery { result.has(delivery) }
   }
 
   claim if succeeds { result.size == sheets.row_count(text) }
@@ -67,16 +68,15 @@ pub fn parse(text: Str, cars: Fleet, digest_of: fn(Str) -> Digest fails BadRow) 
   }
 
   slots = slots_by_delivery(sheet)
-  needed = cars.needed_slots()
   var deliveries = List<Delivery>()
   sheet.read_into(edit deliveries, row => {
     invariant every delivery in deliveries {
       slots.get(delivery.name) == delivery.file.slot and every name in delivery.works_with {
-        may_work_with(delivery.file.slot, name, slots, needed)
+        may_work_with(delivery.file.slot, name, slots, cars)
       }
     }
 
-    read_delivery(row, cars, slots, needed, digest_of)
+    read_delivery(row, cars, slots, digest_of)
   })
 
   deliveries
@@ -86,7 +86,6 @@ fn read_delivery(
   row: Row,
   cars: Fleet,
   slots: Map<Text, Text>,
-  needed: Set<Text>,
   digest_of: fn(Str) -> Digest fails BadRow,
 ) -> Delivery {
   // Every part comes from its own column of this row.
@@ -103,12 +102,12 @@ fn read_delivery(
 
   claim if succeeds {
     slots.get(result.name) == result.file.slot
-      and every name in result.works_with { may_work_with(result.file.slot, name, slots, needed) }
+      and every name in result.works_with { may_work_with(result.file.slot, name, slots, cars) }
   }
 
   condition = read_condition(row, cars)
   replaces = read_replaces(row, slots)
-  works_with = read_works_with(row, slots, needed)
+  works_with = read_works_with(row, slots, cars)
   path = row.path("file")
   (_, file_name) = path.cut_last('/')
   file = File { slot: row.name("slot"), name: file_name else path, sha256: digest_of(path) }
@@ -118,8 +117,8 @@ fn read_delivery(
   Delivery { name, supplier, path, file, condition, replaces, works_with }
 }
 
-spec fn may_work_with(own_slot: Str, name: Str, slots: Map<Text, Text>, needed: Set<Text>) -> Bool {
-  slots.get(name) is some(slot) and if needed.has(own_slot) { needed.has(slot) }
+spec fn may_work_with(own_slot: Str, name: Str, slots: Map<Text, Text>, cars: Fleet) -> Bool {
+  slots.get(name) is some(slot) and if cars.needing.has(own_slot) { cars.needing.has(slot) }
 }
 
 spec fn is_last_part(name: [u8], path: [u8]) -> Bool {
@@ -165,10 +164,10 @@ fn read_replaces(row: Row, slots: Map<Text, Text>) -> Set<Text> {
   Set.of(names)
 }
 
-fn read_works_with(row: Row, slots: Map<Text, Text>, needed: Set<Text>) -> Set<Text> {
+fn read_works_with(row: Row, slots: Map<Text, Text>, cars: Fleet) -> Set<Text> {
   claim if succeeds { result == Set.of(row.optional_names("works_with")) }
   claim if succeeds {
-    every name in result { may_work_with(row.name("slot"), name, slots, needed) }
+    every name in result { may_work_with(row.name("slot"), name, slots, cars) }
   }
 
   own_slot = row.name("slot")
@@ -179,7 +178,7 @@ fn read_works_with(row: Row, slots: Map<Text, Text>, needed: Set<Text>) -> Set<T
       fail BadRow { message: "it works with {name}, which is for its own slot ({slot})" }
     }
 
-    if needed.has(own_slot) and not needed.has(slot) {
+    if cars.needing.has(own_slot) and not cars.needing.has(slot) {
       fail BadRow {
         message: "it works with {name}, which is for a slot that no configuration needs ({slot})",
       }

@@ -1,4 +1,5 @@
 // The configurations that the carmaker builds: their options, and the slots that each one needs.
+import bitset { BitSet }
 import ./sheets { BadRow, Row, Sheet, name_key }
 
 pub const configurations_file = "configurations.csv"
@@ -40,12 +41,18 @@ pub type Configuration {
 pub type Fleet {
   pub readonly options: List<Option>,
   pub readonly configurations: List<Configuration>,
-  positions: Map<Text, Size>,  // of the options, by each one's `name_key`
+  pub readonly needing: Map<Text, BitSet>,  // for each slot, the configurations that need it
+  positions: Map<Text, Size>,               // of the options, by each one's `name_key`
 }
   // A release knows a configuration only by its name.
   claim @configurations.all_distinct(car => car.name)
   // No configuration has a value that options.csv leaves out.
   claim every car in @configurations { are_allowed(car.values, @options) }
+  claim every slot: Text { @needing.has(slot) == is_needed(slot, @configurations) }
+
+pub spec fn is_needed(slot: Str, configurations: [Configuration]) -> Bool {
+  any car in configurations { car.slots.has(slot) }
+}
 
 spec fn are_allowed(values: [Size], options: [Option]) -> Bool {
   values.size == options.size and every at, option in options { option.allows_at(values[at]) }
@@ -110,18 +117,6 @@ fn Option.find_or_add(edit self, value: Str) -> Size {
   @values.size - 1
 }
 
-pub spec fn Fleet.needs(self, slot: Str) -> Bool {
-  any car in @configurations { car.slots.has(slot) }
-}
-
-pub fn Fleet.needed_slots(self) -> Set<Text> {
-  claim every slot: Text { result.has(slot) == @needs(slot) }
-
-  var needed = Set<Text>()
-  for car in @configurations { needed.extend(car.slots) }
-  needed
-}
-
 // Each configuration's value of the option.
 pub fn Fleet.column(self, option: Size) -> List<Size> {
   @configurations.map(car => car.values[option])
@@ -168,7 +163,18 @@ fn parse_configurations(text: Str, allowed: Str?) -> Fleet {
     Configuration { name, values: read_values(row, edit options), slots: read_slots(row) }
   })
 
-  Fleet { options, configurations, positions }
+  Fleet { options, needing: index_by_slot(configurations), configurations, positions }
+}
+
+fn index_by_slot(configurations: [Configuration]) -> Map<Text, BitSet> {
+  claim every slot: Text { result.has(slot) == is_needed(slot, configurations) }
+
+  var needing = Map<Text, BitSet>()
+  for at, car in configurations {
+    for slot in car.slots { needing.get_or_insert(slot, BitSet()).add(at) }
+  }
+
+  needing
 }
 
 fn read_values(row: Row, edit options: [Option]) -> List<Size> {

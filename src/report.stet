@@ -12,13 +12,7 @@ import ./releases { Release }
 
 const short_list_size = 8
 
-type Report {
-  cars: read Fleet,
-  offers: read Catalog,
-  describer: Describer,
-  needing: Map<Text, BitSet>,  // the configurations that need each slot
-  lists_all: Bool,
-}
+type Report { cars: read Fleet, offers: read Catalog, describer: Describer, lists_all: Bool }
 
 // What needs attention comes last, where it stays on the screen.
 pub fn preview(
@@ -30,7 +24,7 @@ pub fn preview(
   layout: Layout,
   lists_all: Bool,
 ) -> Text {
-  report = Report { cars, offers, describer: Describer(cars), needing: needing(cars), lists_all }
+  report = Report { cars, offers, describer: Describer(cars), lists_all }
   paragraphs = report.groups(plan, release, layout)
     + (comparison.map(found => report.changes(found)) else [])
     + report.unused()
@@ -39,15 +33,6 @@ pub fn preview(
     + report.mismatches(plan)
     + [summary(cars, release) + summary_of_changes(comparison)]
   paragraphs.join("\n")
-}
-
-fn needing(cars: Fleet) -> Map<Text, BitSet> {
-  var by_slot = Map<Text, BitSet>()
-  for at, car in cars.configurations {
-    for slot in car.slots { by_slot.get_or_insert(slot, BitSet()).add(at) }
-  }
-
-  by_slot
 }
 
 fn Report.groups(self, plan: Plan, release: Release, layout: Layout) -> List<Text> {
@@ -107,7 +92,7 @@ fn Report.unused(self) -> List<Text> {
 
 fn Report.why_unused(self, delivery: Delivery) -> Text? {
   slot = delivery.file.slot
-  members = @needing.get(slot) else return "no configuration needs {slot}"
+  members = @cars.needing.get(slot) else return "no configuration needs {slot}"
   if members.iter().any(at => delivery.condition.holds(@cars.configurations[at])) { return none }
   "no configuration that needs {slot} meets its condition"
 }
@@ -130,7 +115,7 @@ fn Report.faults(self, plan: Plan) -> List<Text> {
 
 fn Report.fault(self, fault: Fault, members: [Size]) -> Text {
   extent = "in {fault.slot()}: {configurations(members.size)} blocked"
-  description = @describe(members, @needing[fault.slot()])
+  description = @describe(members, @cars.needing[fault.slot()])
   match fault {
     :gap(_) => paragraph("Gap {extent}", description)
     :overlap(_, ids) => {
@@ -154,8 +139,8 @@ fn Report.mismatch(self, mismatch: Mismatch, members: [Size]) -> Text {
   delivery = @offers.deliveries[mismatch.delivery]
   other = @offers.deliveries[mismatch.other]
   alternatives = @offers.alternatives(mismatch).map(id => label(@offers.deliveries[id]))
-  var needing_both = copy @needing[delivery.file.slot]
-  needing_both.retain_all(@needing[other.file.slot])
+  var needing_both = copy @cars.needing[delivery.file.slot]
+  needing_both.retain_all(@cars.needing[other.file.slot])
   slots = "{delivery.file.slot} and {other.file.slot}"
   lines: List<Text> = [
     "delivery: {label(delivery)}",
