@@ -4,7 +4,8 @@ import codec
 import json { Json }
 import sha256
 import ./conditions { Condition }
-import ./fleet { Fleet, is_needed }
+import ./fleet { Fleet, check_slot_name }
+import ./partners
 import ./sheets { BadRow, Row, Sheet }
 
 pub const deliveries_file = "deliveries.csv"
@@ -33,18 +34,8 @@ pub data Delivery {
   works_with: Set<Text>,
 }
 
-// No `works_with` leads from a slot that some configuration needs to one that none needs, where it
-// would never be checked.
-pub spec fn partners_are_needed(listed: [Delivery], cars: Fleet) -> Bool {
-  every delivery in listed {
-    every named in listed {
-      if delivery.works_with.has(named.name)
-          and is_needed(delivery.file.slot, cars.configurations) {
-        is_needed(named.file.slot, cars.configurations)
-      }
-    }
-  }
-}
+// The slot of each delivery in the sheet, by the delivery's name.
+pub type SlotByDelivery = Map<Text, Text>
 
 // `digest_of` is given the path of each delivered file.
 pub fn parse(text: Str, cars: Fleet, digest_of: fn(Str) -> Digest fails BadRow) -> List<Delivery> {
@@ -58,7 +49,7 @@ pub fn parse(text: Str, cars: Fleet, digest_of: fn(Str) -> Digest fails BadRow) 
   }
 
   claim if succeeds { result.size == sheets.row_count(text) }
-  claim if succeeds { partners_are_needed(result, cars) }
+  claim if succeeds { partners.are_all_needed(result, cars) }
 
   sheet = Sheet(deliveries_file, text, columns)
 
@@ -67,16 +58,15 @@ pub fn parse(text: Str, cars: Fleet, digest_of: fn(Str) -> Digest fails BadRow) 
     fail sheet.bad_header("unknown column {unknown}")
   }
 
-  slots = slots_by_delivery(sheet)
+  slot_of = read_names_and_slots(sheet)
   var deliveries = List<Delivery>()
   sheet.read_into(edit deliveries, row => {
     invariant every delivery in deliveries {
-      slots.get(delivery.name) == delivery.file.slot and every name in delivery.works_with {
-        may_work_with(delivery.file.slot, name, slots, cars)
-      }
+      slot_of.get(delivery.name) == delivery.file.slot
+        and partners.are_needed(delivery.file.slot, delivery.works_with, slot_of, cars)
     }
 
-    read_delivery(row, cars, slots, digest_of)
+    read_delivery(row, cars, slot_of, digest_of)
   })
 
   deliveries
@@ -85,7 +75,7 @@ pub fn parse(text: Str, cars: Fleet, digest_of: fn(Str) -> Digest fails BadRow) 
 fn read_delivery(
   row: Row,
   cars: Fleet,
-  slots: Map<Text, Text>,
+  slot_of: SlotByDelivery,
   digest_of: fn(Str) -> Digest fails BadRow,
 ) -> Delivery {
   // Every part comes from its own column of this row.
@@ -101,24 +91,22 @@ fn read_delivery(
   }
 
   claim if succeeds {
-    slots.get(result.name) == result.file.slot
-      and every name in result.works_with { may_work_with(result.file.slot, name, slots, cars) }
+    slot_of.get(result.name) == result.file.slot
+      and partners.are_needed(result.file.slot, result.works_with, slot_of, cars)
   }
 
   condition = read_condition(row, cars)
-  replaces = read_replaces(row, slots)
-  works_with = read_works_with(row, slots, cars)
+  replaces = read_replaces(row, slot_of)
+  slot = row.name("slot")
+  works_with = Set.of(row.optional_names("works_with"))
+  partners.check(slot, works_with, slot_of, cars)
   path = row.path("file")
   (_, file_name) = path.cut_last('/')
-  file = File { slot: row.name("slot"), name: file_name else path, sha256: digest_of(path) }
+  file = File { slot, name: file_name else path, sha256: digest_of(path) }
   name = row.name("delivery")
-  if slots[name] != file.slot { panic("`slots_by_delivery` read this same row") }
+  if slot_of[name] != slot { panic("`read_names_and_slots` read this same row") }
   supplier = row.name("supplier")
   Delivery { name, supplier, path, file, condition, replaces, works_with }
-}
-
-spec fn may_work_with(own_slot: Str, name: Str, slots: Map<Text, Text>, cars: Fleet) -> Bool {
-  slots.get(name) is some(slot) and if cars.needing.has(own_slot) { cars.needing.has(slot) }
 }
 
 spec fn is_last_part(name: [u8], path: [u8]) -> Bool {
@@ -126,21 +114,27 @@ spec fn is_last_part(name: [u8], path: [u8]) -> Bool {
 }
 
 // This is a pass of its own, since a delivery may name one in a later row.
-fn slots_by_delivery(sheet: Sheet) -> Map<Text, Text> {
-  var slots = Map<Text, Text>()
+fn read_names_and_slots(sheet: Sheet) -> SlotByDelivery {
+  var slot_of = Map<Text, Text>()
   sheet.each_row(row => {
-    name = row.name("delivery")
-    if not row.names("delivery").has(name) {
-      fail BadRow { message: "a delivery's name can't have a space, a comma or a semicolon" }
-    }
-
-    if slots.has(name) { fail BadRow { message: "{name} is listed twice" } }
+    name = read_name(row)
+    if slot_of.has(name) { fail BadRow { message: "{name} is listed twice" } }
     slot = row.name("slot")
-    fleet.check_slot_name(slot)
-    slots[name] = slot
+    check_slot_name(slot)
+    slot_of[name] = slot
   })
 
-  slots
+  slot_of
+}
+
+// `replaces` and `works_with` have to be able to list the name.
+fn read_name(row: Row) -> Text {
+  name = row.name("delivery")
+  if sheets.has_list_separator(name) {
+    fail BadRow { message: "a delivery's name can't have a space, a comma or a semicolon" }
+  }
+
+  name
 }
 
 // A blank is refused, since a forgotten condition would send the file to every vehicle.
@@ -151,37 +145,13 @@ fn read_condition(row: Row, cars: Fleet) -> Condition {
   }
 }
 
-fn read_replaces(row: Row, slots: Map<Text, Text>) -> Set<Text> {
+fn read_replaces(row: Row, slot_of: SlotByDelivery) -> Set<Text> {
   names = row.names("replaces")
   for name in names {
-    slot = slots.get(name) else fail BadRow { message: "it replaces {name}, which isn't listed" }
+    slot = slot_of.get(name) else fail BadRow { message: "it replaces {name}, which isn't listed" }
     if name == row.name("delivery") { fail BadRow { message: "it replaces itself" } }
     if slot != row.name("slot") {
       fail BadRow { message: "it replaces {name}, which is for another slot ({slot})" }
-    }
-  }
-
-  Set.of(names)
-}
-
-fn read_works_with(row: Row, slots: Map<Text, Text>, cars: Fleet) -> Set<Text> {
-  claim if succeeds { result == Set.of(row.optional_names("works_with")) }
-  claim if succeeds {
-    every name in result { may_work_with(row.name("slot"), name, slots, cars) }
-  }
-
-  own_slot = row.name("slot")
-  names = row.optional_names("works_with")
-  for name in names {
-    slot = slots.get(name) else fail BadRow { message: "it works with {name}, which isn't listed" }
-    if slot == own_slot {
-      fail BadRow { message: "it works with {name}, which is for its own slot ({slot})" }
-    }
-
-    if cars.needing.has(own_slot) and not cars.needing.has(slot) {
-      fail BadRow {
-        message: "it works with {name}, which is for a slot that no configuration needs ({slot})",
-      }
     }
   }
 

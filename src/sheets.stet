@@ -243,6 +243,9 @@ pub fn Row.path(self, column: Str) -> Text {
   path
 }
 
+// A list would take such a name for several.
+pub fn has_list_separator(name: Str) -> Bool { name.find_in(list_separators) is not none }
+
 // Reads a cell that lists any number of names.
 pub fn Row.names(self, column: Str) -> List<Text> {
   var names = List<Text>()

@@ -6,6 +6,7 @@ import unicode
 import ./catalog { Catalog }
 import ./deliveries { Digest, File }
 import ./fleet { Fleet }
+import ./partners
 import ./sheets { BadRow, Invalid, Mistake }
 
 // Suppliers choose the paths, so they're read through a Folder, which no path or link can leave.
@@ -21,7 +22,7 @@ pub type Source {
     any delivery in @offers.deliveries { delivery.path == path and delivery.file.sha256 == digest }
   }
 
-  claim deliveries.partners_are_needed(@offers.deliveries, @cars)
+  claim partners.are_all_needed(@offers.deliveries, @cars)
 
 // The source folder has a name that's options.csv but for its case.
 pub data MisnamedOptions { name: Text }
