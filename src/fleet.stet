@@ -1,6 +1,7 @@
 // The configurations that the carmaker builds: their options, and the slots that each one needs.
 import bitset { BitSet }
-import ./sheets { BadRow, Row, Sheet, name_key }
+import ./sheets { BadRow, Row, Sheet }
+import ./spelling { name_key }
 
 pub const configurations_file = "configurations.csv"
 pub const options_file = "options.csv"

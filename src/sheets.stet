@@ -1,6 +1,7 @@
 // Reads the CSV files that people keep, and says where their mistakes are.
 import csv
 import unicode
+import ./spelling { looks_blank, looks_like_ditto, name_key }
 
 pub data Mistake { file: Text, line: Int, message: Text }
 
@@ -159,27 +160,6 @@ fn check_cell_not_joined(typed: Str, label: Str) {
   }
 }
 
-// Names that read the same have one key, whatever their case, spacing and invisible characters.
-// Otherwise a car whose market was typed as jp would escape `except market = JP`.
-pub fn name_key(name: Str) -> Text {
-  if name.bytes.all(byte => byte is '!'..='~') { return name.lower_ascii() }  // Only for speed.
-  var visible = ""
-  for char in name.chars {
-    if not unicode.is_default_ignorable(char) { visible.push_char(char) }
-  }
-
-  unicode.name_key(unicode.words(visible).join(" "))
-}
-
-fn is_unseen(char: Char) -> Bool { char.is_space() or unicode.is_default_ignorable(char) }
-
-fn looks_blank(cell: Str) -> Bool { cell.chars.all(char => is_unseen(char)) }
-
-// The quotes that a spreadsheet may save for a typed one, a double prime, and the ditto sign.
-fn is_ditto_mark(char: Char) -> Bool {
-  char is '"' | '\'' | '\u{201c}' | '\u{201d}' | '\u{201e}' | '\u{2033}' | '\u{3003}'
-}
-
 fn Row.position(self, column: Str) -> Size {
   @header.positions.get(column) else panic("Sheet.new requires the column")
 }
@@ -208,7 +188,7 @@ pub fn Row.value(self, column: Str) -> Text {
   claim if succeeds { result == @name(column) }
 
   value = @name(column)
-  if value.chars.all(char => is_ditto_mark(char) or is_unseen(char)) {
+  if looks_like_ditto(value) {
     fail BadRow { message: "{column} is a ditto mark, so write its value out" }
   }
 
