@@ -85,9 +85,9 @@ fn read_delivery(
       and row.says("slot", result.file.slot)
       and row.says_exactly("file", result.path)
       and is_last_part(result.file.name, result.path)
-      and result.condition == conditions.parse(row.required("condition"), cars)
-      and result.replaces == Set.of(row.names("replaces"))
-      and result.works_with == Set.of(row.optional_names("works_with"))
+      and result.condition == conditions.parse(row.nonblank_multiline_text("condition"), cars)
+      and result.replaces == Set.of(row.multiline_list("replaces"))
+      and result.works_with == Set.of(row.optional_multiline_list("works_with"))
   }
 
   claim if succeeds {
@@ -97,15 +97,15 @@ fn read_delivery(
 
   condition = read_condition(row, cars)
   replaces = read_replaces(row, slot_of)
-  slot = row.name("slot")
-  works_with = Set.of(row.optional_names("works_with"))
+  slot = row.nonblank_text("slot")
+  works_with = Set.of(row.optional_multiline_list("works_with"))
   partners.check(slot, works_with, slot_of, cars)
-  path = row.path("file")
+  path = row.nonblank_one_line_path("file")
   (_, file_name) = path.cut_last('/')
   file = File { slot, name: file_name else path, sha256: digest_of(path) }
-  name = row.name("delivery")
+  name = row.nonblank_text("delivery")
   if slot_of[name] != slot { panic("`read_names_and_slots` read this same row") }
-  supplier = row.name("supplier")
+  supplier = row.nonblank_text("supplier")
   Delivery { name, supplier, path, file, condition, replaces, works_with }
 }
 
@@ -119,7 +119,7 @@ fn read_names_and_slots(sheet: Sheet) -> SlotByDelivery {
   sheet.each_row(row => {
     name = read_name(row)
     if slot_of.has(name) { fail BadRow { message: "{name} is listed twice" } }
-    slot = row.name("slot")
+    slot = row.nonblank_text("slot")
     check_slot_name(slot)
     slot_of[name] = slot
   })
@@ -129,7 +129,7 @@ fn read_names_and_slots(sheet: Sheet) -> SlotByDelivery {
 
 // `replaces` and `works_with` have to be able to list the name.
 fn read_name(row: Row) -> Text {
-  name = row.name("delivery")
+  name = row.nonblank_text("delivery")
   if sheets.has_list_separator(name) {
     fail BadRow { message: "a delivery's name can't have a space, a comma or a semicolon" }
   }
@@ -139,18 +139,18 @@ fn read_name(row: Row) -> Text {
 
 // A blank is refused, since a forgotten condition would send the file to every vehicle.
 fn read_condition(row: Row, cars: Fleet) -> Condition {
-  text = row.required("condition")
+  text = row.nonblank_multiline_text("condition")
   conditions.parse(text, cars) catch e {
     fail BadRow { message: "condition, at character {e.column}: {e.message}" }
   }
 }
 
 fn read_replaces(row: Row, slot_of: SlotByDelivery) -> Set<Text> {
-  names = row.names("replaces")
+  names = row.multiline_list("replaces")
   for name in names {
     slot = slot_of.get(name) else fail BadRow { message: "it replaces {name}, which isn't listed" }
-    if name == row.name("delivery") { fail BadRow { message: "it replaces itself" } }
-    if slot != row.name("slot") {
+    if name == row.nonblank_text("delivery") { fail BadRow { message: "it replaces itself" } }
+    if slot != row.nonblank_text("slot") {
       fail BadRow { message: "it replaces {name}, which is for another slot ({slot})" }
     }
   }

@@ -159,7 +159,7 @@ fn parse_configurations(text: Str, allowed: Str?) -> Fleet {
   sheet.read_into(edit configurations, row => {
     invariant every car in configurations { names.has(name_key(car.name)) }
 
-    name = row.name("configuration")
+    name = row.nonblank_text("configuration")
     if not names.add(name_key(name)) { fail BadRow { message: "{name} is listed twice" } }
     Configuration { name, values: read_values(row, edit options), slots: read_slots(row) }
   })
@@ -178,18 +178,22 @@ fn index_by_slot(configurations: [Configuration]) -> Map<Text, BitSet> {
   needing
 }
 
+// A ditto mark is refused, since it would be a value of its own, and so escape an exception.
 fn read_values(row: Row, edit options: [Option]) -> List<Size> {
   claim if succeeds { are_allowed(result, options) }
 
   // Each value is the one in its option's column, and not just any that's allowed.
   claim if succeeds {
-    every at, option in options { option.has_at(result[at], row.name(option.name)) }
+    every at, option in options { option.has_at(result[at], row.nonblank_text(option.name)) }
   }
 
   claim every at, option in options { option.extends((old options)[at]) }
 
   var values = List<Size>()
-  for edit option in options { values.push(option.admit(row.value(option.name))) }
+  for edit option in options {
+    values.push(option.admit(row.nonblank_nonditto_text(option.name)))
+  }
+
   values
 }
 
@@ -198,12 +202,10 @@ fn read_slots(row: Row) -> List<Text> {
 
   // No slot that the row asks for is lost.
   claim if succeeds {
-    if row.names("slots") returns listed { is_permutation(result, listed) }
+    if row.multiline_list("slots") returns listed { is_permutation(result, listed) }
   }
 
-  row.check_not_joined("slots")
-  slots = row.names("slots")
-  if slots.is_empty() { fail BadRow { message: "slots is blank" } }
+  slots = row.nonblank_list("slots")
   var seen = Set<Text>()
   for at, slot in slots {
     invariant slots[..at].all_distinct(name => name)
@@ -226,11 +228,11 @@ pub fn check_slot_name(slot: Str) {
 
 fn read_allowed_values(edit options: [Option], positions: Map<Text, Size>, text: Str) {
   sheet = Sheet(options_file, text, value_columns)
-  sheet.each_row(row => {
-    // A row that's lost in a column of remarks could leave its option unchecked.
-    for column in sheet.columns() { row.check_not_joined(column) }
+
+  // A row that's lost in a column of remarks could leave its option unchecked.
+  sheet.each_unjoined_row(row => {
     option = read_option(row, positions)
-    value = row.name("value")
+    value = row.nonblank_text("value")
     options[option].allowed[name_key(value)] = value
   })
 }
@@ -239,11 +241,11 @@ fn Fleet.add_unbuilt_values(edit self, text: Str) {
   sheet = Sheet(unbuilt_file, text, value_columns)
   sheet.each_row(row => {
     option = read_option(row, @positions)
-    _ = @options[option].admit(row.name("value"))
+    _ = @options[option].admit(row.nonblank_text("value"))
   })
 }
 
 fn read_option(row: Row, positions: Map<Text, Size>) -> Size {
-  name = row.name("option")
+  name = row.nonblank_text("option")
   positions.get(name_key(name)) else fail BadRow { message: "there's no option named {name}" }
 }

@@ -85,8 +85,18 @@ spec fn is_filled(cells: [List<u8>]) -> Bool {
 }
 
 pub fn Sheet.each_row(self, visit: fn(Row) fails BadRow) {
-  var visited = List<()>()
-  @read_into(edit visited, visit)
+  // This shares the loop of `read_into`, which needs a list because its claim counts the rows by
+  // it.
+  var unused = List<()>()
+  @read_into(edit unused, visit)
+}
+
+// As `each_row`, but refuses joined rows in every column, even one that `visit` doesn't read.
+pub fn Sheet.each_unjoined_row(self, visit: fn(Row) fails BadRow) {
+  @each_row(row => {
+    for column in @columns() { row.check_not_joined(column) }
+    visit(row)
+  })
 }
 
 // Adds an item for each row that isn't blank. It carries on past a bad row, and fails at the end.
@@ -171,38 +181,6 @@ pub spec fn Row.says(self, column: Str, text: Str) -> Bool {
   any at, name in @header.names { name == column and at < @cells.size and @cells[at] == text }
 }
 
-pub fn Row.check_not_joined(self, column: Str) {
-  check_cell_not_joined(@typed[@position(column)], column)
-}
-
-// Reads a cell that holds one name.
-pub fn Row.name(self, column: Str) -> Text {
-  claim if succeeds { @says(column, result) }
-
-  @check_not_joined(column)
-  @required(column)
-}
-
-// Reads an option's value. A ditto mark would be a value of its own, and so escape an exception.
-pub fn Row.value(self, column: Str) -> Text {
-  claim if succeeds { result == @name(column) }
-
-  value = @name(column)
-  if looks_like_ditto(value) {
-    fail BadRow { message: "{column} is a ditto mark, so write its value out" }
-  }
-
-  value
-}
-
-pub fn Row.required(self, column: Str) -> Text {
-  claim if succeeds { @says(column, result) and not result.is_empty() }
-
-  cell = @cell(column)
-  if looks_blank(cell) { fail BadRow { message: "{column} is blank" } }
-  cell
-}
-
 // As `says`, but only the cell's padding is left out.
 pub spec fn Row.says_exactly(self, column: Str, text: Str) -> Bool {
   any at, name in @header.names {
@@ -210,11 +188,45 @@ pub spec fn Row.says_exactly(self, column: Str, text: Str) -> Bool {
   }
 }
 
+fn Row.check_not_joined(self, column: Str) {
+  check_cell_not_joined(@typed[@position(column)], column)
+}
+
+// The readers below are named for what they refuse. They also refuse a cell that looks like two
+// joined rows, except for the `multiline` ones, whose cells may rightly have a line break and a
+// comma. Use those only where what's read is then parsed or looked up, which joined rows fail.
+
+pub fn Row.nonblank_text(self, column: Str) -> Text {
+  claim if succeeds { @says(column, result) }
+
+  @check_not_joined(column)
+  @nonblank_multiline_text(column)
+}
+
+pub fn Row.nonblank_nonditto_text(self, column: Str) -> Text {
+  claim if succeeds { result == @nonblank_text(column) }
+
+  text = @nonblank_text(column)
+  if looks_like_ditto(text) {
+    fail BadRow { message: "{column} is a ditto mark, so write its value out" }
+  }
+
+  text
+}
+
+pub fn Row.nonblank_multiline_text(self, column: Str) -> Text {
+  claim if succeeds { @says(column, result) and not result.is_empty() }
+
+  cell = @cell(column)
+  if looks_blank(cell) { fail blank(column) }
+  cell
+}
+
 // A path keeps its spaces as they were typed, since another kind would name another file.
-pub fn Row.path(self, column: Str) -> Text {
+pub fn Row.nonblank_one_line_path(self, column: Str) -> Text {
   claim if succeeds { @says_exactly(column, result) }
 
-  _ = @required(column)
+  _ = @nonblank_multiline_text(column)
   path = unicode.trim(@typed[@position(column)])
   if path.chars.any(char => char.is_unsafe_to_print()) {
     fail BadRow { message: "{column} has a tab or a line break" }
@@ -223,11 +235,16 @@ pub fn Row.path(self, column: Str) -> Text {
   path
 }
 
-// A list would take such a name for several.
-pub fn has_list_separator(name: Str) -> Bool { name.find_in(list_separators) is not none }
+pub fn Row.nonblank_list(self, column: Str) -> List<Text> {
+  claim if succeeds { result == @multiline_list(column) and not result.is_empty() }
 
-// Reads a cell that lists any number of names.
-pub fn Row.names(self, column: Str) -> List<Text> {
+  @check_not_joined(column)
+  names = @multiline_list(column)
+  if names.is_empty() { fail blank(column) }
+  names
+}
+
+pub fn Row.multiline_list(self, column: Str) -> List<Text> {
   var names = List<Text>()
   for name in @cell(column).split_in(list_separators) {
     if not name.is_empty() { names.push(name) }
@@ -236,7 +253,12 @@ pub fn Row.names(self, column: Str) -> List<Text> {
   names
 }
 
-// As `names`, for a column that the sheet may leave out.
-pub fn Row.optional_names(self, column: Str) -> List<Text> {
-  if @header.positions.has(column) { @names(column) } else { [] }
+// The list is empty if the sheet leaves the column out.
+pub fn Row.optional_multiline_list(self, column: Str) -> List<Text> {
+  if @header.positions.has(column) { @multiline_list(column) } else { [] }
 }
+
+// A list would take such a name for several.
+pub fn has_list_separator(name: Str) -> Bool { name.find_in(list_separators) is not none }
+
+fn blank(column: Str) -> BadRow { BadRow { message: "{column} is blank" } }

@@ -3,7 +3,9 @@ import ./helpers { mistakes_of }
 fn read_parts(text: Str) -> List<(Text, List<Text>)> {
   var parts = List<(Text, List<Text>)>()
   sheet = Sheet("parts.csv", text, ["part", "tags"])
-  sheet.each_row(row => parts.push((row.required("part"), row.names("tags"))))
+  sheet.each_row(
+    row => parts.push((row.nonblank_multiline_text("part"), row.multiline_list("tags")))
+  )
   parts
 }
 
