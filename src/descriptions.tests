@@ -83,7 +83,7 @@ test "only the values that are built count toward an option's 256" {
   rows = List.filled_by(2 * count, at => "c{at},v{at / 2},x\n")
   sheet = "configuration,code,slots\n" + rows.join("")
   listed = "option,value\n" + List.filled_by(300, at => "code,v{299 - at}\n").join("")
-  cars = each(Fleet.parse(sheet, unbuilt: listed), Fleet.parse(sheet, allowed: listed))
+  cars = each(Fleet.parse(sheet, unbuilt_csv: listed), Fleet.parse(sheet, options_csv: listed))
   text = Describer(cars).exact_condition([0, 1, 510, 511], BitSet().complement(rows.size))
   expect if count == 256 { text == "code in (v0, v255)" } else { text is none }
 }

@@ -118,6 +118,17 @@ fn Option.find_or_add(edit self, value: Str) -> Size {
   @values.size - 1
 }
 
+// Adds the other values that a condition may name. They come after the built ones, so that
+// options.csv can't reorder or respell a report.
+fn Option.add_remaining_values(edit self) {
+  for value in @allowed.values() { _ = @find_or_add(value) }
+
+  // `heated` means `heated = yes`, and neither yes nor no is a typo, even if no sheet lists it.
+  if @is_switch() {
+    for value in ["yes", "no"] { _ = @find_or_add(value) }
+  }
+}
+
 // Each configuration's value of the option.
 pub fn Fleet.column(self, option: Size) -> List<Size> {
   @configurations.map(car => car.values[option])
@@ -125,46 +136,53 @@ pub fn Fleet.column(self, option: Size) -> List<Size> {
 
 pub fn Fleet.find_option(self, name: Str) -> Size? { @positions.get(name_key(name)) }
 
-// `unbuilt` lists values that no configuration has, but that a condition may name. `allowed` lists
-// all the values of the options that it names.
-pub fn Fleet.parse(configurations: Str, unbuilt: Str? = none, allowed: Str? = none) -> Fleet {
+// Each argument is a sheet's text. unbuilt.csv lists values that no configuration has, but that a
+// condition may name. options.csv lists all the values of the options that it names.
+pub fn Fleet.parse(
+  configurations_csv: Str,
+  unbuilt_csv: Str? = none,
+  options_csv: Str? = none,
+) -> Fleet {
   // No configuration goes missing on the way in.
   claim if succeeds {
-    result.configurations.size == sheets.row_count(configurations)
+    result.configurations.size == sheets.row_count(configurations_csv)
   }
 
-  var fleet = parse_configurations(configurations, allowed)
-  if unbuilt is some(text) { fleet.add_unbuilt_values(text) }
-  for edit option in fleet.options {
-    // These come after the built values, so that options.csv can't reorder or respell a report.
-    for value in option.allowed.values() { _ = option.find_or_add(value) }
-    if option.is_switch() {
-      for value in ["yes", "no"] { _ = option.find_or_add(value) }
-    }
-  }
-
+  sheet = Sheet(configurations_file, configurations_csv, fixed_columns)
+  var fleet = Fleet.with_options(sheet.columns().filter(name => not fixed_columns.has(name)))
+  if options_csv is some(text) { fleet.read_allowed_values(text) }
+  fleet.read_configurations(sheet)
+  if unbuilt_csv is some(text) { fleet.read_unbuilt_values(text) }
+  for edit option in fleet.options { option.add_remaining_values() }
   fleet
 }
 
-fn parse_configurations(text: Str, allowed: Str?) -> Fleet {
-  claim if succeeds { result.configurations.size == sheets.row_count(text) }
-
-  sheet = Sheet(configurations_file, text, fixed_columns)
-  var options =
-    sheet.columns().filter(name => not fixed_columns.has(name)).map(name => Option { name })
+fn Fleet.with_options(names: [Text]) -> Fleet {
   var positions = Map<Text, Size>()
-  for at, option in options { positions[name_key(option.name)] = at }
-  if allowed is some(listed) { read_allowed_values(edit options, positions, listed) }
+  for at, name in names { positions[name_key(name)] = at }
+  Fleet {
+    options: names.map(name => Option { name }),
+    configurations: [],
+    needing: Map(),
+    positions,
+  }
+}
+
+fn Fleet.read_configurations(edit self, sheet: Sheet) {
+  proved require @configurations.is_empty()
+  claim if succeeds { @configurations.size == sheets.row_count(sheet.text) }
+
   var configurations = List<Configuration>(), names = Set<Text>()
   sheet.read_into(edit configurations, row => {
     invariant every car in configurations { names.has(name_key(car.name)) }
 
     name = row.nonblank_text("configuration")
     if not names.add(name_key(name)) { fail BadRow { message: "{name} is listed twice" } }
-    Configuration { name, values: read_values(row, edit options), slots: read_slots(row) }
+    Configuration { name, values: read_values(row, edit @options), slots: read_slots(row) }
   })
 
-  Fleet { options, needing: index_by_slot(configurations), configurations, positions }
+  @needing = index_by_slot(configurations)
+  @configurations = configurations
 }
 
 fn index_by_slot(configurations: [Configuration]) -> Map<Text, BitSet> {
@@ -226,26 +244,29 @@ pub fn check_slot_name(slot: Str) {
   }
 }
 
-fn read_allowed_values(edit options: [Option], positions: Map<Text, Size>, text: Str) {
+fn Fleet.read_allowed_values(edit self, text: Str) {
+  // A configuration's values are checked as it's read, so this has to come first.
+  proved require @configurations.is_empty()
+
   sheet = Sheet(options_file, text, value_columns)
 
   // A row that's lost in a column of remarks could leave its option unchecked.
   sheet.each_unjoined_row(row => {
-    option = read_option(row, positions)
+    option = @read_option(row)
     value = row.nonblank_text("value")
-    options[option].allowed[name_key(value)] = value
+    @options[option].allowed[name_key(value)] = value
   })
 }
 
-fn Fleet.add_unbuilt_values(edit self, text: Str) {
+fn Fleet.read_unbuilt_values(edit self, text: Str) {
   sheet = Sheet(unbuilt_file, text, value_columns)
   sheet.each_row(row => {
-    option = read_option(row, @positions)
+    option = @read_option(row)
     _ = @options[option].admit(row.nonblank_text("value"))
   })
 }
 
-fn read_option(row: Row, positions: Map<Text, Size>) -> Size {
+fn Fleet.read_option(self, row: Row) -> Size {
   name = row.nonblank_text("option")
-  positions.get(name_key(name)) else fail BadRow { message: "there's no option named {name}" }
+  @find_option(name) else fail BadRow { message: "there's no option named {name}" }
 }

@@ -3,8 +3,8 @@ import ./helpers { mistakes_of }
 
 const header = "configuration,market,heated,slots\n"
 
-fn mistakes(rows: Str, unbuilt: Str? = none, allowed: Str? = none) -> List<Text> {
-  mistakes_of(() => { _ = Fleet.parse(header + rows, unbuilt, allowed) })
+fn mistakes(rows: Str, unbuilt_csv: Str? = none, options_csv: Str? = none) -> List<Text> {
+  mistakes_of(() => { _ = Fleet.parse(header + rows, unbuilt_csv, options_csv) })
 }
 
 test "options come from the columns, values ignore case, and slots are sorted" {
@@ -35,7 +35,7 @@ test "an option with a third value isn't a switch, so `not heated` can't sweep t
 const markets = "option,value\nMarket,kr\nmarket,jp\nmarket,de\nmarket,de\n"
 
 test "a value that options.csv leaves out is refused, but only for an option that it names" {
-  expect mistakes("a,JP,front,x\nb,JPN,no,x\nc,JPN,no,x\n", allowed: markets) == [
+  expect mistakes("a,JP,front,x\nb,JPN,no,x\nc,JPN,no,x\n", options_csv: markets) == [
     "configurations.csv:3: market = JPN isn't listed in options.csv",
     "configurations.csv:4: market = JPN isn't listed in options.csv",
   ]
@@ -45,21 +45,22 @@ test "a value that options.csv leaves out is refused, but only for an option tha
 }
 
 test "listed values are known, and leave the order and spelling of the built ones alone" {
-  fleet = Fleet.parse(header + "a,DE,no,x\nb,JP,no,x\n", allowed: markets)
+  fleet = Fleet.parse(header + "a,DE,no,x\nb,JP,no,x\n", options_csv: markets)
   expect fleet.options[0].values == ["DE", "JP", "kr"]
 }
 
 test "options.csv can limit a switch to one value, or give it a third" {
   just_no = "option,value\nheated,no\n"
-  expect mistakes("a,JP,yes,x\n", allowed: just_no)
+  expect mistakes("a,JP,yes,x\n", options_csv: just_no)
     == ["configurations.csv:2: heated = yes isn't listed in options.csv"]
-  expect Fleet.parse(header + "a,JP,no,x\n", allowed: just_no).options[1].values == ["no", "yes"]
-  with_front = Fleet.parse(header + "a,JP,no,x\n", allowed: just_no + "heated,front\n")
+  expect Fleet.parse(header + "a,JP,no,x\n", options_csv: just_no).options[1].values
+    == ["no", "yes"]
+  with_front = Fleet.parse(header + "a,JP,no,x\n", options_csv: just_no + "heated,front\n")
   expect not with_front.options[1].is_switch()
 }
 
 test "each row of options.csv needs an option of the configurations, and a value" {
-  expect mistakes("a,JP,no,x\n", allowed: "option,value\nmarkt,JP\nslots,x\nmarket,\n") == [
+  expect mistakes("a,JP,no,x\n", options_csv: "option,value\nmarkt,JP\nslots,x\nmarket,\n") == [
     "options.csv:2: there's no option named markt",
     "options.csv:3: there's no option named slots",
     "options.csv:4: value is blank",
@@ -159,8 +160,8 @@ test "names that read the same are one name, wherever they're typed" (disguise: 
 }
 
 test "options.csv matches names that read the same, and no others" (disguise: Disguise) {
-  allowed = "option,value\n{disguise.cell("market")},{disguise.cell("La Réunion")}\n"
-  expect mistakes("a,La Réunion,no,x\nb,La Reunion,no,x\n", allowed: allowed)
+  options_csv = "option,value\n{disguise.cell("market")},{disguise.cell("La Réunion")}\n"
+  expect mistakes("a,La Réunion,no,x\nb,La Reunion,no,x\n", options_csv: options_csv)
     == ["configurations.csv:3: market = La Reunion isn't listed in options.csv"]
 }
 
@@ -216,7 +217,7 @@ test "an option's value is refused just when marks are all that shows, even if i
   cell = "\"{typed(before)}{other?.typed else ""}{mark.typed}{typed(after)}\""
   row = if column is :market { "b,{cell},no,x" } else { "b,no,{cell},x" }
   listed = if is_listed { "{column.name},no\n{column.name},{cell}\n" } else { "" }
-  found = mistakes("a,no,no,x\n{row}\n", allowed: "option,value\n{listed}")
+  found = mistakes("a,no,no,x\n{row}\n", options_csv: "option,value\n{listed}")
   if other is not none {
     expect found == []
   } else {

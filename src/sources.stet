@@ -41,8 +41,8 @@ pub fn Source.open(path: Path) -> Source {
   check_options_name(folder)
   cars = Fleet.parse(
     folder.read_text(fleet.configurations_file),
-    unbuilt: read_optional(folder, fleet.unbuilt_file),
-    allowed: read_optional(folder, fleet.options_file),
+    unbuilt_csv: read_optional(folder, fleet.unbuilt_file),
+    options_csv: read_optional(folder, fleet.options_file),
   )
   if cars.configurations.is_empty() {
     message = "no configuration is listed"
