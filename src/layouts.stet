@@ -1,6 +1,7 @@
 // Where a set's files lie inside its folder.
 import unicode
 import ./deliveries { File }
+import ./refusals { Refused }
 import ./releases { Release }
 
 pub type Layout = by_slot | flat
@@ -24,16 +25,32 @@ pub spec fn repeats_a_name(release: Release) -> Bool {
   any group in release.groups { not group.files.all_distinct(file => disk_key(file.name)) }
 }
 
-// Two slots of one set have files whose names a disk may take for one, and so keep just one file.
-pub data Clash { slot: Text, name: Text, other_slot: Text, other_name: Text }
+// Refuses a release in which two files of a set could have one path.
+pub fn Layout.check(self, release: Release) {
+  claim fails == (self is :flat and repeats_a_name(release))
 
-pub fn Clash.describe(self) -> Text {
-  if @name == @other_name { return "{@slot} and {@other_slot} both get {@name}" }
-  "{@slot} gets {@name} and {@other_slot} gets {@other_name}"
+  if self is :by_slot { return }
+  clashes = flat_clashes(release)
+  if not clashes.is_empty() {
+    fail Refused { messages: clashes.map((clash, configuration) => clash.message(configuration)) }
+  }
+}
+
+// Two slots of one set have files whose names a disk may take for one, and so keep just one file.
+data Clash { slot: Text, name: Text, other_slot: Text, other_name: Text }
+
+fn Clash.message(self, configuration: Str) -> Text {
+  files = if @name == @other_name {
+    "{@slot} and {@other_slot} both get {@name}"
+  } else {
+    "{@slot} gets {@name} and {@other_slot} gets {@other_name}"
+  }
+
+  "--flat needs different file names, but {files} in {configuration}"
 }
 
 // Returns each clash, with the first configuration that has it.
-pub fn flat_clashes(release: Release) -> Map<Clash, Text> {
+fn flat_clashes(release: Release) -> Map<Clash, Text> {
   claim result.is_empty() == not repeats_a_name(release)
 
   var found = Map<Clash, Text>()

@@ -1,13 +1,13 @@
-// The command line: its commands, its messages and its exit codes.
+// The command line: its commands, their steps and the exit codes.
 import cli
 import error
 import file_trees
 import io
 import system
 import ./changes
-import ./fleet
-import ./layouts { Clash, Layout }
+import ./layouts { Layout }
 import ./plans { Plan }
+import ./refusals { Refused, refused }
 import ./releases { Release }
 import ./report
 import ./rules
@@ -55,27 +55,14 @@ fn Options.layout(self) -> Layout {
   if @flat { :flat } else { :by_slot }
 }
 
-data Refused { message: Text }
-
-// Each clash comes with a configuration that has it.
-data CantBeFlat { clashes: Map<Clash, Text> }
-
 fn read_release(folder: Path) -> Release {
   // Nothing else, such as an empty release, stands in for a record that can't be read.
   claim if succeeds { Release.decode returned result }
 
   record: Path = "{folder}/{releases.record_file}"
   Release.decode(io.read(record)) catch releases.Damaged(e) {
-    fail Refused { message: "{record.display()} is damaged: {e.message}" }
+    fail refused("{record.display()} is damaged: {e.message}")
   }
-}
-
-fn check_layout(release: Release, options: Options) {
-  claim fails == (options.flat and layouts.repeats_a_name(release))
-
-  if not options.flat { return }
-  clashes = layouts.flat_clashes(release)
-  if not clashes.is_empty() { fail CantBeFlat { clashes } }
 }
 
 fn show_preview(source: Source, options: Options) -> Release {
@@ -105,7 +92,7 @@ fn show_preview(source: Source, options: Options) -> Release {
   release = Release(plan, cars)
   proof rules.planning_keeps_them(source.cars, source.offers, plan, release)
   proof rules.keeping_them_is_unambiguous(release, source.cars, source.offers)
-  check_layout(release, options)
+  options.layout().check(release)
   comparison = options.last.map(last => changes.compare(read_release(last.path()), release))
   io.write_stdout(
     report.preview(
@@ -123,17 +110,17 @@ fn show_preview(source: Source, options: Options) -> Release {
 
 fn stage(folder: Path, out: Path, options: Options) -> Release {
   if io.stat_no_follow(out) is not none {
-    fail Refused { message: "{out.display()} already exists, and a release is never overwritten" }
+    fail refused("{out.display()} already exists, and a release is never overwritten")
   }
 
   if options.last is some(last) and io.is_within(out, last.path()) {
-    fail Refused { message: "{out.display()} is inside the last release" }
+    fail refused("{out.display()} is inside the last release")
   }
 
   source = Source.open(folder)
   release = show_preview(source, options)
   if release.groups.is_empty() {
-    fail Refused { message: "every configuration is blocked, so nothing was staged" }
+    fail refused("every configuration is blocked, so nothing was staged")
   }
 
   staging.stage(release, source, options.layout(), out)
@@ -162,12 +149,7 @@ fn main() -> u8 {
   release = run(options) catch failure {
     match failure {
       sheets.Invalid(invalid) => for mistake in invalid.mistakes { say("{mistake}") }
-      sources.MisnamedOptions(e) =>
-        say("the source has {e.name}, but allowed values are only read from {fleet.options_file}")
-      Refused(e) => say(e.message)
-      CantBeFlat(e) => for clash, configuration in e.clashes {
-        say("--flat needs different file names, but {clash.describe()} in {configuration}")
-      }
+      Refused(e) => for message in e.messages { say(message) }
       error.Error(e) => say("staging failed: {e.detail()}")
       io.Error(e) => say(e.unquoted())
     }

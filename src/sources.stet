@@ -7,6 +7,7 @@ import ./catalog { Catalog }
 import ./deliveries { Digest, File }
 import ./fleet { Fleet }
 import ./partners
+import ./refusals { refused }
 import ./sheets { BadRow, Invalid, Mistake }
 
 // Suppliers choose the paths, so they're read through a Folder, which no path or link can leave.
@@ -23,9 +24,6 @@ pub type Source {
   }
 
   claim partners.are_all_needed(@offers.deliveries, @cars)
-
-// The source folder has a name that's options.csv but for its case.
-pub data MisnamedOptions { name: Text }
 
 pub fn Source.open(path: Path) -> Source {
   claim if succeeds { deliveries.parse returned result.offers.deliveries }
@@ -77,7 +75,9 @@ pub fn Source.read_file<E>(self, file: File, add: fn([u8]) fails E) {
 fn check_options_name(folder: io.Folder) {
   for name in folder.list_names() {
     if name != fleet.options_file and unicode.equals_no_case(name, fleet.options_file) {
-      fail MisnamedOptions { name }
+      fail refused(
+        "the source has {name}, but allowed values are only read from {fleet.options_file}"
+      )
     }
   }
 }
