@@ -5,8 +5,8 @@ import file_trees
 import io
 import system
 import ./changes
+import ./drafts { Draft }
 import ./layouts { Layout }
-import ./plans { Plan }
 import ./refusals { Refused, refused }
 import ./releases { Release }
 import ./report
@@ -25,7 +25,7 @@ claim never uses files except [
 claim before file_trees.save_tree_with(_, options, _) { not options.replace_target }
 
 // Whatever is staged was previewed first.
-claim before staging.stage(release, _, _, _) { show_preview returned release }
+claim before staging.stage(release, _, _, _) { preview returned release }
 
 const some_blocked: u8 = 1
 const failed: u8 = 2
@@ -55,23 +55,18 @@ fn Options.layout(self) -> Layout {
   if @flat { :flat } else { :by_slot }
 }
 
-fn read_release(folder: Path) -> Release {
-  // Nothing else, such as an empty release, stands in for a record that can't be read.
-  claim if succeeds { Release.decode returned result }
-
-  record: Path = "{folder}/{releases.record_file}"
-  Release.decode(io.read(record)) catch releases.Damaged(e) {
-    fail refused("{record.display()} is damaged: {e.message}")
-  }
+fn show(draft: Draft, source: Source, options: Options) {
+  io.write_stdout(report.preview(source.cars, source.offers, draft, options.layout(), options.all))
 }
 
-fn show_preview(source: Source, options: Options) -> Release {
+// This is all of the preview command, and the middle of the stage command.
+fn preview(source: Source, options: Options) -> Release {
   claim if succeeds { rules.are_kept(result, source.cars, source.offers) }
 
   // The report is printed, and it's the one of the release that's returned.
   claim if succeeds {
-    any report.preview(_, _, _, shown, _, _, _) returned text {
-      shown == result and io.printed() == text.bytes
+    any report.preview(_, _, shown, _, _) returned text {
+      shown.release == result and io.printed() == text.bytes
     }
   }
 
@@ -79,33 +74,17 @@ fn show_preview(source: Source, options: Options) -> Release {
   claim if succeeds and options.flat { not layouts.repeats_a_name(result) }
 
   // With --last, the report is given exactly the differences from the release in that folder.
-  claim before report.preview(_, _, _, shown, compared, _, _) {
+  claim before report.preview(_, _, shown, _, _) {
     if options.last is some(named) {
-      compared is some(found) and any read_release(folder) returned last {
-        folder == named.path() and changes.are_the_differences(found.affected, last, shown)
+      shown.comparison is some(found) and any drafts.read_release(folder) returned last {
+        folder == named.path() and changes.are_the_differences(found.affected, last, shown.release)
       }
     }
   }
 
-  cars = source.cars.configurations
-  plan = Plan(cars, source.offers)
-  release = Release(plan, cars)
-  proof rules.planning_keeps_them(source.cars, source.offers, plan, release)
-  proof rules.keeping_them_is_unambiguous(release, source.cars, source.offers)
-  options.layout().check(release)
-  comparison = options.last.map(last => changes.compare(read_release(last.path()), release))
-  io.write_stdout(
-    report.preview(
-      source.cars,
-      source.offers,
-      plan,
-      release,
-      comparison,
-      options.layout(),
-      options.all,
-    )
-  )
-  release
+  draft = Draft(source, options.layout(), options.last?.path())
+  show(draft, source, options)
+  draft.release
 }
 
 fn stage(folder: Path, out: Path, options: Options) -> Release {
@@ -118,7 +97,7 @@ fn stage(folder: Path, out: Path, options: Options) -> Release {
   }
 
   source = Source.open(folder)
-  release = show_preview(source, options)
+  release = preview(source, options)
   if release.groups.is_empty() {
     fail refused("every configuration is blocked, so nothing was staged")
   }
@@ -130,14 +109,14 @@ fn stage(folder: Path, out: Path, options: Options) -> Release {
 
 fn run(options: Options) -> Release {
   // The preview and the release have one layout, which is flat just with --flat.
-  claim before report.preview(_, _, _, _, _, layout, _) { (layout is :flat) == options.flat }
+  claim before report.preview(_, _, _, layout, _) { (layout is :flat) == options.flat }
   claim before staging.stage(_, _, layout, _) { (layout is :flat) == options.flat }
 
   claim if options.command is :preview(_) { file_trees.save_tree_with never called }
   claim if options.command is :stage(_, _) and succeeds { staging.stage(result) returned _ }
 
   match options.command {
-    :preview(folder) => show_preview(Source.open(folder.path()), options)
+    :preview(folder) => preview(Source.open(folder.path()), options)
     :stage(folder, to) => stage(folder.path(), to.out.path(), options)
   }
 }

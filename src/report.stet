@@ -5,6 +5,7 @@ import ./catalog { Catalog, Mismatch }
 import ./changes { Change, Comparison, Standing }
 import ./deliveries { Delivery, File }
 import ./descriptions { Describer }
+import ./drafts { Draft }
 import ./fleet { Fleet }
 import ./layouts { Layout }
 import ./plans { Fault, Plan }
@@ -18,12 +19,11 @@ type Report { cars: read Fleet, offers: read Catalog, describer: Describer, list
 pub fn preview(
   cars: Fleet,
   offers: Catalog,
-  plan: Plan,
-  release: Release,
-  comparison: Comparison?,
+  draft: Draft,
   layout: Layout,
   lists_all: Bool,
 ) -> Text {
+  Draft { plan, release, comparison } = draft
   report = Report { cars, offers, describer: Describer(cars), lists_all }
   paragraphs = report.groups(plan, release, layout)
     + (comparison.map(found => report.changes(found)) else [])

@@ -1,0 +1,36 @@
+// Works out a source's release, and how it differs from the last one.
+import io
+import ./changes { Comparison }
+import ./layouts { Layout }
+import ./plans { Plan }
+import ./refusals { refused }
+import ./releases { Release }
+import ./rules
+import ./sources { Source }
+
+// A release that hasn't been shown or staged yet.
+pub data Draft { plan: Plan, release: Release, comparison: Comparison? }
+
+// `last` is the folder of the release to compare with.
+pub fn Draft.new(source: Source, layout: Layout, last: Path?) -> Draft {
+  claim if succeeds { rules.are_kept(result.release, source.cars, source.offers) }
+
+  cars = source.cars.configurations
+  plan = Plan(cars, source.offers)
+  release = Release(plan, cars)
+  proof rules.planning_keeps_them(source.cars, source.offers, plan, release)
+  proof rules.keeping_them_is_unambiguous(release, source.cars, source.offers)
+  layout.check(release)
+  comparison = last.map(folder => changes.compare(read_release(folder), release))
+  Draft { plan, release, comparison }
+}
+
+pub fn read_release(folder: Path) -> Release {
+  // Nothing else, such as an empty release, stands in for a record that can't be read.
+  claim if succeeds { Release.decode returned result }
+
+  record: Path = "{folder}/{releases.record_file}"
+  Release.decode(io.read(record)) catch releases.Damaged(e) {
+    fail refused("{record.display()} is damaged: {e.message}")
+  }
+}
