@@ -3,10 +3,10 @@ import ./helpers { deliveries_header, digest }
 
 // Returns what the seats of a German and a Japanese car get.
 fn selections(rows: [Str]) -> List<Selection> {
-  cars = Fleet.parse("configuration,market,slots\nde,DE,seats\njp,JP,seats\n")
+  fleet = Fleet.parse("configuration,market,slots\nde,DE,seats\njp,JP,seats\n")
   offers =
-    Catalog(deliveries.parse(deliveries_header + rows.join("\n"), cars, path => digest(path)))
-  cars.configurations.map(car => offers.select(car, "seats"))
+    Catalog(deliveries.parse(deliveries_header + rows.join("\n"), fleet, path => digest(path)))
+  fleet.configurations.map(car => offers.select(car, "seats"))
 }
 
 test "a slot that no delivery fits is a gap" {

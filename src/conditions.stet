@@ -6,7 +6,7 @@
 //   term      = "always" | "not" term | "(" condition ")" | OPTION | OPTION ("=" | "!=") VALUE
 //             | OPTION ["not"] "in" "(" VALUE {"," VALUE} ")"
 import scan { Scanner }
-import ./fleet { Choice, Configuration, Fleet }
+import ./fleet { Choice, Configuration, Fleet, unbuilt_file }
 
 pub type Condition =
   | one_of(List<Choice>)
@@ -44,9 +44,9 @@ pub fn Condition.holds(self, configuration: Configuration) -> Bool {
 
 const word_ends = ascii_set(" (),=!'")
 
-pub fn parse(text: Str, cars: Fleet) -> Condition {
+pub fn parse(text: Str, fleet: Fleet) -> Condition {
   var input = scan.new(text)
-  condition = parse_condition(edit input, cars) catch TooDeep {} {
+  condition = parse_condition(edit input, fleet) catch TooDeep {} {
     fail input.error("this is nested too deeply")
   }
 
@@ -55,17 +55,17 @@ pub fn parse(text: Str, cars: Fleet) -> Condition {
 }
 
 // There's only one `except`, since people disagree on what `a except b except c` means.
-fn parse_condition(edit input: Scanner, cars: Fleet) -> Condition {
-  included = parse_any(edit input, cars)
+fn parse_condition(edit input: Scanner, fleet: Fleet) -> Condition {
+  included = parse_any(edit input, fleet)
   if not eat_keyword(edit input, "except") { return included }
-  :all_of([included, :unless(parse_any(edit input, cars))])
+  :all_of([included, :unless(parse_any(edit input, fleet))])
 }
 
-fn parse_any(edit input: Scanner, cars: Fleet) -> Condition {
-  var parts: List<Condition> = [parse_all(edit input, cars)]
+fn parse_any(edit input: Scanner, fleet: Fleet) -> Condition {
+  var parts: List<Condition> = [parse_all(edit input, fleet)]
   while eat_keyword(edit input, "or") {
     start = token_start(edit input)
-    part = parse_all(edit input, cars)
+    part = parse_all(edit input, fleet)
 
     // `market != JP or market != US` reads as "neither", but would hold for everyone.
     if part is :none_of(these)
@@ -79,11 +79,11 @@ fn parse_any(edit input: Scanner, cars: Fleet) -> Condition {
   if parts.size == 1 { parts.remove(0) } else { :any_of(parts) }
 }
 
-fn parse_all(edit input: Scanner, cars: Fleet) -> Condition {
-  var parts: List<Condition> = [parse_term(edit input, cars)]
+fn parse_all(edit input: Scanner, fleet: Fleet) -> Condition {
+  var parts: List<Condition> = [parse_term(edit input, fleet)]
   while eat_keyword(edit input, "and") {
     start = token_start(edit input)
-    part = parse_term(edit input, cars)
+    part = parse_term(edit input, fleet)
 
     // `except market = JP and market = KR` reads well in English, but would except nobody.
     if parts.any(earlier => contradict(earlier, part)) {
@@ -107,51 +107,51 @@ fn are_exclusive(these: [Choice], those: [Choice]) -> Bool {
   these.all(this => those.all(that => this.option == that.option and this.value != that.value))
 }
 
-fn parse_term(edit input: Scanner, cars: Fleet) -> Condition {
+fn parse_term(edit input: Scanner, fleet: Fleet) -> Condition {
   max_depth 500  // This only protects the stack.
 
   if eat_keyword(edit input, "always") { return :all_of([]) }
-  if eat_keyword(edit input, "not") { return :unless(parse_term(edit input, cars)) }
-  if not input.eat_token("(") { return parse_comparison(edit input, cars) }
-  inner = parse_condition(edit input, cars)
+  if eat_keyword(edit input, "not") { return :unless(parse_term(edit input, fleet)) }
+  if not input.eat_token("(") { return parse_comparison(edit input, fleet) }
+  inner = parse_condition(edit input, fleet)
   input.expect_token(")")
   inner
 }
 
-fn parse_comparison(edit input: Scanner, cars: Fleet) -> Condition {
+fn parse_comparison(edit input: Scanner, fleet: Fleet) -> Condition {
   start = token_start(edit input)
   name = parse_name(edit input, "an option")
-  option = cars.find_option(name) else fail input.error_at(start, "there's no option named {name}")
-  if input.eat_token("=") { return :one_of([parse_value(edit input, cars, option)]) }
-  if input.eat_token("!=") { return :none_of([parse_value(edit input, cars, option)]) }
-  if eat_keyword(edit input, "in") { return :one_of(parse_values(edit input, cars, option)) }
+  option = fleet.find_option(name) else fail input.error_at(start, "there's no option named {name}")
+  if input.eat_token("=") { return :one_of([parse_value(edit input, fleet, option)]) }
+  if input.eat_token("!=") { return :none_of([parse_value(edit input, fleet, option)]) }
+  if eat_keyword(edit input, "in") { return :one_of(parse_values(edit input, fleet, option)) }
   if eat_keyword(edit input, "not") {
     if not eat_keyword(edit input, "in") { fail input.error("expected `in`") }
-    return :none_of(parse_values(edit input, cars, option))
+    return :none_of(parse_values(edit input, fleet, option))
   }
 
-  if not cars.options[option].is_switch() {
+  if not fleet.options[option].is_switch() {
     fail input.error_at(start, "{name} isn't just yes or no, so it needs `=`, `!=` or `in`")
   }
 
-  yes = cars.options[option].find("yes") else panic("Fleet.parse gives a switch both values")
+  yes = fleet.options[option].find("yes") else panic("Fleet.parse gives a switch both values")
   :one_of([Choice { option, value: yes }])
 }
 
-fn parse_values(edit input: Scanner, cars: Fleet, option: Size) -> List<Choice> {
+fn parse_values(edit input: Scanner, fleet: Fleet, option: Size) -> List<Choice> {
   input.expect_token("(")
-  var choices: List<Choice> = [parse_value(edit input, cars, option)]
-  while input.eat_token(",") { choices.push(parse_value(edit input, cars, option)) }
+  var choices: List<Choice> = [parse_value(edit input, fleet, option)]
+  while input.eat_token(",") { choices.push(parse_value(edit input, fleet, option)) }
   input.expect_token(")")
   choices
 }
 
-fn parse_value(edit input: Scanner, cars: Fleet, option: Size) -> Choice {
+fn parse_value(edit input: Scanner, fleet: Fleet, option: Size) -> Choice {
   start = token_start(edit input)
   name = parse_name(edit input, "a value")
-  value = cars.options[option].find(name) else {
-    problem = "no configuration has {cars.options[option].name} = {name}"
-    fail input.error_at(start, "{problem} (if that's no typo, list it in {fleet.unbuilt_file})")
+  value = fleet.options[option].find(name) else {
+    problem = "no configuration has {fleet.options[option].name} = {name}"
+    fail input.error_at(start, "{problem} (if that's no typo, list it in {unbuilt_file})")
   }
 
   Choice { option, value }

@@ -8,9 +8,9 @@ const sheet = """
   """
 
 fn matching(text: Str) -> Text {
-  cars = Fleet.parse(sheet, "option,value\nmarket,BR\n")
-  condition = parse(text, cars) catch e { return "column {e.column}: {e.message}" }
-  cars.configurations.filter(car => condition.holds(car)).map(car => car.name).join(" ")
+  fleet = Fleet.parse(sheet, "option,value\nmarket,BR\n")
+  condition = parse(text, fleet) catch e { return "column {e.column}: {e.message}" }
+  fleet.configurations.filter(car => condition.holds(car)).map(car => car.name).join(" ")
 }
 
 test "each kind of comparison" {
@@ -147,8 +147,8 @@ fn is_true(formula: Formula, switched_on: [Switch]) -> Bool {
 
 test "a condition means what its formula does" (formula: Formula, switched_on: List<Switch>) {
   cells = Switch.all.map(switch => if switched_on.has(switch) { "yes" } else { "no" }).join(",")
-  cars = Fleet.parse("configuration,a,b,c,slots\ncar,{cells},x\n")
-  expect parse(written(formula), cars).holds(cars.configurations[0])
+  fleet = Fleet.parse("configuration,a,b,c,slots\ncar,{cells},x\n")
+  expect parse(written(formula), fleet).holds(fleet.configurations[0])
     == is_true(formula, switched_on)
 }
 

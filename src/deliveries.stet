@@ -38,7 +38,7 @@ pub data Delivery {
 pub type SlotByDelivery = Map<Text, Text>
 
 // `digest_of` is given the path of each delivered file.
-pub fn parse(text: Str, cars: Fleet, digest_of: fn(Str) -> Digest fails BadRow) -> List<Delivery> {
+pub fn parse(text: Str, fleet: Fleet, digest_of: fn(Str) -> Digest fails BadRow) -> List<Delivery> {
   // Each delivery was read from a row, and no row is dropped.
   claim if succeeds {
     every delivery in result { read_delivery returned delivery }
@@ -49,7 +49,7 @@ pub fn parse(text: Str, cars: Fleet, digest_of: fn(Str) -> Digest fails BadRow) 
   }
 
   claim if succeeds { result.size == sheets.row_count(text) }
-  claim if succeeds { partners.are_all_needed(result, cars) }
+  claim if succeeds { partners.are_all_needed(result, fleet) }
 
   sheet = Sheet(deliveries_file, text, columns)
 
@@ -63,10 +63,10 @@ pub fn parse(text: Str, cars: Fleet, digest_of: fn(Str) -> Digest fails BadRow) 
   sheet.read_into(edit deliveries, row => {
     invariant every delivery in deliveries {
       slot_of.get(delivery.name) == delivery.file.slot
-        and partners.are_needed(delivery.file.slot, delivery.works_with, slot_of, cars)
+        and partners.are_needed(delivery.file.slot, delivery.works_with, slot_of, fleet)
     }
 
-    read_delivery(row, cars, slot_of, digest_of)
+    read_delivery(row, fleet, slot_of, digest_of)
   })
 
   deliveries
@@ -74,7 +74,7 @@ pub fn parse(text: Str, cars: Fleet, digest_of: fn(Str) -> Digest fails BadRow) 
 
 fn read_delivery(
   row: Row,
-  cars: Fleet,
+  fleet: Fleet,
   slot_of: SlotByDelivery,
   digest_of: fn(Str) -> Digest fails BadRow,
 ) -> Delivery {
@@ -85,21 +85,21 @@ fn read_delivery(
       and row.says("slot", result.file.slot)
       and row.says_exactly("file", result.path)
       and is_last_part(result.file.name, result.path)
-      and result.condition == conditions.parse(row.nonblank_multiline_text("condition"), cars)
+      and result.condition == conditions.parse(row.nonblank_multiline_text("condition"), fleet)
       and result.replaces == Set.of(row.multiline_list("replaces"))
       and result.works_with == Set.of(row.optional_multiline_list("works_with"))
   }
 
   claim if succeeds {
     slot_of.get(result.name) == result.file.slot
-      and partners.are_needed(result.file.slot, result.works_with, slot_of, cars)
+      and partners.are_needed(result.file.slot, result.works_with, slot_of, fleet)
   }
 
-  condition = read_condition(row, cars)
+  condition = read_condition(row, fleet)
   replaces = read_replaces(row, slot_of)
   slot = row.nonblank_text("slot")
   works_with = Set.of(row.optional_multiline_list("works_with"))
-  partners.check(slot, works_with, slot_of, cars)
+  partners.check(slot, works_with, slot_of, fleet)
   path = row.nonblank_one_line_path("file")
   (_, file_name) = path.cut_last('/')
   file = File { slot, name: file_name else path, sha256: digest_of(path) }
@@ -138,9 +138,9 @@ fn read_name(row: Row) -> Text {
 }
 
 // A blank is refused, since a forgotten condition would send the file to every vehicle.
-fn read_condition(row: Row, cars: Fleet) -> Condition {
+fn read_condition(row: Row, fleet: Fleet) -> Condition {
   text = row.nonblank_multiline_text("condition")
-  conditions.parse(text, cars) catch e {
+  conditions.parse(text, fleet) catch e {
     fail BadRow { message: "condition, at character {e.column}: {e.message}" }
   }
 }

@@ -12,31 +12,35 @@ const max_values = 256
 
 // Configurations are given by their positions in the fleet.
 pub type Describer {
-  cars: read Fleet,
+  fleet: read Fleet,
   holders: Map<Size, List<BitSet>>,  // for each option that isn't a label, who has each value
 }
-  claim every option, by_value in @holders { are_holders(by_value, option, @cars.configurations) }
+  claim every option, by_value in @holders { are_holders(by_value, option, @fleet.configurations) }
   // This limit is spelled out, so that a slip in `max_values` would show.
   claim every option: Size {
     @holders.has(option)
-      == (option < @cars.options.size and Set.of(@cars.column(option)).size <= 256)
+      == (option < @fleet.options.size and Set.of(@fleet.column(option)).size <= 256)
   }
 
 // The option has one of these values.
 data Test { option: Size, values: List<Size> }
 
-spec fn has_value(cars: [Configuration], car: Size, option: Size, value: Int) -> Bool {
-  car < cars.size and option < cars[car].values.size and cars[car].values[option] == value
+spec fn has_value(configurations: [Configuration], car: Size, option: Size, value: Int) -> Bool {
+  car < configurations.size
+    and option < configurations[car].values.size
+    and configurations[car].values[option] == value
 }
 
-spec fn are_holders(by_value: [BitSet], option: Size, cars: [Configuration]) -> Bool {
+spec fn are_holders(by_value: [BitSet], option: Size, configurations: [Configuration]) -> Bool {
   every value, holders in by_value {
-    every car: Size { holders.has(car) == has_value(cars, car, option, value) }
+    every car: Size {
+      holders.has(car) == has_value(configurations, car, option, value)
+    }
   }
 }
 
 spec fn Describer.passes(self, car: Size, test: Test) -> Bool {
-  any value in test.values { has_value(@cars.configurations, car, test.option, value) }
+  any value in test.values { has_value(@fleet.configurations, car, test.option, value) }
 }
 
 spec fn Describer.passes_all(self, car: Size, tests: [Test]) -> Bool {
@@ -70,15 +74,15 @@ spec fn Describer.picks_out(
   }
 }
 
-pub fn Describer.new(cars: Fleet) -> Describer {
+pub fn Describer.new(fleet: Fleet) -> Describer {
   var holders = Map<Size, List<BitSet>>()
-  for option in 0..cars.options.size {
-    column = cars.column(option)
+  for option in 0..fleet.options.size {
+    column = fleet.column(option)
     count = Set.of(column).size
     if count <= max_values { holders[option] = holders_of(column, count) }
   }
 
-  Describer { cars, holders }
+  Describer { fleet, holders }
 }
 
 // An option's built values come first, so the others need no room.
@@ -96,17 +100,17 @@ fn holders_of(column: [Size], built_count: Size) -> List<BitSet> {
 
 // Lists the option values that all the members have.
 pub fn Describer.shared_options(self, members: [Size]) -> Text {
-  choices = shared_choices(@cars.configurations, members)
+  choices = shared_choices(@fleet.configurations, members)
   if choices.is_empty() { return "none" }
   choices.map(choice => @written(Test { option: choice.option, values: [choice.value] })).join(", ")
 }
 
-fn shared_choices(cars: [Configuration], members: [Size]) -> List<Choice> {
+fn shared_choices(configurations: [Configuration], members: [Size]) -> List<Choice> {
   require not members.is_empty()
 
   var choices = List<Choice>()
-  for option, value in cars[members[0]].values { choices.push(Choice { option, value }) }
-  choices.filter(choice => members.all(member => cars[member].has(choice)))
+  for option, value in configurations[members[0]].values { choices.push(Choice { option, value }) }
+  choices.filter(choice => members.all(member => configurations[member].has(choice)))
 }
 
 // Looks for a short condition that holds for the members, and for no others of `among`.
@@ -177,10 +181,10 @@ fn Describer.conjunction(self, members: [Size], others: BitSet) -> List<Test>? {
 fn Describer.tightest_test(self, members: [Size], option: Size) -> Test {
   claim result.option == option and every member in members { @passes(member, result) }
   claim every value in result.values {
-    any member in members { has_value(@cars.configurations, member, option, value) }
+    any member in members { has_value(@fleet.configurations, member, option, value) }
   }
 
-  values = BitSet.of(members.map(member => @cars.configurations[member].values[option]))
+  values = BitSet.of(members.map(member => @fleet.configurations[member].values[option]))
   Test { option, values: values.list() }
 }
 
@@ -203,7 +207,7 @@ fn Describer.search_greedily(self, wanted: BitSet, others: BitSet) -> List<List<
     }
 
     if alternatives.size == max_alternatives { return none }
-    var tests = try @separate(@cars.configurations[seed], copy uncovered, copy others)
+    var tests = try @separate(@fleet.configurations[seed], copy uncovered, copy others)
     @drop_needless(edit tests, others)
     @widen(edit tests, uncovered, others)
     uncovered.remove_all(@passing(tests, uncovered))
@@ -274,7 +278,7 @@ fn Describer.widen(self, edit tests: List<Test>, wanted: BitSet, others: BitSet)
     for value, holders in @holders[option] {
       invariant every kept in values {
         every car: Size {
-          not (near_others.has(car) and has_value(@cars.configurations, car, option, kept))
+          not (near_others.has(car) and has_value(@fleet.configurations, car, option, kept))
         }
       }
 
@@ -302,7 +306,7 @@ fn Describer.accepted(self, test: Test) -> BitSet {
   for at, value in test.values {
     invariant every car: Size {
       accepted.has(car) == any earlier in test.values[..at] {
-        has_value(@cars.configurations, car, test.option, earlier)
+        has_value(@fleet.configurations, car, test.option, earlier)
       }
     }
 
@@ -318,7 +322,7 @@ fn Describer.written_conjunction(self, tests: [Test]) -> Text {
 }
 
 fn Describer.written(self, test: Test) -> Text {
-  option = @cars.options[test.option]
+  option = @fleet.options[test.option]
   values = test.values.map(value => spell(option.values[value])).join(", ")
   if test.values.size == 1 {
     "{spell(option.name)} = {values}"

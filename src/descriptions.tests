@@ -12,10 +12,10 @@ fn all_combinations() -> Fleet {
   Fleet.parse("configuration,market,drive,heated,not,slots\n" + rows.join("\n"))
 }
 
-fn meeting(cars: Fleet, text: Str) -> List<Size> {
-  condition = conditions.parse(text, cars)
+fn meeting(fleet: Fleet, text: Str) -> List<Size> {
+  condition = conditions.parse(text, fleet)
   var members = List<Size>()
-  for at, car in cars.configurations {
+  for at, car in fleet.configurations {
     if condition.holds(car) { members.push(at) }
   }
 
@@ -23,8 +23,8 @@ fn meeting(cars: Fleet, text: Str) -> List<Size> {
 }
 
 fn described(text: Str, among: Str = "always") -> Text? {
-  cars = all_combinations()
-  Describer(cars).exact_condition(meeting(cars, text), BitSet.of(meeting(cars, among)))
+  fleet = all_combinations()
+  Describer(fleet).exact_condition(meeting(fleet, text), BitSet.of(meeting(fleet, among)))
 }
 
 test "a short condition is found again from its configurations" {
@@ -41,14 +41,14 @@ test "a short condition is found again from its configurations" {
 }
 
 test "a plain gap in a fleet that lacks some combinations has no `or`" {
-  cars = Fleet.parse("""
+  fleet = Fleet.parse("""
     configuration,market,engine,slots
     fr-15,FR,P15,cal
     jp-20,JP,P20,cal
     us-15,US,P15,cal
     jp-15,JP,P15,cal
     """)
-  expect Describer(cars).exact_condition([0, 3], BitSet.of([0, 1, 2, 3]))
+  expect Describer(fleet).exact_condition([0, 3], BitSet.of([0, 1, 2, 3]))
     == "market in (FR, JP) and engine = P15"
 }
 
@@ -57,8 +57,8 @@ test "a condition only has to tell the members from those they're among" {
 }
 
 test "no condition tells two configurations with the same options apart" {
-  cars = Fleet.parse("configuration,market,slots\na,DE,x\nb,DE,x\n")
-  expect Describer(cars).exact_condition([0], BitSet.of([0, 1])) is none
+  fleet = Fleet.parse("configuration,market,slots\na,DE,x\nb,DE,x\n")
+  expect Describer(fleet).exact_condition([0], BitSet.of([0, 1])) is none
 }
 
 test "a condition has up to four alternatives, and is left out if it would need five" {
@@ -73,8 +73,8 @@ test "a condition has up to four alternatives, and is left out if it would need 
 test "an option with over 256 values stays out of a condition" {
   count = each(256, 257)
   rows = List.filled_by(count, at => "c{at},v{at},x\n")
-  cars = Fleet.parse("configuration,code,slots\n" + rows.join(""))
-  text = Describer(cars).exact_condition([0, 1], BitSet().complement(count))
+  fleet = Fleet.parse("configuration,code,slots\n" + rows.join(""))
+  text = Describer(fleet).exact_condition([0, 1], BitSet().complement(count))
   expect if count == 256 { text == "code in (v0, v1)" } else { text is none }
 }
 
@@ -83,17 +83,17 @@ test "only the values that are built count toward an option's 256" {
   rows = List.filled_by(2 * count, at => "c{at},v{at / 2},x\n")
   sheet = "configuration,code,slots\n" + rows.join("")
   listed = "option,value\n" + List.filled_by(300, at => "code,v{299 - at}\n").join("")
-  cars = each(Fleet.parse(sheet, unbuilt_csv: listed), Fleet.parse(sheet, options_csv: listed))
-  text = Describer(cars).exact_condition([0, 1, 510, 511], BitSet().complement(rows.size))
+  fleet = each(Fleet.parse(sheet, unbuilt_csv: listed), Fleet.parse(sheet, options_csv: listed))
+  text = Describer(fleet).exact_condition([0, 1, 510, 511], BitSet().complement(rows.size))
   expect if count == 256 { text == "code in (v0, v255)" } else { text is none }
 }
 
 test "the shared options are those that every member has" {
-  cars = all_combinations()
-  describer = Describer(cars)
-  expect describer.shared_options(meeting(cars, "market != DE and heated and drive = left"))
+  fleet = all_combinations()
+  describer = Describer(fleet)
+  expect describer.shared_options(meeting(fleet, "market != DE and heated and drive = left"))
     == "drive = left, heated = yes"
-  expect describer.shared_options(meeting(cars, "heated or drive = left")) == "none"
+  expect describer.shared_options(meeting(fleet, "heated or drive = left")) == "none"
 }
 
 type Position = Size where it < 24
@@ -103,10 +103,10 @@ test "a condition that's found picks exactly the members" (
   others: List<Position>,
 ) {
   if members.is_empty() { return }
-  cars = all_combinations()
+  fleet = all_combinations()
   among = BitSet.of(members + others)
-  if Describer(cars).exact_condition(members, among) is some(text) {
-    expect meeting(cars, text).filter(at => among.has(at)) == BitSet.of(members).list()
+  if Describer(fleet).exact_condition(members, among) is some(text) {
+    expect meeting(fleet, text).filter(at => among.has(at)) == BitSet.of(members).list()
   } else {
     expect BitSet.of(members).count() > 4
   }
@@ -140,19 +140,19 @@ fn expect_plain_description(drawn: [Car], conjunction: Conjunction) {
   }
 
   if members.is_empty() { return }
-  cars = fleet_of(drawn)
-  text = Describer(cars).exact_condition(members, among) else panic("it has no `when`")
-  expect meeting(cars, text).filter(at => among.has(at)) == members
+  fleet = fleet_of(drawn)
+  text = Describer(fleet).exact_condition(members, among) else panic("it has no `when`")
+  expect meeting(fleet, text).filter(at => among.has(at)) == members
   expect not text.contains(" or ")
   if text == "always" { return }
 
   tests = text.split_text(" and ").map(test => "{test}")
   var named = List<(Size, Size)>()
   for at, test in tests {
-    :one_of(choices) = conditions.parse(test, cars) else panic("{text} isn't plain")
+    :one_of(choices) = conditions.parse(test, fleet) else panic("{text} isn't plain")
     for choice in choices { named.push((choice.option, choice.value)) }
     without = (["always"] + tests[..at] + tests[at + 1..]).join(" and ")
-    expect meeting(cars, without).filter(car => among.has(car)) != members
+    expect meeting(fleet, without).filter(car => among.has(car)) != members
   }
 
   expect named.is_sorted()

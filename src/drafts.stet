@@ -13,13 +13,13 @@ pub data Draft { plan: Plan, release: Release, comparison: Comparison? }
 
 // `last` is the folder of the release to compare with.
 pub fn Draft.new(source: Source, layout: Layout, last: Path?) -> Draft {
-  claim if succeeds { rules.are_kept(result.release, source.cars, source.offers) }
+  claim if succeeds { rules.are_kept(result.release, source.fleet, source.offers) }
 
-  cars = source.cars.configurations
-  plan = Plan(cars, source.offers)
-  release = Release(plan, cars)
-  proof rules.planning_keeps_them(source.cars, source.offers, plan, release)
-  proof rules.keeping_them_is_unambiguous(release, source.cars, source.offers)
+  configurations = source.fleet.configurations
+  plan = Plan(configurations, source.offers)
+  release = Release(plan, configurations)
+  proof rules.planning_keeps_them(source.fleet, source.offers, plan, release)
+  proof rules.keeping_them_is_unambiguous(release, source.fleet, source.offers)
   layout.check(release)
   comparison = last.map(folder => changes.compare(read_release(folder), release))
   Draft { plan, release, comparison }

@@ -7,13 +7,13 @@ import ./deliveries { Delivery, SlotByDelivery }
 import ./fleet { Fleet, is_needed }
 import ./sheets { BadRow }
 
-pub fn check(own_slot: Str, partners: Set<Text>, slot_of: SlotByDelivery, cars: Fleet) {
-  claim if succeeds { are_needed(own_slot, partners, slot_of, cars) }
+pub fn check(own_slot: Str, partners: Set<Text>, slot_of: SlotByDelivery, fleet: Fleet) {
+  claim if succeeds { are_needed(own_slot, partners, slot_of, fleet) }
 
   for name in partners {
     slot = slot_of.get(name) else fail bad_partner(name, "isn't listed")
     if slot == own_slot { fail bad_partner(name, "is for its own slot ({slot})") }
-    if cars.needing.has(own_slot) and not cars.needing.has(slot) {
+    if fleet.needing.has(own_slot) and not fleet.needing.has(slot) {
       fail bad_partner(name, "is for a slot that no configuration needs ({slot})")
     }
   }
@@ -29,21 +29,21 @@ pub spec fn are_needed(
   own_slot: Str,
   partners: Set<Text>,
   slot_of: SlotByDelivery,
-  cars: Fleet,
+  fleet: Fleet,
 ) -> Bool {
   every name in partners {
     slot_of.get(name) is some(slot)
-      and if is_needed(own_slot, cars.configurations) { is_needed(slot, cars.configurations) }
+      and if is_needed(own_slot, fleet.configurations) { is_needed(slot, fleet.configurations) }
   }
 }
 
 // No `works_with` leads from a slot that some configuration needs to one that none needs.
-pub spec fn are_all_needed(listed: [Delivery], cars: Fleet) -> Bool {
+pub spec fn are_all_needed(listed: [Delivery], fleet: Fleet) -> Bool {
   every delivery in listed {
     every partner in listed {
       if delivery.works_with.has(partner.name)
-          and is_needed(delivery.file.slot, cars.configurations) {
-        is_needed(partner.file.slot, cars.configurations)
+          and is_needed(delivery.file.slot, fleet.configurations) {
+        is_needed(partner.file.slot, fleet.configurations)
       }
     }
   }

@@ -85,12 +85,12 @@ pub spec fn are_obstacles_of(obstacles: Obstacles, car: Configuration, offers: C
   }
 }
 
-pub fn Plan.new(cars: [Configuration], offers: Catalog) -> Plan {
+pub fn Plan.new(configurations: [Configuration], offers: Catalog) -> Plan {
   // A group's files are the complete set of each of its members. They're also its key, so no two
   // groups have the same.
   claim every files, members in result.groups {
     every member in members {
-      member < cars.size and is_file_set(files, cars[member], offers)
+      member < configurations.size and is_file_set(files, configurations[member], offers)
     }
   }
 
@@ -103,18 +103,21 @@ pub fn Plan.new(cars: [Configuration], offers: Catalog) -> Plan {
   }
 
   // Just those with a gap, an overlap or a mismatch are blocked, and each other one has a group.
-  claim every at in 0..cars.size { result.blocked.has(at) == has_obstacle(cars[at], offers) }
-  claim every at in 0..cars.size {
+  claim every at in 0..configurations.size {
+    result.blocked.has(at) == has_obstacle(configurations[at], offers)
+  }
+
+  claim every at in 0..configurations.size {
     result.blocked.has(at) or any _, members in result.groups { members.has(at) }
   }
 
   // A blocked configuration is listed with all of its faults and mismatches, and no others.
   claim every at, obstacles in result.blocked {
-    at < cars.size and are_obstacles_of(obstacles, cars[at], offers)
+    at < configurations.size and are_obstacles_of(obstacles, configurations[at], offers)
   }
 
   var groups = Map<List<File>, List<Size>>(), blocked = Map<Size, Obstacles>()
-  for at, car in cars {
+  for at, car in configurations {
     invariant every _, members in groups { not members.is_empty() }
     invariant every _, members in groups {
       every member in members { member < at }

@@ -34,12 +34,12 @@ pub spec fn Release.is_named_by_files(self) -> Bool {
   }
 }
 
-pub fn Release.new(plan: Plan, cars: [Configuration]) -> Release {
+pub fn Release.new(plan: Plan, configurations: [Configuration]) -> Release {
   // The release has the plan's groups, and no two of them share a folder.
   claim result.groups.size == plan.groups.size
   claim every at, planned in plan.groups.entry_list() {
     result.groups[at].files == planned.key
-      and are_names_of(result.groups[at].configurations, planned.value, cars)
+      and are_names_of(result.groups[at].configurations, planned.value, configurations)
   }
 
   claim every at, group in result.groups {
@@ -47,11 +47,11 @@ pub fn Release.new(plan: Plan, cars: [Configuration]) -> Release {
   }
 
   claim result.is_named_by_files()
-  claim are_names_of(result.blocked, plan.blocked.keys(), cars)
+  claim are_names_of(result.blocked, plan.blocked.keys(), configurations)
 
   groups = plan.groups.map((files, members) => Group {
     folder: folder_for(files),
-    configurations: names_of(members, cars),
+    configurations: names_of(members, configurations),
     files,
   })
 
@@ -59,18 +59,19 @@ pub fn Release.new(plan: Plan, cars: [Configuration]) -> Release {
     panic("two file sets have the same 64-bit hash")
   }
 
-  Release { groups, blocked: names_of(plan.blocked.keys(), cars) }
+  Release { groups, blocked: names_of(plan.blocked.keys(), configurations) }
 }
 
-pub spec fn are_names_of(names: [Text], members: [Size], cars: [Configuration]) -> Bool {
-  names.size == members.size
-    and every at, member in members { member < cars.size and names[at] == cars[member].name }
+pub spec fn are_names_of(names: [Text], members: [Size], configurations: [Configuration]) -> Bool {
+  names.size == members.size and every at, member in members {
+    member < configurations.size and names[at] == configurations[member].name
+  }
 }
 
-fn names_of(members: [Size], cars: [Configuration]) -> List<Text> {
-  claim are_names_of(result, members, cars)
+fn names_of(members: [Size], configurations: [Configuration]) -> List<Text> {
+  claim are_names_of(result, members, configurations)
 
-  members.map(member => cars[member].name)
+  members.map(member => configurations[member].name)
 }
 
 // The name comes from the contents, so a set keeps it from one release to the next.

@@ -1,14 +1,14 @@
 import ./helpers { digest }
 
 fn sample() -> Release {
-  cars = fleet.Fleet.parse("configuration,slots\na,x\nb,x\nc,x\nd,x\n").configurations
+  configurations = fleet.Fleet.parse("configuration,slots\na,x\nb,x\nc,x\nd,x\n").configurations
   first: List<File> = [File { slot: "x", name: "f.bin", sha256: digest("one") }]
   second: List<File> = [File { slot: "x", name: "f.bin", sha256: digest("two") }]
   var plan = Plan { groups: Map(), blocked: Map() }
   plan.groups[first] = [0, 3]
   plan.groups[second] = [1]
   plan.blocked[2] = plans.Obstacles { faults: [:gap("x")], mismatches: [] }
-  Release(plan, cars)
+  Release(plan, configurations)
 }
 
 test "a release names its configurations, and each folder by its contents" {

@@ -13,25 +13,25 @@ import ./releases { Release }
 
 const short_list_size = 8
 
-type Report { cars: read Fleet, offers: read Catalog, describer: Describer, lists_all: Bool }
+type Report { fleet: read Fleet, offers: read Catalog, describer: Describer, lists_all: Bool }
 
 // What needs attention comes last, where it stays on the screen.
 pub fn preview(
-  cars: Fleet,
+  fleet: Fleet,
   offers: Catalog,
   draft: Draft,
   layout: Layout,
   lists_all: Bool,
 ) -> Text {
   Draft { plan, release, comparison } = draft
-  report = Report { cars, offers, describer: Describer(cars), lists_all }
+  report = Report { fleet, offers, describer: Describer(fleet), lists_all }
   paragraphs = report.groups(plan, release, layout)
     + (comparison.map(found => report.changes(found)) else [])
     + report.unused()
     + report.empty_deliveries()
     + report.faults(plan)
     + report.mismatches(plan)
-    + [summary(cars, release) + summary_of_changes(comparison)]
+    + [summary(fleet, release) + summary_of_changes(comparison)]
   paragraphs.join("\n")
 }
 
@@ -48,7 +48,7 @@ fn Report.groups(self, plan: Plan, release: Release, layout: Layout) -> List<Tex
 
 fn Report.changes(self, comparison: Comparison) -> List<Text> {
   var positions = Map<Text, Size>()
-  for at, car in @cars.configurations { positions[car.name] = at }
+  for at, car in @fleet.configurations { positions[car.name] = at }
   everyone = BitSet.of(positions.values())
   ready_in_both = BitSet.of(comparison.ready_in_both.map(name => positions[name]))
   comparison.affected.map((change, names) => {
@@ -92,8 +92,8 @@ fn Report.unused(self) -> List<Text> {
 
 fn Report.why_unused(self, delivery: Delivery) -> Text? {
   slot = delivery.file.slot
-  members = @cars.needing.get(slot) else return "no configuration needs {slot}"
-  if members.iter().any(at => delivery.condition.holds(@cars.configurations[at])) { return none }
+  members = @fleet.needing.get(slot) else return "no configuration needs {slot}"
+  if members.iter().any(at => delivery.condition.holds(@fleet.configurations[at])) { return none }
   "no configuration that needs {slot} meets its condition"
 }
 
@@ -115,7 +115,7 @@ fn Report.faults(self, plan: Plan) -> List<Text> {
 
 fn Report.fault(self, fault: Fault, members: [Size]) -> Text {
   extent = "in {fault.slot()}: {configurations(members.size)} blocked"
-  description = @describe(members, @cars.needing[fault.slot()])
+  description = @describe(members, @fleet.needing[fault.slot()])
   match fault {
     :gap(_) => paragraph("Gap {extent}", description)
     :overlap(_, ids) => {
@@ -139,8 +139,8 @@ fn Report.mismatch(self, mismatch: Mismatch, members: [Size]) -> Text {
   delivery = @offers.deliveries[mismatch.delivery]
   other = @offers.deliveries[mismatch.other]
   alternatives = @offers.alternatives(mismatch).map(id => label(@offers.deliveries[id]))
-  var needing_both = copy @cars.needing[delivery.file.slot]
-  needing_both.retain_all(@cars.needing[other.file.slot])
+  var needing_both = copy @fleet.needing[delivery.file.slot]
+  needing_both.retain_all(@fleet.needing[other.file.slot])
   slots = "{delivery.file.slot} and {other.file.slot}"
   lines: List<Text> = [
     "delivery: {label(delivery)}",
@@ -154,8 +154,8 @@ fn Report.mismatch(self, mismatch: Mismatch, members: [Size]) -> Text {
   )
 }
 
-fn summary(cars: Fleet, release: Release) -> Text {
-  total = cars.configurations.size
+fn summary(fleet: Fleet, release: Release) -> Text {
+  total = fleet.configurations.size
   blocked = release.blocked.size
   folders = release.groups.size.with_noun("folder", "folders")
   ready = (total - blocked).with_commas()
@@ -175,7 +175,7 @@ fn Report.describe(self, members: [Size], among: BitSet) -> List<Text> {
   }
 
   lines.push("shared options: {@describer.shared_options(members)}")
-  lines.push("configurations: {@list(members.map(at => @cars.configurations[at].name))}")
+  lines.push("configurations: {@list(members.map(at => @fleet.configurations[at].name))}")
   lines
 }
 

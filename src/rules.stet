@@ -5,33 +5,33 @@ import ./fleet { Configuration, Fleet }
 import ./plans { Plan, has_mismatch, has_obstacle, is_file_set }
 import ./releases { Group, Release }
 
-pub spec fn are_kept(release: Release, cars: Fleet, offers: Catalog) -> Bool {
-  lists_the_fleet(release, cars)
-    and blocks_just_the_faulty(release, cars, offers)
-    and groups_by_file_set(release, cars, offers)
+pub spec fn are_kept(release: Release, fleet: Fleet, offers: Catalog) -> Bool {
+  lists_the_fleet(release, fleet)
+    and blocks_just_the_faulty(release, fleet, offers)
+    and groups_by_file_set(release, fleet, offers)
     and release.is_named_by_files()
 }
 
 // No configuration goes missing, and none is made up.
-spec fn lists_the_fleet(release: Release, cars: Fleet) -> Bool {
-  every car in cars.configurations {
+spec fn lists_the_fleet(release: Release, fleet: Fleet) -> Bool {
+  every car in fleet.configurations {
     release.blocked.has(car.name)
       or any group in release.groups { group.configurations.has(car.name) }
   }
-    and are_built(release.blocked, cars)
+    and are_built(release.blocked, fleet)
     and every group in release.groups {
-      not group.configurations.is_empty() and are_built(group.configurations, cars)
+      not group.configurations.is_empty() and are_built(group.configurations, fleet)
     }
 }
 
-spec fn are_built(names: [Text], cars: Fleet) -> Bool {
+spec fn are_built(names: [Text], fleet: Fleet) -> Bool {
   names.all_distinct(name => name) and every name in names {
-    any car in cars.configurations { car.name == name }
+    any car in fleet.configurations { car.name == name }
   }
 }
 
-spec fn blocks_just_the_faulty(release: Release, cars: Fleet, offers: Catalog) -> Bool {
-  every car in cars.configurations { release.blocked.has(car.name) == has_obstacle(car, offers) }
+spec fn blocks_just_the_faulty(release: Release, fleet: Fleet, offers: Catalog) -> Bool {
+  every car in fleet.configurations { release.blocked.has(car.name) == has_obstacle(car, offers) }
 }
 
 // A mismatch is between deliveries, so a group may have the same files from others that do match.
@@ -40,53 +40,53 @@ spec fn should_get(files: [File], car: Configuration, offers: Catalog) -> Bool {
 }
 
 // Each file set has a folder of its own, for exactly the configurations that should get that set.
-spec fn groups_by_file_set(release: Release, cars: Fleet, offers: Catalog) -> Bool {
+spec fn groups_by_file_set(release: Release, fleet: Fleet, offers: Catalog) -> Bool {
   release.groups.all_distinct(group => group.folder)
     and release.groups.all_distinct(group => group.files)
     and every group in release.groups {
-      every car in cars.configurations {
+      every car in fleet.configurations {
         group.configurations.has(car.name) == should_get(group.files, car, offers)
       }
     }
 }
 
-pub proof fn planning_keeps_them(cars: Fleet, offers: Catalog, plan: Plan, release: Release) {
-  require Plan(cars.configurations, offers) returns _,
-    identical(plan, Plan(cars.configurations, offers))
-  require Release(plan, cars.configurations) returns _,
-    release == Release(plan, cars.configurations)
-  claim are_kept(release, cars, offers)
+pub proof fn planning_keeps_them(fleet: Fleet, offers: Catalog, plan: Plan, release: Release) {
+  require Plan(fleet.configurations, offers) returns _,
+    identical(plan, Plan(fleet.configurations, offers))
+  require Release(plan, fleet.configurations) returns _,
+    release == Release(plan, fleet.configurations)
+  claim are_kept(release, fleet, offers)
 
-  prove lists_the_fleet(release, cars)
-  prove blocks_just_the_faulty(release, cars, offers)
+  prove lists_the_fleet(release, fleet)
+  prove blocks_just_the_faulty(release, fleet, offers)
   prove release.groups.all_distinct(group => group.files)
-  prove members_get_their_files(release, cars, offers)
+  prove members_get_their_files(release, fleet, offers)
 
-  nobody_else_gets_them(release, cars, offers)
+  nobody_else_gets_them(release, fleet, offers)
 }
 
-spec fn members_get_their_files(release: Release, cars: Fleet, offers: Catalog) -> Bool {
+spec fn members_get_their_files(release: Release, fleet: Fleet, offers: Catalog) -> Bool {
   every group in release.groups {
-    every car in cars.configurations {
+    every car in fleet.configurations {
       if group.configurations.has(car.name) { should_get(group.files, car, offers) }
     }
   }
 }
 
 // A configuration has just one file set, so a group with that set can only be its own.
-proof fn nobody_else_gets_them(release: Release, cars: Fleet, offers: Catalog) {
-  require lists_the_fleet(release, cars), blocks_just_the_faulty(release, cars, offers)
-  require members_get_their_files(release, cars, offers)
+proof fn nobody_else_gets_them(release: Release, fleet: Fleet, offers: Catalog) {
+  require lists_the_fleet(release, fleet), blocks_just_the_faulty(release, fleet, offers)
+  require members_get_their_files(release, fleet, offers)
   require release.groups.all_distinct(group => group.files)
   claim every group in release.groups {
-    every car in cars.configurations {
+    every car in fleet.configurations {
       if should_get(group.files, car, offers) { group.configurations.has(car.name) }
     }
   }
 }
 
-pub proof fn keeping_them_is_unambiguous(release: Release, cars: Fleet, offers: Catalog) {
-  require are_kept(release, cars, offers)
+pub proof fn keeping_them_is_unambiguous(release: Release, fleet: Fleet, offers: Catalog) {
+  require are_kept(release, fleet, offers)
   claim release.is_unambiguous()
 
   prove every group in release.groups { group.files.all_distinct(file => file.slot) }
@@ -95,16 +95,16 @@ pub proof fn keeping_them_is_unambiguous(release: Release, cars: Fleet, offers: 
 // If a staged delivery names any for another of the vehicle's slots, one of those fills that slot.
 pub proof fn partners_are_staged_together(
   release: Release,
-  cars: Fleet,
+  fleet: Fleet,
   offers: Catalog,
   group: Group,
   car: Configuration,
   id: Size,
   named: Size,
 ) {
-  require are_kept(release, cars, offers)
+  require are_kept(release, fleet, offers)
   require release.groups.has(group),
-    cars.configurations.has(car),
+    fleet.configurations.has(car),
     group.configurations.has(car.name)
   require offers.is_chosen(id, car), named < offers.deliveries.size
   require offers.deliveries[id].works_with.has(offers.deliveries[named].name)
@@ -135,14 +135,14 @@ pub proof fn works_with_only_blocks(
   offers: Catalog,
   plain_release: Release,
   plain: Catalog,
-  cars: Fleet,
+  fleet: Fleet,
   group: Group,
   car: Configuration,
 ) {
-  require are_kept(release, cars, offers), are_kept(plain_release, cars, plain)
+  require are_kept(release, fleet, offers), are_kept(plain_release, fleet, plain)
   require is_without_the_column(plain, offers)
   require release.groups.has(group),
-    cars.configurations.has(car),
+    fleet.configurations.has(car),
     group.configurations.has(car.name)
   claim any same in plain_release.groups {
     same.configurations.has(car.name) and same.files == group.files and same.folder == group.folder

@@ -5,14 +5,14 @@ import sha256
 import unicode
 import ./catalog { Catalog }
 import ./deliveries { Digest, File }
-import ./fleet { Fleet }
+import ./fleet { Fleet, configurations_file, options_file, unbuilt_file }
 import ./partners
 import ./refusals { refused }
 import ./sheets { BadRow, Invalid, Mistake }
 
 // Suppliers choose the paths, so they're read through a Folder, which no path or link can leave.
 pub type Source {
-  pub readonly cars: Fleet,
+  pub readonly fleet: Fleet,
   pub readonly offers: Catalog,
   folder: io.Folder,
   paths: Map<Digest, Text>,
@@ -23,7 +23,7 @@ pub type Source {
     any delivery in @offers.deliveries { delivery.path == path and delivery.file.sha256 == digest }
   }
 
-  claim partners.are_all_needed(@offers.deliveries, @cars)
+  claim partners.are_all_needed(@offers.deliveries, @fleet)
 
 pub fn Source.open(path: Path) -> Source {
   claim if succeeds { deliveries.parse returned result.offers.deliveries }
@@ -37,19 +37,19 @@ pub fn Source.open(path: Path) -> Source {
 
   folder = io.Folder.open_to_read(path)
   check_options_name(folder)
-  cars = Fleet.parse(
-    folder.read_text(fleet.configurations_file),
-    unbuilt_csv: read_optional(folder, fleet.unbuilt_file),
-    options_csv: read_optional(folder, fleet.options_file),
+  fleet = Fleet.parse(
+    folder.read_text(configurations_file),
+    unbuilt_csv: read_optional(folder, unbuilt_file),
+    options_csv: read_optional(folder, options_file),
   )
-  if cars.configurations.is_empty() {
+  if fleet.configurations.is_empty() {
     message = "no configuration is listed"
-    fail Invalid { mistakes: [Mistake { file: fleet.configurations_file, line: 1, message }] }
+    fail Invalid { mistakes: [Mistake { file: configurations_file, line: 1, message }] }
   }
 
   // Several rows may name one file, and they have to agree on what it holds.
   var digests = Map<Text, Digest>()
-  listed = deliveries.parse(folder.read_text(deliveries.deliveries_file), cars, delivered => {
+  listed = deliveries.parse(folder.read_text(deliveries.deliveries_file), fleet, delivered => {
     if digests.get(delivered) is some(known) { return known }
     digest = digest_file(folder, delivered, _ => {}) catch e {
       fail BadRow { message: e.unquoted() }
@@ -60,7 +60,7 @@ pub fn Source.open(path: Path) -> Source {
   })
 
   paths = Map.of(listed, delivery => (delivery.file.sha256, delivery.path))
-  Source { cars, offers: Catalog(listed), folder, paths }
+  Source { fleet, offers: Catalog(listed), folder, paths }
 }
 
 // Passes on a delivered file's bytes, and then fails if they aren't the ones that were previewed.
@@ -74,10 +74,8 @@ pub fn Source.read_file<E>(self, file: File, add: fn([u8]) fails E) {
 // The sheet is optional, so where the disk minds case, Options.csv would pass for no sheet at all.
 fn check_options_name(folder: io.Folder) {
   for name in folder.list_names() {
-    if name != fleet.options_file and unicode.equals_no_case(name, fleet.options_file) {
-      fail refused(
-        "the source has {name}, but allowed values are only read from {fleet.options_file}"
-      )
+    if name != options_file and unicode.equals_no_case(name, options_file) {
+      fail refused("the source has {name}, but allowed values are only read from {options_file}")
     }
   }
 }
