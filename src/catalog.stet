@@ -19,13 +19,13 @@ pub type Selection = chosen(Size) | gap | overlap(List<Size>)
 pub data Mismatch { delivery: Size, other: Size }
 
 // Whether `by_slot` lists the first `count` deliveries, each under its own slot.
-spec fn indexes(by_slot: Map<Text, List<Size>>, listed: [Delivery], count: Int) -> Bool {
-  0 <= count <= listed.size
+spec fn indexes(by_slot: Map<Text, List<Size>>, deliveries: [Delivery], count: Int) -> Bool {
+  0 <= count <= deliveries.size
     and every slot, ids in by_slot {
-      every id in ids { id < count and listed[id].file.slot == slot }
+      every id in ids { id < count and deliveries[id].file.slot == slot }
     }
     and every id in 0..count {
-      by_slot.get(listed[id].file.slot) is some(ids) and ids.has(id)
+      by_slot.get(deliveries[id].file.slot) is some(ids) and ids.has(id)
     }
 }
 
@@ -33,13 +33,15 @@ spec fn indexes(by_slot: Map<Text, List<Size>>, listed: [Delivery], count: Int) 
 spec fn are_partners(
   partners: Map<Text, List<Size>>,
   delivery: Delivery,
-  listed: [Delivery],
+  deliveries: [Delivery],
 ) -> Bool {
-  every slot: Text { partners.has(slot) == names_any_for(delivery, slot, listed) }
+  every slot: Text {
+    partners.has(slot) == names_any_for(delivery, slot, deliveries)
+  }
 }
 
-spec fn names_any_for(delivery: Delivery, slot: Str, listed: [Delivery]) -> Bool {
-  any named in listed {
+spec fn names_any_for(delivery: Delivery, slot: Str, deliveries: [Delivery]) -> Bool {
+  any named in deliveries {
     named.file.slot == slot and delivery.works_with.has(named.name)
   }
 }
@@ -74,35 +76,38 @@ pub spec fn Catalog.rules_out(self, id: Int, other: Int) -> Bool {
     and not @deliveries[id].works_with.has(@deliveries[other].name)
 }
 
-pub fn Catalog.new(take listed: List<Delivery>) -> Catalog {
-  claim identical(result.deliveries, old listed)
+pub fn Catalog.new(take deliveries: List<Delivery>) -> Catalog {
+  claim identical(result.deliveries, old deliveries)
 
   var by_slot = Map<Text, List<Size>>()
-  for id, delivery in listed {
-    invariant indexes(by_slot, listed, id)
+  for id, delivery in deliveries {
+    invariant indexes(by_slot, deliveries, id)
 
     by_slot.get_or_insert(delivery.file.slot, []).push(id)
   }
 
-  by_name = List.filled_by(listed.size, id => Size(id)).group_by(id => listed[id].name)
-  partners = listed.map(delivery => partners_of(delivery, listed, by_name))
-  Catalog { deliveries: listed, by_slot, partners }
+  by_name = List.filled_by(deliveries.size, id => Size(id)).group_by(id => deliveries[id].name)
+  partners = deliveries.map(delivery => partners_of(delivery, deliveries, by_name))
+  Catalog { deliveries, by_slot, partners }
 }
 
 fn partners_of(
   delivery: Delivery,
-  listed: [Delivery],
+  deliveries: [Delivery],
   by_name: Map<Text, List<Size>>,
 ) -> Map<Text, List<Size>> {
   proved require every name, ids in by_name {
-    every id in ids { id < listed.size and listed[id].name == name }
+    every id in ids { id < deliveries.size and deliveries[id].name == name }
   }
 
-  proved require every id, other in listed { by_name.get(other.name) is some(ids) and ids.has(id) }
-  claim are_partners(result, delivery, listed)
+  proved require every id, other in deliveries {
+    by_name.get(other.name) is some(ids) and ids.has(id)
+  }
+
+  claim are_partners(result, delivery, deliveries)
 
   ids = delivery.works_with.keys().flat_map(name => by_name[name])
-  ids.sorted().group_by(id => listed[id].file.slot)
+  ids.sorted().group_by(id => deliveries[id].file.slot)
 }
 
 pub fn Catalog.select(self, car: Configuration, slot: Str) -> Selection {
@@ -149,8 +154,8 @@ fn Catalog.candidates(self, car: Configuration, slot: Str) -> List<Size> {
     if @applies(id, car, slot) { result.has(id) }
   }
 
-  offered = @by_slot.get(slot) else return []
-  offered.filter(id => @deliveries[id].condition.holds(car))
+  for_slot = @by_slot.get(slot) else return []
+  for_slot.filter(id => @deliveries[id].condition.holds(car))
 }
 
 // If two deliveries each claim to replace the other, neither does.

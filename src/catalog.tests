@@ -4,9 +4,9 @@ import ./helpers { deliveries_header, digest }
 // Returns what the seats of a German and a Japanese car get.
 fn selections(rows: [Str]) -> List<Selection> {
   fleet = Fleet.parse("configuration,market,slots\nde,DE,seats\njp,JP,seats\n")
-  offers =
+  catalog =
     Catalog(deliveries.parse(deliveries_header + rows.join("\n"), fleet, path => digest(path)))
-  fleet.configurations.map(car => offers.select(car, "seats"))
+  fleet.configurations.map(car => catalog.select(car, "seats"))
 }
 
 test "a slot that no delivery fits is a gap" {

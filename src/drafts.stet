@@ -13,13 +13,13 @@ pub data Draft { plan: Plan, release: Release, comparison: Comparison? }
 
 // `last` is the folder of the release to compare with.
 pub fn Draft.new(source: Source, layout: Layout, last: Path?) -> Draft {
-  claim if succeeds { rules.are_kept(result.release, source.fleet, source.offers) }
+  claim if succeeds { rules.are_kept(result.release, source.fleet, source.catalog) }
 
   configurations = source.fleet.configurations
-  plan = Plan(configurations, source.offers)
+  plan = Plan(configurations, source.catalog)
   release = Release(plan, configurations)
-  proof rules.planning_keeps_them(source.fleet, source.offers, plan, release)
-  proof rules.keeping_them_is_unambiguous(release, source.fleet, source.offers)
+  proof rules.planning_keeps_them(source.fleet, source.catalog, plan, release)
+  proof rules.keeping_them_is_unambiguous(release, source.fleet, source.catalog)
   layout.check(release)
   comparison = last.map(folder => changes.compare(read_release(folder), release))
   Draft { plan, release, comparison }

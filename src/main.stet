@@ -56,12 +56,14 @@ fn Options.layout(self) -> Layout {
 }
 
 fn show(draft: Draft, source: Source, options: Options) {
-  io.write_stdout(report.preview(source.fleet, source.offers, draft, options.layout(), options.all))
+  io.write_stdout(
+    report.preview(source.fleet, source.catalog, draft, options.layout(), options.all)
+  )
 }
 
 // This is all of the preview command, and the middle of the stage command.
 fn preview(source: Source, options: Options) -> Release {
-  claim if succeeds { rules.are_kept(result, source.fleet, source.offers) }
+  claim if succeeds { rules.are_kept(result, source.fleet, source.catalog) }
 
   // The report is printed, and it's the one of the release that's returned.
   claim if succeeds {

@@ -29,10 +29,10 @@ pub table Label | condition: Str {
 
 pub data Car { market: Market, is_heated: Bool, needs: Needs }
 
-// Picks some of the offers, by their positions.
+// Picks some of the deliveries, by their positions.
 type Picks = [Bool; 9]
 
-pub data Offer {
+pub data Delivery {
   slot: Slot,
   upload: Upload,
   label: Label,
@@ -40,7 +40,7 @@ pub data Offer {
   works_with: Picks = [false; 9],
 }
 
-pub type Offers = List<Offer> where it.size <= 9
+pub type Deliveries = List<Delivery> where it.size <= 9
 pub type Cars = List<Car> where 1 <= it.size <= 8
 
 fn meets(car: Car, label: Label) -> Bool {
@@ -52,73 +52,79 @@ fn meets(car: Car, label: Label) -> Bool {
   }
 }
 
-fn names_as_replaced(offers: [Offer], newer: Int, older: Int) -> Bool {
-  newer != older and offers[newer].slot == offers[older].slot and offers[newer].replaces[older]
+fn names_as_replaced(deliveries: [Delivery], newer: Int, older: Int) -> Bool {
+  newer != older
+    and deliveries[newer].slot == deliveries[older].slot
+    and deliveries[newer].replaces[older]
 }
 
-fn works_with(offers: [Offer], at: Int, slot: Slot) -> List<Int> {
-  if slot == offers[at].slot { return [] }
+fn works_with(deliveries: [Delivery], at: Int, slot: Slot) -> List<Int> {
+  if slot == deliveries[at].slot { return [] }
   List
-    .filled_by(offers.size, other => other)
-    .filter(other => offers[other].slot == slot and offers[at].works_with[other])
+    .filled_by(deliveries.size, other => other)
+    .filter(other => deliveries[other].slot == slot and deliveries[at].works_with[other])
 }
 
 fn needs(car: Car, slot: Slot) -> Bool { car.needs.cell.contains(slot.name) }
 
-// The offers that this one may not name in `works_with`.
-fn off_limits(at: Int, cars: Map<Text, Car>, offers: [Offer]) -> List<Int> {
+// The deliveries that this one may not name in `works_with`.
+fn off_limits(at: Int, cars: Map<Text, Car>, deliveries: [Delivery]) -> List<Int> {
   idle = Slot.all.filter(slot => not cars.any((_, car) => needs(car, slot)))
-  if idle.has(offers[at].slot) { [] } else { idle.flat_map(slot => works_with(offers, at, slot)) }
+  if idle.has(deliveries[at].slot) {
+    []
+  } else {
+    idle.flat_map(slot => works_with(deliveries, at, slot))
+  }
 }
 
-// Returns the mistake in each row that names one. `source` lists a row's last offer first.
-pub fn mistakes(cars: Map<Text, Car>, offers: [Offer]) -> List<Text> {
-  List.filled_by(offers.size, at => at).filter_map(at => {
-    named = try off_limits(at, cars, offers).last()
+// Returns the mistake in each row that names one. `source` lists a row's last delivery first.
+pub fn mistakes(cars: Map<Text, Car>, deliveries: [Delivery]) -> List<Text> {
+  List.filled_by(deliveries.size, at => at).filter_map(at => {
+    named = try off_limits(at, cars, deliveries).last()
     "deliveries.csv:{at + 2}: it works with d{named}, "
-      + "which is for a slot that no configuration needs ({offers[named].slot.name})"
+      + "which is for a slot that no configuration needs ({deliveries[named].slot.name})"
   })
 }
 
 // Takes those names out, which changes no car's files or mismatches.
-pub fn mended(cars: Map<Text, Car>, offers: [Offer]) -> List<Offer> {
-  var kept = copy offers
-  for at in 0..offers.size {
-    for named in off_limits(at, cars, offers) { kept[at].works_with[named] = false }
+pub fn mended(cars: Map<Text, Car>, deliveries: [Delivery]) -> List<Delivery> {
+  var kept = copy deliveries
+  for at in 0..deliveries.size {
+    for named in off_limits(at, cars, deliveries) { kept[at].works_with[named] = false }
   }
 
   kept
 }
 
-fn fitting(car: Car, slot: Slot, offers: [Offer]) -> List<Int> {
+fn fitting(car: Car, slot: Slot, deliveries: [Delivery]) -> List<Int> {
   List
-    .filled_by(offers.size, at => at)
-    .filter(at => offers[at].slot == slot and meets(car, offers[at].label))
+    .filled_by(deliveries.size, at => at)
+    .filter(at => deliveries[at].slot == slot and meets(car, deliveries[at].label))
 }
 
 // Returns none if the car doesn't need the slot, or has a gap or an overlap there.
-fn chosen(car: Car, slot: Slot, offers: [Offer]) -> Int? {
+fn chosen(car: Car, slot: Slot, deliveries: [Delivery]) -> Int? {
   if not needs(car, slot) { return none }
-  rivals = fitting(car, slot, offers)
+  rivals = fitting(car, slot, deliveries)
   [winner] = rivals.filter(at => {
-    rivals.count(other => names_as_replaced(offers, at, other)) == rivals.size - 1
-      and not rivals.any(other => names_as_replaced(offers, other, at))
+    rivals.count(other => names_as_replaced(deliveries, at, other)) == rivals.size - 1
+      and not rivals.any(other => names_as_replaced(deliveries, other, at))
   }) else return none
 
   winner
 }
 
-fn upload_for(car: Car, slot: Slot, offers: [Offer]) -> Upload? {
-  offers[try chosen(car, slot, offers)].upload
+fn upload_for(car: Car, slot: Slot, deliveries: [Delivery]) -> Upload? {
+  deliveries[try chosen(car, slot, deliveries)].upload
 }
 
-// Returns each chosen offer with each one that it would wrongly be staged with.
-fn wrong_pairs(car: Car, offers: [Offer]) -> List<(Int, Int)> {
-  winners = Slot.all.filter_map(slot => chosen(car, slot, offers))
+// Returns each chosen delivery with each one that it would wrongly be staged with.
+fn wrong_pairs(car: Car, deliveries: [Delivery]) -> List<(Int, Int)> {
+  winners = Slot.all.filter_map(slot => chosen(car, slot, deliveries))
   var pairs = List<(Int, Int)>()
   for at in winners {
     for other in winners {
-      named = works_with(offers, at, offers[other].slot)
+      named = works_with(deliveries, at, deliveries[other].slot)
       if named.size > 0 and not named.has(other) { pairs.push((at, other)) }
     }
   }
@@ -127,12 +133,12 @@ fn wrong_pairs(car: Car, offers: [Offer]) -> List<(Int, Int)> {
 }
 
 // Returns the paths and contents of the car's folder, or none if it's blocked.
-pub fn folder(car: Car, offers: [Offer]) -> List<(Text, Text)>? {
-  if not wrong_pairs(car, offers).is_empty() { return none }
+pub fn folder(car: Car, deliveries: [Delivery]) -> List<(Text, Text)>? {
+  if not wrong_pairs(car, deliveries).is_empty() { return none }
   var files = List<(Text, Text)>()
   for slot in Slot.all {
     if not needs(car, slot) { continue }
-    upload = try upload_for(car, slot, offers)
+    upload = try upload_for(car, slot, deliveries)
     files.push(("{slot.name}/{upload.file_name}", upload.contents))
   }
 
@@ -140,9 +146,9 @@ pub fn folder(car: Car, offers: [Offer]) -> List<(Text, Text)>? {
 }
 
 // As `folder`, with --flat. The files are in their slots' order, and two may have one name.
-pub fn flat_folder(car: Car, offers: [Offer]) -> List<(Text, Text)>? {
-  _ = try folder(car, offers)
-  uploads = Slot.all.filter_map(slot => upload_for(car, slot, offers))
+pub fn flat_folder(car: Car, deliveries: [Delivery]) -> List<(Text, Text)>? {
+  _ = try folder(car, deliveries)
+  uploads = Slot.all.filter_map(slot => upload_for(car, slot, deliveries))
   uploads.map(upload => ("{upload.file_name}", "{upload.contents}"))
 }
 
@@ -157,21 +163,21 @@ pub fn configurations_sheet(cars: Map<Text, Car>) -> Text {
 }
 
 // Returns the paths and contents of the source folder.
-pub fn source(cars: Map<Text, Car>, offers: [Offer]) -> List<(Text, Text)> {
-  var deliveries: Text = "{helpers.works_with_header}"
-  for at, offer in offers {
-    deliveries.add("d{at},S,{offer.slot.name},{offer.upload.path},{offer.label.condition},")
-    for older in 0..offers.size {
-      if names_as_replaced(offers, at, older) { deliveries.add(" d{older}") }
+pub fn source(cars: Map<Text, Car>, deliveries: [Delivery]) -> List<(Text, Text)> {
+  var sheet: Text = "{helpers.works_with_header}"
+  for at, delivery in deliveries {
+    sheet.add("d{at},S,{delivery.slot.name},{delivery.upload.path},{delivery.label.condition},")
+    for older in 0..deliveries.size {
+      if names_as_replaced(deliveries, at, older) { sheet.add(" d{older}") }
     }
 
-    named = Slot.all.flat_map(slot => works_with(offers, at, slot))
-    deliveries.add(",{named.reversed().map(other => "d{other}").join(" ")}\n")
+    named = Slot.all.flat_map(slot => works_with(deliveries, at, slot))
+    sheet.add(",{named.reversed().map(other => "d{other}").join(" ")}\n")
   }
 
   var files: List<(Text, Text)> = [
     ("configurations.csv", configurations_sheet(cars)),
-    ("deliveries.csv", deliveries),
+    ("deliveries.csv", sheet),
     ("unbuilt.csv", "option,value\nmarket,jp\n"),
   ]
 
@@ -181,77 +187,79 @@ pub fn source(cars: Map<Text, Car>, offers: [Offer]) -> List<(Text, Text)> {
 
 type Name = a | b | c | d
 type Lineup = List<(Name, Car)> where 1 <= it.size <= 8
-type Extras = List<Offer> where it.size <= 3
+type Extras = List<Delivery> where it.size <= 3
 
 // The usual deliveries cover most cars, so that two months have files to compare.
 pub data Month { lineup: Lineup, usual: [Upload; 4], extras: Extras }
 
 pub fn Month.cars(self) -> Map<Text, Car> { Map.of(@lineup, ((name, car)) => ("{name.name}", car)) }
 
-pub fn Month.offers(self) -> List<Offer> {
-  usual: List<Offer> = [
-    Offer { slot: :x, upload: @usual[0], label: :everyone },
-    Offer { slot: :y, upload: @usual[1], label: :unheated },
-    Offer { slot: :y, upload: @usual[2], label: :heated_abroad },
-    Offer { slot: :z, upload: @usual[3], label: :everyone },
+pub fn Month.deliveries(self) -> List<Delivery> {
+  usual: List<Delivery> = [
+    Delivery { slot: :x, upload: @usual[0], label: :everyone },
+    Delivery { slot: :y, upload: @usual[1], label: :unheated },
+    Delivery { slot: :y, upload: @usual[2], label: :heated_abroad },
+    Delivery { slot: :z, upload: @usual[3], label: :everyone },
   ]
 
   usual + @extras
 }
 
-// A month in which every offer may have a `works_with`, and each extra replaces the usual ones, so
-// that mismatches are common.
+// A month in which every delivery may have a `works_with`, and each extra replaces the usual ones,
+// so that mismatches are common.
 pub data FussyMonth { month: Month, works_with: [Picks; 4] }
 
-pub fn FussyMonth.offers(self) -> List<Offer> {
-  var offers = @month.offers()
+pub fn FussyMonth.deliveries(self) -> List<Delivery> {
+  var deliveries = @month.deliveries()
   for at, picks in @works_with {
-    offers[at].works_with = picks
-    for edit extra in offers[@works_with.size..] { extra.replaces[at] = true }
+    deliveries[at].works_with = picks
+    for edit extra in deliveries[@works_with.size..] { extra.replaces[at] = true }
   }
 
-  offers
+  deliveries
 }
 
 fn Month.standing(self, name: Str) -> Text {
   cars = @cars()
   car = cars.get(name) else return "not listed"
-  if folder(car, @offers()) is none { "blocked" } else { "ready" }
+  if folder(car, @deliveries()) is none { "blocked" } else { "ready" }
 }
 
 // Something that a preview has to say of a car. Its `when` line picks the cars out from `among`.
-pub data Finding { title: Text, deliveries: List<Text> = [], among: List<Text> }
+pub data Finding { title: Text, delivery_lines: List<Text> = [], among: List<Text> }
 
-fn faults(car: Car, cars: Map<Text, Car>, offers: [Offer]) -> List<Finding> {
-  Slot.all.filter(slot => needs(car, slot) and upload_for(car, slot, offers) is none).map(slot => {
-    among = cars.keys().filter(name => needs(cars[name], slot))
-    rivals = fitting(car, slot, offers).map(at => "d{at} (S)")
-    if rivals.is_empty() { return Finding { title: "Gap in {slot.name}", among } }
-    Finding {
-      title: "Overlap in {slot.name}",
-      deliveries: ["deliveries: {rivals.join(", ")}"],
-      among,
-    }
-  })
+fn faults(car: Car, cars: Map<Text, Car>, deliveries: [Delivery]) -> List<Finding> {
+  Slot.all
+    .filter(slot => needs(car, slot) and upload_for(car, slot, deliveries) is none)
+    .map(slot => {
+      among = cars.keys().filter(name => needs(cars[name], slot))
+      rivals = fitting(car, slot, deliveries).map(at => "d{at} (S)")
+      if rivals.is_empty() { return Finding { title: "Gap in {slot.name}", among } }
+      Finding {
+        title: "Overlap in {slot.name}",
+        delivery_lines: ["deliveries: {rivals.join(", ")}"],
+        among,
+      }
+    })
 }
 
-fn mismatches(car: Car, cars: Map<Text, Car>, offers: [Offer]) -> List<Finding> {
-  wrong_pairs(car, offers).map(((at, other)) => {
-    (own_slot, slot) = (offers[at].slot, offers[other].slot)
-    named = works_with(offers, at, slot).map(each => "d{each} (S)").join(", ")
+fn mismatches(car: Car, cars: Map<Text, Car>, deliveries: [Delivery]) -> List<Finding> {
+  wrong_pairs(car, deliveries).map(((at, other)) => {
+    (own_slot, slot) = (deliveries[at].slot, deliveries[other].slot)
+    named = works_with(deliveries, at, slot).map(each => "d{each} (S)").join(", ")
     Finding {
       title: "Mismatch between {own_slot.name} and {slot.name}",
-      deliveries: ["delivery: d{at} (S)", "works with: {named}", "would get: d{other} (S)"],
+      delivery_lines: ["delivery: d{at} (S)", "works with: {named}", "would get: d{other} (S)"],
       among: cars.keys().filter(name => needs(cars[name], own_slot) and needs(cars[name], slot)),
     }
   })
 }
 
 // Returns each gap, overlap and mismatch, with the names of its cars in sorted order.
-pub fn obstacles(cars: Map<Text, Car>, offers: [Offer]) -> Map<Finding, List<Text>> {
+pub fn obstacles(cars: Map<Text, Car>, deliveries: [Delivery]) -> Map<Finding, List<Text>> {
   var found = Map<Finding, List<Text>>()
   for name in cars.keys().sorted() {
-    for finding in faults(cars[name], cars, offers) + mismatches(cars[name], cars, offers) {
+    for finding in faults(cars[name], cars, deliveries) + mismatches(cars[name], cars, deliveries) {
       found.get_or_insert(finding, []).push(name)
     }
   }
@@ -270,8 +278,8 @@ fn differences(name: Str, last: Month, next: Month) -> List<Finding> {
   among =
     listed.filter(other => last.standing(other) == "ready" and next.standing(other) == "ready")
   Slot.all.filter_map(slot => {
-    before = upload_for(last.cars()[name], slot, last.offers())
-    after = upload_for(next.cars()[name], slot, next.offers())
+    before = upload_for(last.cars()[name], slot, last.deliveries())
+    after = upload_for(next.cars()[name], slot, next.deliveries())
     Finding { title: try change_title(slot, before, after), among }
   })
 }
@@ -292,7 +300,7 @@ fn version(upload: Upload) -> Text {
 
 // As `obstacles`, with each change too.
 pub fn findings(last: Month, next: Month) -> Map<Finding, List<Text>> {
-  var found = obstacles(next.cars(), next.offers())
+  var found = obstacles(next.cars(), next.deliveries())
   for name in Name.all {
     for change in differences(name.name, last, next) {
       found.get_or_insert(change, []).push(name.name)

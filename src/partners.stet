@@ -38,9 +38,9 @@ pub spec fn are_needed(
 }
 
 // No `works_with` leads from a slot that some configuration needs to one that none needs.
-pub spec fn are_all_needed(listed: [Delivery], fleet: Fleet) -> Bool {
-  every delivery in listed {
-    every partner in listed {
+pub spec fn are_all_needed(deliveries: [Delivery], fleet: Fleet) -> Bool {
+  every delivery in deliveries {
+    every partner in deliveries {
       if delivery.works_with.has(partner.name)
           and is_needed(delivery.file.slot, fleet.configurations) {
         is_needed(partner.file.slot, fleet.configurations)

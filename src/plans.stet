@@ -21,76 +21,76 @@ type Outcome = ready(List<File>) | blocked(Obstacles)
 pub data Plan { groups: Map<List<File>, List<Size>>, blocked: Map<Size, Obstacles> }
 
 // There's one file for each slot, and it's from the delivery that prevails there.
-pub spec fn is_file_set(files: [File], car: Configuration, offers: Catalog) -> Bool {
+pub spec fn is_file_set(files: [File], car: Configuration, catalog: Catalog) -> Bool {
   files.size == car.slots.size
-    and every at in 0..files.size { fills(files[at], car, car.slots[at], offers) }
+    and every at in 0..files.size { fills(files[at], car, car.slots[at], catalog) }
 }
 
-pub spec fn fills(file: File, car: Configuration, slot: Str, offers: Catalog) -> Bool {
-  any id in 0..offers.deliveries.size {
-    offers.prevails(id, car, slot) and offers.deliveries[id].file == file
+pub spec fn fills(file: File, car: Configuration, slot: Str, catalog: Catalog) -> Bool {
+  any id in 0..catalog.deliveries.size {
+    catalog.prevails(id, car, slot) and catalog.deliveries[id].file == file
   }
 }
 
-pub spec fn is_unfilled(slot: Str, car: Configuration, offers: Catalog) -> Bool {
-  every id in 0..offers.deliveries.size { not offers.prevails(id, car, slot) }
+pub spec fn is_unfilled(slot: Str, car: Configuration, catalog: Catalog) -> Bool {
+  every id in 0..catalog.deliveries.size { not catalog.prevails(id, car, slot) }
 }
 
-pub spec fn has_fault(car: Configuration, offers: Catalog) -> Bool {
-  any slot in car.slots { is_unfilled(slot, car, offers) }
+pub spec fn has_fault(car: Configuration, catalog: Catalog) -> Bool {
+  any slot in car.slots { is_unfilled(slot, car, catalog) }
 }
 
-pub spec fn is_mismatch(pair: Mismatch, car: Configuration, offers: Catalog) -> Bool {
-  offers.is_chosen(pair.delivery, car)
-    and offers.is_chosen(pair.other, car)
-    and offers.rules_out(pair.delivery, pair.other)
+pub spec fn is_mismatch(pair: Mismatch, car: Configuration, catalog: Catalog) -> Bool {
+  catalog.is_chosen(pair.delivery, car)
+    and catalog.is_chosen(pair.other, car)
+    and catalog.rules_out(pair.delivery, pair.other)
 }
 
-pub spec fn has_mismatch(car: Configuration, offers: Catalog) -> Bool {
-  any pair: Mismatch { is_mismatch(pair, car, offers) }
+pub spec fn has_mismatch(car: Configuration, catalog: Catalog) -> Bool {
+  any pair: Mismatch { is_mismatch(pair, car, catalog) }
 }
 
-pub spec fn has_obstacle(car: Configuration, offers: Catalog) -> Bool {
-  has_fault(car, offers) or has_mismatch(car, offers)
+pub spec fn has_obstacle(car: Configuration, catalog: Catalog) -> Bool {
+  has_fault(car, catalog) or has_mismatch(car, catalog)
 }
 
 // Nothing applies in a gap. An overlap lists just the deliveries that apply, and none prevails.
-pub spec fn Fault.is_true(self, car: Configuration, offers: Catalog) -> Bool {
+pub spec fn Fault.is_true(self, car: Configuration, catalog: Catalog) -> Bool {
   match self {
-    :gap(slot) => every id in 0..offers.deliveries.size { not offers.applies(id, car, slot) }
+    :gap(slot) => every id in 0..catalog.deliveries.size { not catalog.applies(id, car, slot) }
     :overlap(slot, ids) => ids.size >= 2
       and every id in ids {
-        offers.applies(id, car, slot) and not offers.prevails(id, car, slot)
+        catalog.applies(id, car, slot) and not catalog.prevails(id, car, slot)
       }
-      and every id in 0..offers.deliveries.size {
-        if offers.applies(id, car, slot) { ids.has(id) }
+      and every id in 0..catalog.deliveries.size {
+        if catalog.applies(id, car, slot) { ids.has(id) }
       }
   }
 }
 
 // Each fault is a true one, and each needed slot that can't be filled has just one.
-pub spec fn are_faults_of(faults: [Fault], car: Configuration, offers: Catalog) -> Bool {
+pub spec fn are_faults_of(faults: [Fault], car: Configuration, catalog: Catalog) -> Bool {
   faults.all_distinct(fault => fault.slot())
-    and every fault in faults { car.slots.has(fault.slot()) and fault.is_true(car, offers) }
+    and every fault in faults { car.slots.has(fault.slot()) and fault.is_true(car, catalog) }
     and every slot in car.slots {
-      if is_unfilled(slot, car, offers) {
+      if is_unfilled(slot, car, catalog) {
         any fault in faults { fault.slot() == slot }
       }
     }
 }
 
-pub spec fn are_obstacles_of(obstacles: Obstacles, car: Configuration, offers: Catalog) -> Bool {
-  are_faults_of(obstacles.faults, car, offers) and every pair: Mismatch {
-    obstacles.mismatches.has(pair) == is_mismatch(pair, car, offers)
+pub spec fn are_obstacles_of(obstacles: Obstacles, car: Configuration, catalog: Catalog) -> Bool {
+  are_faults_of(obstacles.faults, car, catalog) and every pair: Mismatch {
+    obstacles.mismatches.has(pair) == is_mismatch(pair, car, catalog)
   }
 }
 
-pub fn Plan.new(configurations: [Configuration], offers: Catalog) -> Plan {
+pub fn Plan.new(configurations: [Configuration], catalog: Catalog) -> Plan {
   // A group's files are the complete set of each of its members. They're also its key, so no two
   // groups have the same.
   claim every files, members in result.groups {
     every member in members {
-      member < configurations.size and is_file_set(files, configurations[member], offers)
+      member < configurations.size and is_file_set(files, configurations[member], catalog)
     }
   }
 
@@ -104,7 +104,7 @@ pub fn Plan.new(configurations: [Configuration], offers: Catalog) -> Plan {
 
   // Just those with a gap, an overlap or a mismatch are blocked, and each other one has a group.
   claim every at in 0..configurations.size {
-    result.blocked.has(at) == has_obstacle(configurations[at], offers)
+    result.blocked.has(at) == has_obstacle(configurations[at], catalog)
   }
 
   claim every at in 0..configurations.size {
@@ -113,7 +113,7 @@ pub fn Plan.new(configurations: [Configuration], offers: Catalog) -> Plan {
 
   // A blocked configuration is listed with all of its faults and mismatches, and no others.
   claim every at, obstacles in result.blocked {
-    at < configurations.size and are_obstacles_of(obstacles, configurations[at], offers)
+    at < configurations.size and are_obstacles_of(obstacles, configurations[at], catalog)
   }
 
   var groups = Map<List<File>, List<Size>>(), blocked = Map<Size, Obstacles>()
@@ -125,7 +125,7 @@ pub fn Plan.new(configurations: [Configuration], offers: Catalog) -> Plan {
 
     invariant every _, members in groups { members.all_distinct(member => member) }
 
-    match outcome_for(car, offers) {
+    match outcome_for(car, catalog) {
       :ready(files) => groups.get_or_insert(files, []).push(at)
       :blocked(obstacles) => blocked[at] = obstacles
     }
@@ -134,38 +134,38 @@ pub fn Plan.new(configurations: [Configuration], offers: Catalog) -> Plan {
   Plan { groups, blocked }
 }
 
-fn outcome_for(car: Configuration, offers: Catalog) -> Outcome {
-  claim if result is :ready(files) { is_file_set(files, car, offers) }
-  claim if result is :blocked(obstacles) { are_obstacles_of(obstacles, car, offers) }
-  claim (result is :blocked(_)) == has_obstacle(car, offers)
+fn outcome_for(car: Configuration, catalog: Catalog) -> Outcome {
+  claim if result is :ready(files) { is_file_set(files, car, catalog) }
+  claim if result is :blocked(obstacles) { are_obstacles_of(obstacles, car, catalog) }
+  claim (result is :blocked(_)) == has_obstacle(car, catalog)
 
-  (chosen, faults) = fill_slots(car, offers)
-  mismatches = offers.mismatches(chosen)
-  prove if mismatches.first() is some(pair) { is_mismatch(pair, car, offers) }
+  (chosen, faults) = fill_slots(car, catalog)
+  mismatches = catalog.mismatches(chosen)
+  prove if mismatches.first() is some(pair) { is_mismatch(pair, car, catalog) }
   if faults.is_empty() and mismatches.is_empty() {
-    :ready(chosen.map(id => offers.deliveries[id].file))
+    :ready(chosen.map(id => catalog.deliveries[id].file))
   } else {
     :blocked(Obstacles { faults, mismatches })
   }
 }
 
 // Returns the delivery for each slot that can be filled, and a fault for each other one.
-fn fill_slots(car: Configuration, offers: Catalog) -> (List<Size>, List<Fault>) {
-  claim every id: Size { result.0.has(id) == offers.is_chosen(id, car) }
-  claim are_faults_of(result.1, car, offers)
-  claim result.1.is_empty() == not has_fault(car, offers)
+fn fill_slots(car: Configuration, catalog: Catalog) -> (List<Size>, List<Fault>) {
+  claim every id: Size { result.0.has(id) == catalog.is_chosen(id, car) }
+  claim are_faults_of(result.1, car, catalog)
+  claim result.1.is_empty() == not has_fault(car, catalog)
   claim if result.1.is_empty() {
     result.0.size == car.slots.size
-      and every at, id in result.0 { offers.prevails(id, car, car.slots[at]) }
+      and every at, id in result.0 { catalog.prevails(id, car, car.slots[at]) }
   }
 
   var chosen = List<Size>(), faults = List<Fault>()
   for done, slot in car.slots {
     invariant if faults.is_empty() {
-      chosen.size == done and every at, id in chosen { offers.prevails(id, car, car.slots[at]) }
+      chosen.size == done and every at, id in chosen { catalog.prevails(id, car, car.slots[at]) }
     }
 
-    match offers.select(car, slot) {
+    match catalog.select(car, slot) {
       :chosen(id) => chosen.push(id)
       :gap => faults.push(:gap(slot))
       :overlap(ids) => faults.push(:overlap(slot, ids))
@@ -176,11 +176,11 @@ fn fill_slots(car: Configuration, offers: Catalog) -> (List<Size>, List<Fault>) 
 }
 
 // No vehicle gets a file that wasn't delivered for it, or gets one in the wrong slot.
-pub proof fn files_suit_the_vehicle(files: [File], car: Configuration, offers: Catalog) {
-  require is_file_set(files, car, offers)
+pub proof fn files_suit_the_vehicle(files: [File], car: Configuration, catalog: Catalog) {
+  require is_file_set(files, car, catalog)
   claim every at in 0..files.size { files[at].slot == car.slots[at] }
   claim every file in files {
-    any delivery in offers.deliveries { delivery.file == file and delivery.condition.holds(car) }
+    any delivery in catalog.deliveries { delivery.file == file and delivery.condition.holds(car) }
   }
 }
 
@@ -189,16 +189,16 @@ pub proof fn outcome_is_unambiguous(
   files: [File],
   others: [File],
   car: Configuration,
-  offers: Catalog,
+  catalog: Catalog,
 ) {
-  require is_file_set(files, car, offers)
-  claim if is_file_set(others, car, offers) { others == files }
-  claim not has_fault(car, offers)
+  require is_file_set(files, car, catalog)
+  claim if is_file_set(others, car, catalog) { others == files }
+  claim not has_fault(car, catalog)
 }
 
 // Each slot that's needed has exactly one file, and no file is in another slot.
-pub proof fn each_slot_has_one_file(files: [File], car: Configuration, offers: Catalog) {
-  require is_file_set(files, car, offers)
+pub proof fn each_slot_has_one_file(files: [File], car: Configuration, catalog: Catalog) {
+  require is_file_set(files, car, catalog)
   claim every slot in car.slots { files.count(file => file.slot == slot) == 1 }
   claim every file in files { car.slots.has(file.slot) }
 }
@@ -209,9 +209,9 @@ pub proof fn same_files_are_one_list(
   car: Configuration,
   others: [File],
   other_car: Configuration,
-  offers: Catalog,
+  catalog: Catalog,
 ) {
-  require is_file_set(files, car, offers), is_file_set(others, other_car, offers)
+  require is_file_set(files, car, catalog), is_file_set(others, other_car, catalog)
   require every file in files { others.has(file) }, every file in others { files.has(file) }
   claim files == others
 

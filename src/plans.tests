@@ -4,8 +4,8 @@ import ./helpers { deliveries_header, digest, works_with_header }
 // A file's contents are the name of its top folder.
 fn plan_of(configurations: [Text], rows: [Text], header: Str = deliveries_header) -> Plan {
   fleet = Fleet.parse("configuration,market,slots\n" + configurations.join("\n"))
-  listed = deliveries.parse(header + rows.join("\n"), fleet, path => digest(path.cut('/').0))
-  Plan(fleet.configurations, Catalog(listed))
+  deliveries = deliveries.parse(header + rows.join("\n"), fleet, path => digest(path.cut('/').0))
+  Plan(fleet.configurations, Catalog(deliveries))
 }
 
 fn groups_given(german_path: Str, japanese_path: Str) -> List<List<Size>> {

@@ -13,18 +13,18 @@ import ./releases { Release }
 
 const short_list_size = 8
 
-type Report { fleet: read Fleet, offers: read Catalog, describer: Describer, lists_all: Bool }
+type Report { fleet: read Fleet, catalog: read Catalog, describer: Describer, lists_all: Bool }
 
 // What needs attention comes last, where it stays on the screen.
 pub fn preview(
   fleet: Fleet,
-  offers: Catalog,
+  catalog: Catalog,
   draft: Draft,
   layout: Layout,
   lists_all: Bool,
 ) -> Text {
   Draft { plan, release, comparison } = draft
-  report = Report { fleet, offers, describer: Describer(fleet), lists_all }
+  report = Report { fleet, catalog, describer: Describer(fleet), lists_all }
   paragraphs = report.groups(plan, release, layout)
     + (comparison.map(found => report.changes(found)) else [])
     + report.unused()
@@ -85,7 +85,7 @@ fn version(file: File) -> Text { "{file.name} ({file.sha256.first_bytes(8)})" }
 
 // A misspelled slot would otherwise go unnoticed if an older delivery fills the real one.
 fn Report.unused(self) -> List<Text> {
-  @offers.deliveries.filter_map(delivery => {
+  @catalog.deliveries.filter_map(delivery => {
     paragraph("Unused delivery {label(delivery)}: {try @why_unused(delivery)}", [])
   })
 }
@@ -99,7 +99,7 @@ fn Report.why_unused(self, delivery: Delivery) -> Text? {
 
 // It may be a failed upload, or settings with nothing to set, so it's only pointed out.
 fn Report.empty_deliveries(self) -> List<Text> {
-  @offers.deliveries.filter(delivery => delivery.file.is_empty()).map(delivery => {
+  @catalog.deliveries.filter(delivery => delivery.file.is_empty()).map(delivery => {
     paragraph("Empty delivery {label(delivery)}: {delivery.path} has no bytes", [])
   })
 }
@@ -119,7 +119,7 @@ fn Report.fault(self, fault: Fault, members: [Size]) -> Text {
   match fault {
     :gap(_) => paragraph("Gap {extent}", description)
     :overlap(_, ids) => {
-      rivals = ids.map(id => label(@offers.deliveries[id]))
+      rivals = ids.map(id => label(@catalog.deliveries[id]))
       paragraph("Overlap {extent}", ["deliveries: {@list(rivals)}"] + description)
     }
   }
@@ -136,9 +136,9 @@ fn Report.mismatches(self, plan: Plan) -> List<Text> {
 }
 
 fn Report.mismatch(self, mismatch: Mismatch, members: [Size]) -> Text {
-  delivery = @offers.deliveries[mismatch.delivery]
-  other = @offers.deliveries[mismatch.other]
-  alternatives = @offers.alternatives(mismatch).map(id => label(@offers.deliveries[id]))
+  delivery = @catalog.deliveries[mismatch.delivery]
+  other = @catalog.deliveries[mismatch.other]
+  alternatives = @catalog.alternatives(mismatch).map(id => label(@catalog.deliveries[id]))
   var needing_both = copy @fleet.needing[delivery.file.slot]
   needing_both.retain_all(@fleet.needing[other.file.slot])
   slots = "{delivery.file.slot} and {other.file.slot}"

@@ -5,10 +5,10 @@ import ./fleet { Configuration, Fleet }
 import ./plans { Plan, has_mismatch, has_obstacle, is_file_set }
 import ./releases { Group, Release }
 
-pub spec fn are_kept(release: Release, fleet: Fleet, offers: Catalog) -> Bool {
+pub spec fn are_kept(release: Release, fleet: Fleet, catalog: Catalog) -> Bool {
   lists_the_fleet(release, fleet)
-    and blocks_just_the_faulty(release, fleet, offers)
-    and groups_by_file_set(release, fleet, offers)
+    and blocks_just_the_faulty(release, fleet, catalog)
+    and groups_by_file_set(release, fleet, catalog)
     and release.is_named_by_files()
 }
 
@@ -30,63 +30,63 @@ spec fn are_built(names: [Text], fleet: Fleet) -> Bool {
   }
 }
 
-spec fn blocks_just_the_faulty(release: Release, fleet: Fleet, offers: Catalog) -> Bool {
-  every car in fleet.configurations { release.blocked.has(car.name) == has_obstacle(car, offers) }
+spec fn blocks_just_the_faulty(release: Release, fleet: Fleet, catalog: Catalog) -> Bool {
+  every car in fleet.configurations { release.blocked.has(car.name) == has_obstacle(car, catalog) }
 }
 
 // A mismatch is between deliveries, so a group may have the same files from others that do match.
-spec fn should_get(files: [File], car: Configuration, offers: Catalog) -> Bool {
-  is_file_set(files, car, offers) and not has_mismatch(car, offers)
+spec fn should_get(files: [File], car: Configuration, catalog: Catalog) -> Bool {
+  is_file_set(files, car, catalog) and not has_mismatch(car, catalog)
 }
 
 // Each file set has a folder of its own, for exactly the configurations that should get that set.
-spec fn groups_by_file_set(release: Release, fleet: Fleet, offers: Catalog) -> Bool {
+spec fn groups_by_file_set(release: Release, fleet: Fleet, catalog: Catalog) -> Bool {
   release.groups.all_distinct(group => group.folder)
     and release.groups.all_distinct(group => group.files)
     and every group in release.groups {
       every car in fleet.configurations {
-        group.configurations.has(car.name) == should_get(group.files, car, offers)
+        group.configurations.has(car.name) == should_get(group.files, car, catalog)
       }
     }
 }
 
-pub proof fn planning_keeps_them(fleet: Fleet, offers: Catalog, plan: Plan, release: Release) {
-  require Plan(fleet.configurations, offers) returns _,
-    identical(plan, Plan(fleet.configurations, offers))
+pub proof fn planning_keeps_them(fleet: Fleet, catalog: Catalog, plan: Plan, release: Release) {
+  require Plan(fleet.configurations, catalog) returns _,
+    identical(plan, Plan(fleet.configurations, catalog))
   require Release(plan, fleet.configurations) returns _,
     release == Release(plan, fleet.configurations)
-  claim are_kept(release, fleet, offers)
+  claim are_kept(release, fleet, catalog)
 
   prove lists_the_fleet(release, fleet)
-  prove blocks_just_the_faulty(release, fleet, offers)
+  prove blocks_just_the_faulty(release, fleet, catalog)
   prove release.groups.all_distinct(group => group.files)
-  prove members_get_their_files(release, fleet, offers)
+  prove members_get_their_files(release, fleet, catalog)
 
-  nobody_else_gets_them(release, fleet, offers)
+  nobody_else_gets_them(release, fleet, catalog)
 }
 
-spec fn members_get_their_files(release: Release, fleet: Fleet, offers: Catalog) -> Bool {
+spec fn members_get_their_files(release: Release, fleet: Fleet, catalog: Catalog) -> Bool {
   every group in release.groups {
     every car in fleet.configurations {
-      if group.configurations.has(car.name) { should_get(group.files, car, offers) }
+      if group.configurations.has(car.name) { should_get(group.files, car, catalog) }
     }
   }
 }
 
 // A configuration has just one file set, so a group with that set can only be its own.
-proof fn nobody_else_gets_them(release: Release, fleet: Fleet, offers: Catalog) {
-  require lists_the_fleet(release, fleet), blocks_just_the_faulty(release, fleet, offers)
-  require members_get_their_files(release, fleet, offers)
+proof fn nobody_else_gets_them(release: Release, fleet: Fleet, catalog: Catalog) {
+  require lists_the_fleet(release, fleet), blocks_just_the_faulty(release, fleet, catalog)
+  require members_get_their_files(release, fleet, catalog)
   require release.groups.all_distinct(group => group.files)
   claim every group in release.groups {
     every car in fleet.configurations {
-      if should_get(group.files, car, offers) { group.configurations.has(car.name) }
+      if should_get(group.files, car, catalog) { group.configurations.has(car.name) }
     }
   }
 }
 
-pub proof fn keeping_them_is_unambiguous(release: Release, fleet: Fleet, offers: Catalog) {
-  require are_kept(release, fleet, offers)
+pub proof fn keeping_them_is_unambiguous(release: Release, fleet: Fleet, catalog: Catalog) {
+  require are_kept(release, fleet, catalog)
   claim release.is_unambiguous()
 
   prove every group in release.groups { group.files.all_distinct(file => file.slot) }
@@ -96,51 +96,53 @@ pub proof fn keeping_them_is_unambiguous(release: Release, fleet: Fleet, offers:
 pub proof fn partners_are_staged_together(
   release: Release,
   fleet: Fleet,
-  offers: Catalog,
+  catalog: Catalog,
   group: Group,
   car: Configuration,
   id: Size,
   named: Size,
 ) {
-  require are_kept(release, fleet, offers)
+  require are_kept(release, fleet, catalog)
   require release.groups.has(group),
     fleet.configurations.has(car),
     group.configurations.has(car.name)
-  require offers.is_chosen(id, car), named < offers.deliveries.size
-  require offers.deliveries[id].works_with.has(offers.deliveries[named].name)
-  require car.slots.has(offers.deliveries[named].file.slot)
-  claim any other, partner in offers.deliveries {
-    offers.deliveries[id].works_with.has(partner.name)
-      and offers.prevails(other, car, offers.deliveries[named].file.slot)
+  require catalog.is_chosen(id, car), named < catalog.deliveries.size
+  require catalog.deliveries[id].works_with.has(catalog.deliveries[named].name)
+  require car.slots.has(catalog.deliveries[named].file.slot)
+  claim any other, partner in catalog.deliveries {
+    catalog.deliveries[id].works_with.has(partner.name)
+      and catalog.prevails(other, car, catalog.deliveries[named].file.slot)
       and group.files.has(partner.file)
   }
 
-  prove should_get(group.files, car, offers)
+  prove should_get(group.files, car, catalog)
   prove every other: Size {
-    not plans.is_mismatch(Mismatch { delivery: id, other }, car, offers)
+    not plans.is_mismatch(Mismatch { delivery: id, other }, car, catalog)
   }
 }
 
 // `plain` has the same deliveries, as if the sheet had no `works_with`.
-spec fn is_without_the_column(plain: Catalog, offers: Catalog) -> Bool {
-  plain.deliveries.size == offers.deliveries.size and every id, delivery in plain.deliveries {
-    delivery.works_with.is_empty()
-      and identical(delivery, Delivery { ..offers.deliveries[id], works_with: delivery.works_with })
+spec fn is_without_the_column(plain: Catalog, catalog: Catalog) -> Bool {
+  plain.deliveries.size == catalog.deliveries.size and every id, delivery in plain.deliveries {
+    delivery.works_with.is_empty() and identical(delivery, Delivery {
+      ..catalog.deliveries[id],
+      works_with: delivery.works_with,
+    })
   }
 }
 
 // Whoever is staged would get the same files, in a folder of the same name, without the column.
 pub proof fn works_with_only_blocks(
   release: Release,
-  offers: Catalog,
+  catalog: Catalog,
   plain_release: Release,
   plain: Catalog,
   fleet: Fleet,
   group: Group,
   car: Configuration,
 ) {
-  require are_kept(release, fleet, offers), are_kept(plain_release, fleet, plain)
-  require is_without_the_column(plain, offers)
+  require are_kept(release, fleet, catalog), are_kept(plain_release, fleet, plain)
+  require is_without_the_column(plain, catalog)
   require release.groups.has(group),
     fleet.configurations.has(car),
     group.configurations.has(car.name)
@@ -148,7 +150,7 @@ pub proof fn works_with_only_blocks(
     same.configurations.has(car.name) and same.files == group.files and same.folder == group.folder
   }
 
-  choice_ignores_the_column(group.files, car, offers, plain)
+  choice_ignores_the_column(group.files, car, catalog, plain)
   prove every same in plain_release.groups {
     if same.configurations.has(car.name) { same.files == group.files }
   } by {
@@ -159,9 +161,9 @@ pub proof fn works_with_only_blocks(
 proof fn choice_ignores_the_column(
   files: [File],
   car: Configuration,
-  offers: Catalog,
+  catalog: Catalog,
   plain: Catalog,
 ) {
-  require is_without_the_column(plain, offers), is_file_set(files, car, offers)
+  require is_without_the_column(plain, catalog), is_file_set(files, car, catalog)
   claim should_get(files, car, plain)
 }

@@ -13,24 +13,24 @@ import ./sheets { BadRow, Invalid, Mistake }
 // Suppliers choose the paths, so they're read through a Folder, which no path or link can leave.
 pub type Source {
   pub readonly fleet: Fleet,
-  pub readonly offers: Catalog,
+  pub readonly catalog: Catalog,
   folder: io.Folder,
   paths: Map<Digest, Text>,
 }
   // Each delivered file can be copied, from the path of a delivery that has its digest.
-  claim every delivery in @offers.deliveries { @paths.has(delivery.file.sha256) }
+  claim every delivery in @catalog.deliveries { @paths.has(delivery.file.sha256) }
   claim every digest, path in @paths {
-    any delivery in @offers.deliveries { delivery.path == path and delivery.file.sha256 == digest }
+    any delivery in @catalog.deliveries { delivery.path == path and delivery.file.sha256 == digest }
   }
 
-  claim partners.are_all_needed(@offers.deliveries, @fleet)
+  claim partners.are_all_needed(@catalog.deliveries, @fleet)
 
 pub fn Source.open(path: Path) -> Source {
-  claim if succeeds { deliveries.parse returned result.offers.deliveries }
+  claim if succeeds { deliveries.parse returned result.catalog.deliveries }
 
   // Each delivery's digest is that of the file at its own path.
   claim if succeeds {
-    every delivery in result.offers.deliveries {
+    every delivery in result.catalog.deliveries {
       digest_file(path: delivery.path) returned delivery.file.sha256
     }
   }
@@ -49,7 +49,7 @@ pub fn Source.open(path: Path) -> Source {
 
   // Several rows may name one file, and they have to agree on what it holds.
   var digests = Map<Text, Digest>()
-  listed = deliveries.parse(folder.read_text(deliveries.deliveries_file), fleet, delivered => {
+  deliveries = deliveries.parse(folder.read_text(deliveries.deliveries_file), fleet, delivered => {
     if digests.get(delivered) is some(known) { return known }
     digest = digest_file(folder, delivered, _ => {}) catch e {
       fail BadRow { message: e.unquoted() }
@@ -59,8 +59,8 @@ pub fn Source.open(path: Path) -> Source {
     digest
   })
 
-  paths = Map.of(listed, delivery => (delivery.file.sha256, delivery.path))
-  Source { fleet, offers: Catalog(listed), folder, paths }
+  paths = Map.of(deliveries, delivery => (delivery.file.sha256, delivery.path))
+  Source { fleet, catalog: Catalog(deliveries), folder, paths }
 }
 
 // Passes on a delivered file's bytes, and then fails if they aren't the ones that were previewed.

@@ -16,7 +16,7 @@ fn tree_options() -> system.TreeOptions {
 }
 
 pub fn stage(release: Release, source: Source, layout: Layout, out: Path) {
-  proved require rules.are_kept(release, source.fleet, source.offers)
+  proved require rules.are_kept(release, source.fleet, source.catalog)
 
   // No slot's file takes the place of another's.
   proved require if layout is :flat { not layouts.repeats_a_name(release) }

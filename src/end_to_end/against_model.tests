@@ -8,27 +8,27 @@ import ./paragraphs { Paragraph, paragraphs_of }
 
 with scenarios
 
-fn write_model(cars: Map<Text, model.Car>, offers: [model.Offer]) {
-  for (path, contents) in model.source(cars, offers) { write_file("model/{path}", contents) }
+fn write_model(cars: Map<Text, model.Car>, deliveries: [model.Delivery]) {
+  for (path, contents) in model.source(cars, deliveries) { write_file("model/{path}", contents) }
 }
 
 // Stages the model's source in `out`, checks the exit code and the folders, and returns the
 // preview. A source with mistakes has to be refused first, and is then mended.
 fn stage_model(
   cars: Map<Text, model.Car>,
-  offers: [model.Offer],
+  deliveries: [model.Delivery],
   out: Str,
   options: Str = "",
 ) -> Text {
-  mistakes = model.mistakes(cars, offers)
+  mistakes = model.mistakes(cars, deliveries)
   if not mistakes.is_empty() {
-    write_model(cars, offers)
+    write_model(cars, deliveries)
     expect run_command("stage model --out {out} {options}") == refusal(mistakes)
     expect files_in(out).is_empty()
   }
 
-  write_model(cars, model.mended(cars, offers))
-  expected = cars.map((_, car) => model.folder(car, offers))
+  write_model(cars, model.mended(cars, deliveries))
+  expected = cars.map((_, car) => model.folder(car, deliveries))
   blocked = expected.count(files => files is none)
   outcome = run_command("stage model --out {out} {options}")
   expect outcome.exit_code == if blocked == 0 { 0 } else if blocked < cars.size { 1 } else { 2 }
@@ -46,10 +46,10 @@ fn stage_model(
   outcome.stdout
 }
 
-test "what's staged matches the model" (cars: model.Cars, offers: model.Offers) {
+test "what's staged matches the model" (cars: model.Cars, deliveries: model.Deliveries) {
   var named = Map<Text, model.Car>()
   for at, car in cars { named["c{at}"] = car }
-  with_empty_disk(() => { _ = stage_model(named, offers, "r") })
+  with_empty_disk(() => { _ = stage_model(named, deliveries, "r") })
 }
 
 fn expect_folders(shown: [Paragraph], out: Str) {
@@ -69,7 +69,8 @@ fn expect_findings(shown: [Paragraph], expected: Map<model.Finding, List<Text>>,
     == expected.map((finding, _) => finding.title).sorted()
   for finding, names in expected {
     matching = shown.filter(
-      paragraph => paragraph.title == finding.title and paragraph.deliveries() == finding.deliveries
+      paragraph => paragraph.title == finding.title
+        and paragraph.delivery_lines() == finding.delivery_lines
     )
     expect matching.map(paragraph => paragraph.names) == [names]
     if matching[0].details.get("when") is some(text) {
@@ -86,9 +87,9 @@ test "a preview shows the staged folders, and just the model's changes, gaps and
   next: model.Month,
 ) {
   with_empty_disk(() => {
-    _ = stage_model(last.cars(), last.offers(), "r1")
+    _ = stage_model(last.cars(), last.deliveries(), "r1")
     if files_in("r1").is_empty() { return }  // Every car was blocked, so there's no last release.
-    preview = stage_model(next.cars(), next.offers(), "r2", "--last r1")
+    preview = stage_model(next.cars(), next.deliveries(), "r2", "--last r1")
     expect run_command("preview model --last r1").stdout == preview
 
     shown = paragraphs_of(preview)
@@ -106,12 +107,12 @@ test "a preview shows the staged folders, and just the model's changes, gaps and
 test "a preview shows just the model's mismatches, last and in the sheet's order" (
   fussy: model.FussyMonth,
 ) {
-  (cars, offers) = (fussy.month.cars(), fussy.offers())
+  (cars, deliveries) = (fussy.month.cars(), fussy.deliveries())
   with_empty_disk(() => {
-    shown = paragraphs_of(stage_model(cars, offers, "r"))
+    shown = paragraphs_of(stage_model(cars, deliveries, "r"))
     expect_findings(
       shown.filter(paragraph => not paragraph.details.has("files")),
-      model.obstacles(cars, offers),
+      model.obstacles(cars, deliveries),
       Fleet.parse(model.configurations_sheet(cars)),
     )
 
@@ -126,12 +127,12 @@ test "a preview shows just the model's mismatches, last and in the sheet's order
 test "works_with only takes rows out of the index, and folders out of the release" (
   fussy: model.FussyMonth,
 ) {
-  (cars, offers) = (fussy.month.cars(), fussy.offers())
+  (cars, deliveries) = (fussy.month.cars(), fussy.deliveries())
   with_empty_disk(() => {
-    _ = stage_model(cars, offers, "with")
+    _ = stage_model(cars, deliveries, "with")
     _ = stage_model(
       cars,
-      offers.map(offer => model.Offer { ..offer, works_with: [false; 9] }),
+      deliveries.map(delivery => model.Delivery { ..delivery, works_with: [false; 9] }),
       "without",
     )
     index = read_file("with/index.csv") else return
@@ -151,16 +152,16 @@ fn without_files_lines(preview: Str) -> Text {
 test "--flat changes just the files' paths, as in the model, unless a set repeats a name" (
   month: model.Month,
 ) {
-  (cars, offers) = (month.cars(), month.offers())
+  (cars, deliveries) = (month.cars(), month.deliveries())
   with_empty_disk(() => {
-    _ = stage_model(cars, offers, "nested")
+    _ = stage_model(cars, deliveries, "nested")
     if files_in("nested").is_empty() { return }  // Every car was blocked.
     nested = run_command("preview model --last nested")
     flat = run_command("stage model --flat --last nested --out flat")
     preview = run_command("preview model --flat --last nested")
     expect preview.stdout == flat.stdout and preview.exit_code == flat.exit_code
 
-    sets = cars.filter_map((_, car) => model.flat_folder(car, offers))
+    sets = cars.filter_map((_, car) => model.flat_folder(car, deliveries))
     if sets.any(files => Set.of(files.map(file => file.0.lower_ascii())).size < files.size) {
       expect flat.exit_code == 2 and flat.stdout == "" and files_in("flat").is_empty()
       return
@@ -176,7 +177,7 @@ test "--flat changes just the files' paths, as in the model, unless a set repeat
     expect files_in("flat").size == files_in("nested").size
     for shown in paragraphs_of(flat.stdout) {
       listed = shown.details.get("files") else continue
-      files = model.flat_folder(cars[shown.names[0]], offers) else panic("it's ready")
+      files = model.flat_folder(cars[shown.names[0]], deliveries) else panic("it's ready")
       expect listed == files.map(file => file.0).join(", ")
       expect files_in("flat/{shown.title.trim_prefix("Folder ")}") == files.sorted()
     }

@@ -4,7 +4,7 @@
 pub data Paragraph { title: Text, names: List<Text>, details: Map<Text, Text> }
 
 // Returns the lines that name deliveries.
-pub fn Paragraph.deliveries(self) -> List<Text> {
+pub fn Paragraph.delivery_lines(self) -> List<Text> {
   labels = ["deliveries", "delivery", "works with", "would get"]
   labels.filter_map(label => "{label}: {try @details.get(label)}")
 }
