@@ -228,7 +228,7 @@ fn Month.standing(self, name: Str) -> Text {
 // Something that a preview has to say of a car. Its `when` line picks the cars out from `among`.
 pub data Finding { title: Text, delivery_lines: List<Text> = [], among: List<Text> }
 
-fn faults(car: Car, cars: Map<Text, Car>, deliveries: [Delivery]) -> List<Finding> {
+fn gaps_and_overlaps(car: Car, cars: Map<Text, Car>, deliveries: [Delivery]) -> List<Finding> {
   Slot.all
     .filter(slot => needs(car, slot) and upload_for(car, slot, deliveries) is none)
     .map(slot => {
@@ -259,7 +259,8 @@ fn mismatches(car: Car, cars: Map<Text, Car>, deliveries: [Delivery]) -> List<Fi
 pub fn obstacles(cars: Map<Text, Car>, deliveries: [Delivery]) -> Map<Finding, List<Text>> {
   var found = Map<Finding, List<Text>>()
   for name in cars.keys().sorted() {
-    for finding in faults(cars[name], cars, deliveries) + mismatches(cars[name], cars, deliveries) {
+    for finding in gaps_and_overlaps(cars[name], cars, deliveries)
+        + mismatches(cars[name], cars, deliveries) {
       found.get_or_insert(finding, []).push(name)
     }
   }

@@ -3,17 +3,17 @@ import ./catalog { Catalog, Mismatch }
 import ./deliveries { File }
 import ./fleet { Configuration }
 
-// Why a slot can't be filled.
-pub type Fault = gap(slot: Text) | overlap(slot: Text, deliveries: List<Size>)
+// A slot that can't be filled, and why.
+pub type UnfilledSlot = gap(slot: Text) | overlap(slot: Text, deliveries: List<Size>)
 
-pub fn Fault.slot(self) -> Str {
+pub fn UnfilledSlot.slot(self) -> Str {
   match self {
     :gap(slot) | :overlap(slot, _) => slot
   }
 }
 
 // Why a configuration is blocked.
-pub data Obstacles { faults: List<Fault>, mismatches: List<Mismatch> }
+pub data Obstacles { unfilled_slots: List<UnfilledSlot>, mismatches: List<Mismatch> }
 
 type Outcome = ready(List<File>) | blocked(Obstacles)
 
@@ -36,7 +36,7 @@ pub spec fn is_unfilled(slot: Str, car: Configuration, catalog: Catalog) -> Bool
   every id in 0..catalog.deliveries.size { not catalog.prevails(id, car, slot) }
 }
 
-pub spec fn has_fault(car: Configuration, catalog: Catalog) -> Bool {
+pub spec fn has_unfilled_slot(car: Configuration, catalog: Catalog) -> Bool {
   any slot in car.slots { is_unfilled(slot, car, catalog) }
 }
 
@@ -51,11 +51,11 @@ pub spec fn has_mismatch(car: Configuration, catalog: Catalog) -> Bool {
 }
 
 pub spec fn has_obstacle(car: Configuration, catalog: Catalog) -> Bool {
-  has_fault(car, catalog) or has_mismatch(car, catalog)
+  has_unfilled_slot(car, catalog) or has_mismatch(car, catalog)
 }
 
 // Nothing applies in a gap. An overlap lists just the deliveries that apply, and none prevails.
-pub spec fn Fault.is_true(self, car: Configuration, catalog: Catalog) -> Bool {
+pub spec fn UnfilledSlot.is_true(self, car: Configuration, catalog: Catalog) -> Bool {
   match self {
     :gap(slot) => every id in 0..catalog.deliveries.size { not catalog.applies(id, car, slot) }
     :overlap(slot, ids) => ids.size >= 2
@@ -68,19 +68,25 @@ pub spec fn Fault.is_true(self, car: Configuration, catalog: Catalog) -> Bool {
   }
 }
 
-// Each fault is a true one, and each needed slot that can't be filled has just one.
-pub spec fn are_faults_of(faults: [Fault], car: Configuration, catalog: Catalog) -> Bool {
-  faults.all_distinct(fault => fault.slot())
-    and every fault in faults { car.slots.has(fault.slot()) and fault.is_true(car, catalog) }
+// Each gap or overlap is a true one, and each needed slot that can't be filled has just one.
+pub spec fn are_unfilled_slots_of(
+  unfilled_slots: [UnfilledSlot],
+  car: Configuration,
+  catalog: Catalog,
+) -> Bool {
+  unfilled_slots.all_distinct(unfilled => unfilled.slot())
+    and every unfilled in unfilled_slots {
+      car.slots.has(unfilled.slot()) and unfilled.is_true(car, catalog)
+    }
     and every slot in car.slots {
       if is_unfilled(slot, car, catalog) {
-        any fault in faults { fault.slot() == slot }
+        any unfilled in unfilled_slots { unfilled.slot() == slot }
       }
     }
 }
 
 pub spec fn are_obstacles_of(obstacles: Obstacles, car: Configuration, catalog: Catalog) -> Bool {
-  are_faults_of(obstacles.faults, car, catalog) and every pair: Mismatch {
+  are_unfilled_slots_of(obstacles.unfilled_slots, car, catalog) and every pair: Mismatch {
     obstacles.mismatches.has(pair) == is_mismatch(pair, car, catalog)
   }
 }
@@ -111,7 +117,7 @@ pub fn Plan.new(configurations: [Configuration], catalog: Catalog) -> Plan {
     result.blocked.has(at) or any _, members in result.groups { members.has(at) }
   }
 
-  // A blocked configuration is listed with all of its faults and mismatches, and no others.
+  // A blocked configuration is listed with all of its gaps, overlaps and mismatches, and no others.
   claim every at, obstacles in result.blocked {
     at < configurations.size and are_obstacles_of(obstacles, configurations[at], catalog)
   }
@@ -139,40 +145,41 @@ fn outcome_for(car: Configuration, catalog: Catalog) -> Outcome {
   claim if result is :blocked(obstacles) { are_obstacles_of(obstacles, car, catalog) }
   claim (result is :blocked(_)) == has_obstacle(car, catalog)
 
-  (chosen, faults) = fill_slots(car, catalog)
+  (chosen, unfilled_slots) = fill_slots(car, catalog)
   mismatches = catalog.mismatches(chosen)
   prove if mismatches.first() is some(pair) { is_mismatch(pair, car, catalog) }
-  if faults.is_empty() and mismatches.is_empty() {
+  if unfilled_slots.is_empty() and mismatches.is_empty() {
     :ready(chosen.map(id => catalog.deliveries[id].file))
   } else {
-    :blocked(Obstacles { faults, mismatches })
+    :blocked(Obstacles { unfilled_slots, mismatches })
   }
 }
 
-// Returns the delivery for each slot that can be filled, and a fault for each other one.
-fn fill_slots(car: Configuration, catalog: Catalog) -> (List<Size>, List<Fault>) {
+// Returns the delivery for each slot that can be filled, and a gap or an overlap for each other
+// one.
+fn fill_slots(car: Configuration, catalog: Catalog) -> (List<Size>, List<UnfilledSlot>) {
   claim every id: Size { result.0.has(id) == catalog.is_chosen(id, car) }
-  claim are_faults_of(result.1, car, catalog)
-  claim result.1.is_empty() == not has_fault(car, catalog)
+  claim are_unfilled_slots_of(result.1, car, catalog)
+  claim result.1.is_empty() == not has_unfilled_slot(car, catalog)
   claim if result.1.is_empty() {
     result.0.size == car.slots.size
       and every at, id in result.0 { catalog.prevails(id, car, car.slots[at]) }
   }
 
-  var chosen = List<Size>(), faults = List<Fault>()
+  var chosen = List<Size>(), unfilled_slots = List<UnfilledSlot>()
   for done, slot in car.slots {
-    invariant if faults.is_empty() {
+    invariant if unfilled_slots.is_empty() {
       chosen.size == done and every at, id in chosen { catalog.prevails(id, car, car.slots[at]) }
     }
 
     match catalog.select(car, slot) {
       :chosen(id) => chosen.push(id)
-      :gap => faults.push(:gap(slot))
-      :overlap(ids) => faults.push(:overlap(slot, ids))
+      :gap => unfilled_slots.push(:gap(slot))
+      :overlap(ids) => unfilled_slots.push(:overlap(slot, ids))
     }
   }
 
-  (chosen, faults)
+  (chosen, unfilled_slots)
 }
 
 // No vehicle gets a file that wasn't delivered for it, or gets one in the wrong slot.
@@ -193,7 +200,7 @@ pub proof fn outcome_is_unambiguous(
 ) {
   require is_file_set(files, car, catalog)
   claim if is_file_set(others, car, catalog) { others == files }
-  claim not has_fault(car, catalog)
+  claim not has_unfilled_slot(car, catalog)
 }
 
 // Each slot that's needed has exactly one file, and no file is in another slot.

@@ -25,12 +25,13 @@ test "a group needs the same slots, in any order" {
   expect plan.groups.values() == [[0, 3], [1], [2]]
 }
 
-test "every fault is found, and only blocks those that need the slot" {
+test "every gap and overlap is found, and only blocks those that need the slot" {
   plan =
     plan_of(["a,DE,x y z", "b,DE,z"], ["a,S,x,f,always,", "b,S,x,f,always,", "c,S,z,f,always,"])
   expect plan.groups.values() == [[1]]
   expect plan.blocked.keys() == [0]
-  expect plan.blocked[0] == Obstacles { faults: [:overlap("x", [0, 1]), :gap("y")], mismatches: [] }
+  expect plan.blocked[0]
+    == Obstacles { unfilled_slots: [:overlap("x", [0, 1]), :gap("y")], mismatches: [] }
 }
 
 // Returns the mismatches of a German car, each as its two deliveries' positions. Another car
@@ -74,7 +75,7 @@ test "works_with doesn't settle an overlap, and overlapping deliveries ask for n
     "d,S,x,f,market != DE,,",
   ]
   expect plan_of(["de,DE,x y"], rows, works_with_header).blocked[0]
-    == Obstacles { faults: [:overlap("y", [1, 2])], mismatches: [] }
+    == Obstacles { unfilled_slots: [:overlap("y", [1, 2])], mismatches: [] }
 }
 
 test "a mismatch blocks a configuration whose files are the same as a ready one's" {

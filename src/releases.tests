@@ -7,7 +7,7 @@ fn sample() -> Release {
   var plan = Plan { groups: Map(), blocked: Map() }
   plan.groups[first] = [0, 3]
   plan.groups[second] = [1]
-  plan.blocked[2] = plans.Obstacles { faults: [:gap("x")], mismatches: [] }
+  plan.blocked[2] = plans.Obstacles { unfilled_slots: [:gap("x")], mismatches: [] }
   Release(plan, configurations)
 }
 

@@ -8,7 +8,7 @@ import ./descriptions { Describer }
 import ./drafts { Draft }
 import ./fleet { Fleet }
 import ./layouts { Layout }
-import ./plans { Fault, Plan }
+import ./plans { UnfilledSlot, Plan }
 import ./releases { Release }
 
 const short_list_size = 8
@@ -29,7 +29,7 @@ pub fn preview(
     + (comparison.map(found => report.changes(found)) else [])
     + report.unused()
     + report.empty_deliveries()
-    + report.faults(plan)
+    + report.gaps_and_overlaps(plan)
     + report.mismatches(plan)
     + [summary(fleet, release) + summary_of_changes(comparison)]
   paragraphs.join("\n")
@@ -104,19 +104,21 @@ fn Report.empty_deliveries(self) -> List<Text> {
   })
 }
 
-fn Report.faults(self, plan: Plan) -> List<Text> {
-  var by_fault = Map<Fault, List<Size>>()
+fn Report.gaps_and_overlaps(self, plan: Plan) -> List<Text> {
+  var by_unfilled = Map<UnfilledSlot, List<Size>>()
   for at, obstacles in plan.blocked {
-    for fault in obstacles.faults { by_fault.get_or_insert(fault, []).push(at) }
+    for unfilled in obstacles.unfilled_slots { by_unfilled.get_or_insert(unfilled, []).push(at) }
   }
 
-  by_fault.keys().sorted_by(fault => fault.slot()).map(fault => @fault(fault, by_fault[fault]))
+  by_unfilled.keys()
+    .sorted_by(unfilled => unfilled.slot())
+    .map(unfilled => @gap_or_overlap(unfilled, by_unfilled[unfilled]))
 }
 
-fn Report.fault(self, fault: Fault, members: [Size]) -> Text {
-  extent = "in {fault.slot()}: {configurations(members.size)} blocked"
-  description = @describe(members, @fleet.needing[fault.slot()])
-  match fault {
+fn Report.gap_or_overlap(self, unfilled: UnfilledSlot, members: [Size]) -> Text {
+  extent = "in {unfilled.slot()}: {configurations(members.size)} blocked"
+  description = @describe(members, @fleet.needing[unfilled.slot()])
+  match unfilled {
     :gap(_) => paragraph("Gap {extent}", description)
     :overlap(_, ids) => {
       rivals = ids.map(id => label(@catalog.deliveries[id]))

@@ -7,7 +7,7 @@ import ./releases { Group, Release }
 
 pub spec fn are_kept(release: Release, fleet: Fleet, catalog: Catalog) -> Bool {
   lists_the_fleet(release, fleet)
-    and blocks_just_the_faulty(release, fleet, catalog)
+    and blocks_just_those_with_obstacles(release, fleet, catalog)
     and groups_by_file_set(release, fleet, catalog)
     and release.is_named_by_files()
 }
@@ -30,7 +30,7 @@ spec fn are_built(names: [Text], fleet: Fleet) -> Bool {
   }
 }
 
-spec fn blocks_just_the_faulty(release: Release, fleet: Fleet, catalog: Catalog) -> Bool {
+spec fn blocks_just_those_with_obstacles(release: Release, fleet: Fleet, catalog: Catalog) -> Bool {
   every car in fleet.configurations { release.blocked.has(car.name) == has_obstacle(car, catalog) }
 }
 
@@ -58,7 +58,7 @@ pub proof fn planning_keeps_them(fleet: Fleet, catalog: Catalog, plan: Plan, rel
   claim are_kept(release, fleet, catalog)
 
   prove lists_the_fleet(release, fleet)
-  prove blocks_just_the_faulty(release, fleet, catalog)
+  prove blocks_just_those_with_obstacles(release, fleet, catalog)
   prove release.groups.all_distinct(group => group.files)
   prove members_get_their_files(release, fleet, catalog)
 
@@ -75,7 +75,7 @@ spec fn members_get_their_files(release: Release, fleet: Fleet, catalog: Catalog
 
 // A configuration has just one file set, so a group with that set can only be its own.
 proof fn nobody_else_gets_them(release: Release, fleet: Fleet, catalog: Catalog) {
-  require lists_the_fleet(release, fleet), blocks_just_the_faulty(release, fleet, catalog)
+  require lists_the_fleet(release, fleet), blocks_just_those_with_obstacles(release, fleet, catalog)
   require members_get_their_files(release, fleet, catalog)
   require release.groups.all_distinct(group => group.files)
   claim every group in release.groups {

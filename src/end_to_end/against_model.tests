@@ -18,19 +18,19 @@ fn stage_model(
   cars: Map<Text, model.Car>,
   deliveries: [model.Delivery],
   out: Str,
-  options: Str = "",
+  flags: Str = "",
 ) -> Text {
   mistakes = model.mistakes(cars, deliveries)
   if not mistakes.is_empty() {
     write_model(cars, deliveries)
-    expect run_command("stage model --out {out} {options}") == refusal(mistakes)
+    expect run_command("stage model --out {out} {flags}") == refusal(mistakes)
     expect files_in(out).is_empty()
   }
 
   write_model(cars, model.mended(cars, deliveries))
   expected = cars.map((_, car) => model.folder(car, deliveries))
   blocked = expected.count(files => files is none)
-  outcome = run_command("stage model --out {out} {options}")
+  outcome = run_command("stage model --out {out} {flags}")
   expect outcome.exit_code == if blocked == 0 { 0 } else if blocked < cars.size { 1 } else { 2 }
 
   index = (read_file("{out}/index.csv") else "").lines().map(line => "{line}")
