@@ -140,6 +140,16 @@ pub fn Plan.new(configurations: [Configuration], catalog: Catalog) -> Plan {
   Plan { groups, blocked }
 }
 
+// Returns each obstacle of the kind that `pick` picks, with the configurations that it blocks.
+pub fn Plan.blocked_by<T: Key + Copy>(self, pick: fn(Obstacles) -> [T]) -> Map<T, List<Size>> {
+  var members = Map<T, List<Size>>()
+  for at, obstacles in @blocked {
+    for obstacle in pick(obstacles) { members.get_or_insert(obstacle, []).push(at) }
+  }
+
+  members
+}
+
 fn outcome_for(car: Configuration, catalog: Catalog) -> Outcome {
   claim if result is :ready(files) { is_file_set(files, car, catalog) }
   claim if result is :blocked(obstacles) { are_obstacles_of(obstacles, car, catalog) }

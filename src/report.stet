@@ -105,14 +105,9 @@ fn Report.empty_deliveries(self) -> List<Text> {
 }
 
 fn Report.gaps_and_overlaps(self, plan: Plan) -> List<Text> {
-  var by_unfilled = Map<UnfilledSlot, List<Size>>()
-  for at, obstacles in plan.blocked {
-    for unfilled in obstacles.unfilled_slots { by_unfilled.get_or_insert(unfilled, []).push(at) }
-  }
-
-  by_unfilled.keys()
-    .sorted_by(unfilled => unfilled.slot())
-    .map(unfilled => @gap_or_overlap(unfilled, by_unfilled[unfilled]))
+  members = plan.blocked_by(obstacles => obstacles.unfilled_slots)
+  in_order = members.keys().sorted_by(unfilled => unfilled.slot())
+  in_order.map(unfilled => @gap_or_overlap(unfilled, members[unfilled]))
 }
 
 fn Report.gap_or_overlap(self, unfilled: UnfilledSlot, members: [Size]) -> Text {
@@ -128,13 +123,9 @@ fn Report.gap_or_overlap(self, unfilled: UnfilledSlot, members: [Size]) -> Text 
 }
 
 fn Report.mismatches(self, plan: Plan) -> List<Text> {
-  var by_mismatch = Map<Mismatch, List<Size>>()
-  for at, obstacles in plan.blocked {
-    for mismatch in obstacles.mismatches { by_mismatch.get_or_insert(mismatch, []).push(at) }
-  }
-
-  in_order = by_mismatch.keys().sorted_by(mismatch => (mismatch.delivery, mismatch.other))
-  in_order.map(mismatch => @mismatch(mismatch, by_mismatch[mismatch]))
+  members = plan.blocked_by(obstacles => obstacles.mismatches)
+  in_order = members.keys().sorted_by(mismatch => (mismatch.delivery, mismatch.other))
+  in_order.map(mismatch => @mismatch(mismatch, members[mismatch]))
 }
 
 fn Report.mismatch(self, mismatch: Mismatch, members: [Size]) -> Text {
