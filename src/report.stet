@@ -8,7 +8,7 @@ import ./descriptions { Describer }
 import ./drafts { Draft }
 import ./fleet { Fleet }
 import ./layouts { Layout }
-import ./plans { UnfilledSlot, Plan }
+import ./plans { Plan, UnfilledSlot }
 import ./releases { Release }
 
 const short_list_size = 8

@@ -21,7 +21,6 @@ type Header { names: List<Text>, positions: Map<Text, Size> }
   claim every name, at in @positions { at < @names.size and @names[at] == name }
 
 pub type Row {
-  pub readonly line: Int,
   header: read Header,
   typed: [Text],
   cells: List<Text>,  // `typed`, trimmed and with every kind of space made plain
@@ -124,7 +123,7 @@ pub fn Sheet.read_into<T: Owned>(self, edit found: List<T>, read_row: fn(Row) ->
     prove rows_left(unread, is_header)
       == Int(not is_header and is_filled(cells)) + rows_left(reader.remaining(), false)
     if replace(edit is_header, false) or reader.row.all(cell => cell.is_blank()) { continue }
-    found.push(read_row(@row(reader.line, reader.row))) catch e {
+    found.push(read_row(@row(reader.row))) catch e {
       mistakes.push(Mistake { file: @file, line: reader.line, message: e.message })
     }
   }
@@ -132,12 +131,12 @@ pub fn Sheet.read_into<T: Owned>(self, edit found: List<T>, read_row: fn(Row) ->
   if not mistakes.is_empty() { fail Invalid { mistakes } }
 }
 
-fn Sheet.row(self, line: Int, cells: [Text]) -> Row {
+fn Sheet.row(self, cells: [Text]) -> Row {
   if cells.size != @columns().size {
     fail BadRow { message: "expected {@columns().size} cells, but found {cells.size}" }
   }
 
-  Row { line, header: @header, typed: cells, cells: cells.map(cell => clean(cell)) }
+  Row { header: @header, typed: cells, cells: cells.map(cell => clean(cell)) }
 }
 
 fn csv_mistake(file: Str, error: csv.ParseError) -> Mistake {
