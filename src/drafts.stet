@@ -14,6 +14,12 @@ pub data Draft { plan: Plan, release: Release, comparison: Comparison? }
 // `last` is the folder of the release to compare with.
 pub fn Draft.new(source: Source, layout: Layout, last: Path?) -> Draft {
   claim if succeeds { rules.are_kept(result.release, source.fleet, source.catalog) }
+  claim if succeeds and layout is :flat { not layouts.repeats_a_name(result.release) }
+  claim if succeeds and last is some(named) {
+    result.comparison is some(found) and any read_release(folder) returned earlier {
+      folder == named and changes.are_the_differences(found.affected, earlier, result.release)
+    }
+  }
 
   configurations = source.fleet.configurations
   plan = Plan(configurations, source.catalog)

@@ -220,7 +220,7 @@ fn read_slots(row: Row) -> List<Text> {
 
   // No slot that the row asks for is lost.
   claim if succeeds {
-    if row.multiline_list("slots") returns listed { is_permutation(result, listed) }
+    if row.multiline_list("slots") returns typed { is_permutation(result, typed) }
   }
 
   slots = row.nonblank_list("slots")
@@ -249,13 +249,16 @@ fn Fleet.read_allowed_values(edit self, text: Str) {
   proved require @configurations.is_empty()
 
   sheet = Sheet(options_file, text, value_columns)
+  var by_option = List.filled(@options.size, Map<Text, Text>())
 
   // A row that's lost in a column of remarks could leave its option unchecked.
   sheet.each_unjoined_row(row => {
     option = @read_option(row)
     value = row.nonblank_text("value")
-    @options[option].allowed[name_key(value)] = value
+    by_option[option][name_key(value)] = value
   })
+
+  for at, allowed in take by_option { @options[at].allowed = allowed }
 }
 
 fn Fleet.read_unbuilt_values(edit self, text: Str) {

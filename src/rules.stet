@@ -89,7 +89,30 @@ pub proof fn keeping_them_is_unambiguous(release: Release, fleet: Fleet, catalog
   require are_kept(release, fleet, catalog)
   claim release.is_unambiguous()
 
+  prove every group in release.groups {
+    any car in fleet.configurations { is_file_set(group.files, car, catalog) }
+  }
+
   prove every group in release.groups { group.files.all_distinct(file => file.slot) }
+  prove every group in release.groups {
+    every name in group.configurations { not release.blocked.has(name) }
+  } by {
+    if fleet.configurations.first_where(each => each.name == name) is some(car) {
+      plans.outcome_is_unambiguous(group.files, group.files, car, catalog)
+    }
+  }
+
+  prove every group in release.groups {
+    every other in release.groups {
+      every car in fleet.configurations {
+        if group.configurations.has(car.name) and other.configurations.has(car.name) {
+          group.files == other.files
+        }
+      }
+    }
+  } by {
+    plans.outcome_is_unambiguous(group.files, other.files, car, catalog)
+  }
 }
 
 // If a staged delivery names any for another of the vehicle's slots, one of those fills that slot.
