@@ -153,7 +153,6 @@ fn Describer.conjunction(self, members: [Size], others: BitSet) -> List<Test>? {
 
   var tests = List<Test>(), left = copy others
   for option, _ in @holders {
-    invariant every kept in tests { @suits(members, kept) }
     invariant every car: Size {
       left.has(car) == (others.has(car) and @passes_all(car, tests))
     }

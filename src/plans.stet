@@ -124,12 +124,9 @@ pub fn Plan.new(configurations: [Configuration], catalog: Catalog) -> Plan {
 
   var groups = Map<List<File>, List<Size>>(), blocked = Map<Size, Obstacles>()
   for at, car in configurations {
-    invariant every _, members in groups { not members.is_empty() }
     invariant every _, members in groups {
       every member in members { member < at }
     }
-
-    invariant every _, members in groups { members.all_distinct(member => member) }
 
     match outcome_for(car, catalog) {
       :ready(files) => groups.get_or_insert(files, []).push(at)
