@@ -35,7 +35,7 @@
 ### Deliveries
 - Two files are identical if they have the same slot, file name and bytes, whoever delivered them. Two deliveries of an identical file still overlap.
 - A delivery can only replace another listed delivery for the same slot, and only does so where it applies itself. Replacement doesn't carry along a chain, and two deliveries that replace each other still overlap.
-- `works_with` can only name listed deliveries for other slots. A row whose own slot no configuration needs may name any of those. A named delivery that fits no configuration still rules out the unnamed ones for its slot, and is listed under `works with`.
+- `works_with` can only name listed deliveries for other slots. A row whose own slot no configuration needs may name any of those. A typo that spells another needed slot isn't caught. A named delivery that fits no configuration still rules out the unnamed ones for its slot, and is listed under `works with`.
 - Only a delivery that `works_with` names will do, and not one that replaces it or has an identical file, even if those same files are staged for other configurations. A list only counts where its own delivery is chosen, and a replacement doesn't inherit it. A slot that the configuration doesn't need is no obstacle, and where the other slot has a gap or an overlap, only that is reported.
 
 ### The preview

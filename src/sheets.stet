@@ -84,8 +84,8 @@ spec fn is_filled(cells: [List<u8>]) -> Bool {
 }
 
 pub fn Sheet.each_row(self, visit: fn(Row) fails BadRow) {
-  // This shares the loop of `read_into`, which needs a list because its claim counts the rows by
-  // it.
+  // The one loop over the rows is in `read_into`, which has to be given a list: its claim that no
+  // row is lost counts that list's items.
   var unused = List<()>()
   @read_into(edit unused, visit)
 }
